@@ -1,0 +1,87 @@
+// How the alphabet is divided among the five puppets.
+import json { Json }
+import ./alphabet { Letter, Word, letter_count }
+
+// The puppets sit on a left hand, from the little finger to the thumb, as the keys 1 to 5 do.
+pub table Puppet | title: Str | number: Int {
+  mouse          | "Mouse"    | 1
+  fox            | "Fox"      | 2
+  king           | "King"     | 3
+  owl            | "Owl"      | 4
+  frog           | "Frog"     | 5
+}
+
+// There is one place for each letter, so a letter can't be left out or shared.
+pub data Division { owners: [Puppet; letter_count] }
+pub Division is Json
+
+pub data Move { letter: Letter, to: Puppet }
+
+pub fn Division.owner(self, letter: Letter) -> Puppet { @owners[letter - 'A'] }
+
+// The letters that a puppet holds, in the alphabet's order.
+pub fn Division.letters_of(self, puppet: Puppet) -> List<Letter> {
+  claim every letter: Letter { result.has(letter) == (@owner(letter) == puppet) }
+  claim every at in 1..result.size { result[at - 1] < result[at] }
+
+  var letters = List<Letter>()
+  for letter in u8('A')..=u8('Z') {
+    if @owner(letter) == puppet { letters.push(letter) }
+  }
+
+  letters
+}
+
+pub proof fn every_letter_has_exactly_one_puppet(division: Division, letter: Letter) {
+  claim Puppet.all.count(puppet => division.letters_of(puppet).has(letter)) == 1
+}
+
+pub fn Division.after(self, move: Move) -> Division {
+  claim result.owner(move.letter) == move.to
+  claim every other: Letter { other == move.letter or result.owner(other) == @owner(other) }
+
+  var owners = @owners
+  owners[move.letter - 'A'] = move.to
+  Division { owners }
+}
+
+// The taps that spell a word.
+pub fn Division.fingering(self, word: Word) -> List<Puppet> {
+  claim result.size == word.size
+  claim every at in 0..word.size { result[at] == @owner(word[at]) }
+
+  word.bytes.map(letter => @owner(letter))
+}
+
+// The moves that turn this division into the goal, one for each letter on which they differ.
+pub fn Division.moves_to(self, goal: Division) -> List<Move> {
+  claim every move: Move {
+    result.has(move) == (move.to == goal.owner(move.letter) and move.to != @owner(move.letter))
+  }
+
+  var moves = List<Move>()
+  for letter in u8('A')..=u8('Z') {
+    if @owner(letter) != goal.owner(letter) { moves.push(Move { letter, to: goal.owner(letter) }) }
+  }
+
+  moves
+}
+
+// Reads five groups such as "ABCDE FGHIJ KLMNO PQRST UVWXYZ", which have to name each letter once.
+pub fn Division.parse(text: Str) -> Division? {
+  groups = text.split(' ').list()
+  if groups.size != Puppet.all.size { return none }
+
+  var division = Division { owners: [Puppet.mouse; letter_count] }
+  var dealt = Set<Letter>()
+  for at, puppet in Puppet.all {
+    for byte in groups[at].bytes {
+      letter = try Letter.of(byte)
+      if dealt.has(letter) { return none }
+      dealt.add(letter)
+      division = division.after(Move { letter, to: puppet })
+    }
+  }
+
+  if dealt.size == letter_count { division } else { none }
+}

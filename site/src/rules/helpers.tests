@@ -1,0 +1,5 @@
+import ./division { Division }
+
+pub fn deal(groups: Str) -> Division { Division.parse(groups) else panic("that isn't a division") }
+
+pub fn in_order() -> Division { deal("ABCDE FGHIJ KLMNO PQRST UVWXYZ") }
