@@ -1,5 +1,5 @@
 import ./division { Move }
-import ./helpers { deal, in_order }
+import ./helpers { bewitched, deal, in_order }
 
 test "no word is listed twice" { expect Set.of(vocabulary).size == vocabulary.size }
 
@@ -9,14 +9,13 @@ test "ranks count from one" {
 }
 
 test "the king is a frog until any one of his letters is parted from the frog's" {
-  bewitched = deal("ABCEHJLMDPQSTUVWXYZ FK IR NO G")
-  expect rivals(bewitched, bewitched.fingering("KING")) == ["FROG", "KING"]
-  expect say_word(bewitched, "KING") == some("FROG")
+  expect rivals(bewitched(), bewitched().fingering("KING")) == ["FROG", "KING"]
+  expect say_word(bewitched(), "KING") == some("FROG")
   for letter in "KINFRO".bytes {
-    expect can_say(bewitched.after(Move { letter, to: :frog }), "KING")
+    expect can_say(bewitched().after(Move { letter, to: :frog }), "KING")
   }
 
-  expect not can_say(bewitched.after(Move { letter: 'G', to: :fox }), "KING")
+  expect not can_say(bewitched().after(Move { letter: 'G', to: :fox }), "KING")
 }
 
 test "a run of taps has to match a whole word" {

@@ -1,0 +1,108 @@
+// The plays, from the easiest to the hardest.
+import ./division { Division }
+import ./play { Play, Scene }
+import ./script { Script }
+
+// This is worked out by the compiler, so a play that can't be performed stops the build.
+pub const written_plays: List<Play> = manuscripts.map(stage)
+
+data Manuscript { title: Text, scene: Scene, opening: Text, known: Text, text: Text }
+
+fn stage(manuscript: Manuscript) -> Play {
+  opening = Division.parse(manuscript.opening) else panic("the opening isn't a division")
+  known = Division.parse(manuscript.known) else panic("the answer isn't a division")
+  script = Script.parse(manuscript.text, known) else panic("the answer gets a word wrong")
+  Play { title: manuscript.title, scene: manuscript.scene, script, opening }
+}
+
+const manuscripts: List<Manuscript> = [
+  Manuscript {
+    title: "The King and the Frog",
+    scene: :pond,
+    opening: "EFKMT GIRVZ HJPSY ANOUWX BCDLQ",
+    known: "EKMT FGIRVZ JPSY AHNOUWX BCDLQ",
+    text: """
+      The king met a frog.
+      “Kiss me,” it said.
+      The king ran home.
+      """,
+  },
+  Manuscript {
+    title: "The Owl in Love",
+    scene: :night,
+    opening: "BGJLOP CQVWY AIKSX DEMNR FHTUZ",
+    known: "BFGJLOP ACNQVWY IKSX DEMR HTUZ",
+    text: """
+      An owl fell in love
+      with the moon.
+      She sang to it all night.
+      It was a lamp.
+      """,
+  },
+  Manuscript {
+    title: "A Wolf Comes to Tea",
+    scene: :forest,
+    opening: "BSUXY CFMRV EGIJOZ DKNQT AHLPW",
+    known: "BSUXY FMRV GIJOTZ CDEKNQ AHLPW",
+    text: """
+      A wolf came to tea.
+      “What big teeth you have!”
+      He ate the jam and the cake.
+      Then he ate the cook.
+      """,
+  },
+  Manuscript {
+    title: "The Ship’s Cat",
+    scene: :sea,
+    opening: "ADLPZ CJMTU BNOSWY EFKQX GHIRV",
+    known: "ALPZ CJRTU BDFNOSWY EKMQX GHIV",
+    text: """
+      The ship hit a rock.
+      “Save the gold!” cried the crew.
+      “Save the rum!” cried the mate.
+      But the cat took the boat,
+      the map and all of the fish.
+      """,
+  },
+  Manuscript {
+    title: "The Dragon’s Cold",
+    scene: :hills,
+    opening: "HOTVY BCNQW APRUX EIKLM DFGJSZ",
+    known: "HOVY BNQW CPRSUX EFIKLM ADGJTZ",
+    text: """
+      A dragon had a bad cold,
+      and his fire went out.
+      A bold girl rode up the hill
+      with a pot of hot soup.
+      Now they run an inn.
+      """,
+  },
+  Manuscript {
+    title: "The Shy Ghost",
+    scene: :hall,
+    opening: "AIJLTX HMPRV DKOYZ BFGNW CEQSU",
+    known: "AJLNPTX HIMUVY DKOZ BFGRW CEQS",
+    text: """
+      A shy ghost hid in the hall.
+      “Boo,” he said, “if you do not mind.”
+      The queen gave a yawn.
+      The dog did not bark.
+      The maid put him in the wash
+      and hung him out to dry.
+      """,
+  },
+  Manuscript {
+    title: "The Goat Who Ate the Play",
+    scene: :farm,
+    opening: "BMOQSU ACDPX FJNWY ILRTV EGHKZ",
+    known: "GKMQSU ADOPX FJRWY BILTV CEHNZ",
+    text: """
+      Our goat got hold of the play.
+      She ate act one. She ate act two.
+      She bit the hero on the leg
+      and wore his wig to bed.
+      The pig and the hen hid one page.
+      Here it is. It says: the end.
+      """,
+  },
+]
