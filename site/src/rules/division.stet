@@ -59,9 +59,15 @@ pub fn Division.moves_to(self, goal: Division) -> List<Move> {
     result.has(move) == (move.to == goal.owner(move.letter) and move.to != @owner(move.letter))
   }
 
+  claim if result.is_empty() { self == goal }
+
   var moves = List<Move>()
   for letter in u8('A')..=u8('Z') {
     if @owner(letter) != goal.owner(letter) { moves.push(Move { letter, to: goal.owner(letter) }) }
+  }
+
+  prove every at in 0..letter_count {
+    @owners[at] == goal.owners[at] or moves.has(Move { letter: u8(at + 'A'), to: goal.owners[at] })
   }
 
   moves

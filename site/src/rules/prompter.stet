@@ -1,0 +1,51 @@
+// Advice for a rehearsal: what a move would do, and which move to try.
+import ./alphabet { Letter, Word }
+import ./division { Division, Move }
+import ./script { Script }
+import ./troupe { can_say }
+
+// A word is listed each time that the script uses it.
+pub data Effect { mended: List<Word>, spoiled: List<Word> }
+
+pub fn compare(script: Script, before: Division, after: Division) -> Effect {
+  claim script.score(after) == script.score(before) + result.mended.size - result.spoiled.size
+
+  var mended = List<Word>(), spoiled = List<Word>()
+  for at, cue in script.cues {
+    invariant script.cues[..at].count(done => can_say(after, done.word))
+      == script.cues[..at].count(done => can_say(before, done.word)) + mended.size - spoiled.size
+
+    (was_right, is_right) = (can_say(before, cue.word), can_say(after, cue.word))
+    if is_right and not was_right { mended.push(cue.word) }
+    if was_right and not is_right { spoiled.push(cue.word) }
+  }
+
+  Effect { mended, spoiled }
+}
+
+// Of the moves that lead toward the known division, the one that leaves the most words right.
+pub fn hint(script: Script, division: Division) -> Move? {
+  // The prompter is never at a loss while a word is wrong.
+  claim (result is none) == every cue in script.cues { can_say(division, cue.word) }
+  claim if result is some(move) {
+    move.to == script.known.owner(move.letter) and move.to != division.owner(move.letter)
+  }
+
+  if script.score(division) == script.cues.size { return none }
+  division.moves_to(script.known).max_by(move => script.score(division.after(move)))
+}
+
+// Two rivals are told apart as soon as any one of these pairs of letters is on two puppets.
+pub fn pairs_to_part(word: Word, rival: Word) -> List<(Letter, Letter)> {
+  require word.size == rival.size
+
+  var pairs = List<(Letter, Letter)>()
+  for at in 0..word.size {
+    own: Letter = word[at]
+    other: Letter = rival[at]
+    is_listed = pairs.has((own, other)) or pairs.has((other, own))
+    if own != other and not is_listed { pairs.push((own, other)) }
+  }
+
+  pairs
+}
