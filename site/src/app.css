@@ -1,0 +1,25 @@
+.playhouse { max-width: 88rem; margin: 0 auto; padding: 0 1.5rem 1rem; background: none; color: var(--ink) }
+
+header { display: flex; align-items: center; gap: 0.25rem; min-height: 4rem }
+h1 { margin: 0 auto 0 0; color: var(--gold); font-size: 1.9rem; line-height: 1.05 }
+h1 span { color: var(--paper); font-style: italic; font-weight: 400 }
+
+/* The stage is as wide as it can be without pushing the letters off a short screen. */
+main {
+  display: grid;
+  grid-template:
+    "stage book" auto
+    "keys book" 1fr
+    / clamp(31rem, (100dvh - 19rem) * 1.8, 58%) minmax(0, 38rem);
+  justify-content: center;
+  align-items: start;
+  column-gap: 1.5rem;
+}
+
+@media (max-width: 58rem) {
+  .playhouse { max-width: 42rem; padding: 0 0.4rem }
+  header { min-height: 3.4rem }
+  h1 { padding-left: 0.3rem; font-size: 1.15rem }
+  h1 span { display: block }
+  main { display: flex; flex-direction: column; align-items: stretch }
+}

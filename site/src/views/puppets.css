@@ -1,0 +1,28 @@
+.glove { fill: #fdf8ee }
+.seam { fill: none; stroke: #d9cbb6; stroke-width: 4; stroke-linecap: round }
+
+.felt { fill: var(--felt) }
+.cream { fill: #fffaf0 }
+.ink { fill: var(--ink) }
+.edged { stroke: var(--ink); stroke-width: 2.5; stroke-linejoin: round }
+.arms { stroke: color-mix(in srgb, var(--felt) 75%, var(--ink)); stroke-width: 15; stroke-linecap: round }
+.stitches { fill: none; stroke: var(--ink); stroke-width: 1.5; stroke-dasharray: 4 4; opacity: 0.5 }
+.whiskers { stroke: var(--ink); stroke-width: 1.3; stroke-linecap: round }
+.key-number { fill: var(--ink); font-size: 23px; font-weight: 700; text-anchor: middle }
+
+.mouth { fill: #6d1b2e; transform-box: fill-box; transform-origin: top }
+.eyes { transform-box: fill-box; transform-origin: center }
+.portrait { width: 2.1rem; height: 2.1rem; flex: none }
+
+@media (prefers-reduced-motion: no-preference) {
+  .puppet .eyes { animation: blink 6s var(--blink-delay, 0s) infinite }
+  .of-fox { --blink-delay: -2.3s }
+  .of-king { --blink-delay: -4.1s }
+  .of-owl { --blink-delay: -1.2s }
+  .of-frog { --blink-delay: -3.4s }
+}
+
+@keyframes blink {
+  0%, 96%, 100% { scale: 1 1 }
+  98% { scale: 1 0.1 }
+}
