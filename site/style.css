@@ -16,6 +16,7 @@
 
 html { background: radial-gradient(ellipse at 35% 25%, #46213f, #1c1022 75%) fixed #1c1022 }
 body { background: none }
+h2, h3 { font-family: var(--font-heading) }
 
 /* Whatever belongs to a puppet is the color of its felt. */
 .of-mouse { --felt: #f5a3c0 }
@@ -23,3 +24,22 @@ body { background: none }
 .of-king { --felt: #b59af2 }
 .of-owl { --felt: #68c2ee }
 .of-frog { --felt: #93d466 }
+
+.tile {
+  display: inline-grid;
+  place-content: center;
+  width: var(--tile-size, 2.35rem);
+  height: var(--tile-size, 2.35rem);
+  min-height: 0;
+  border-radius: 7px;
+  background: color-mix(in srgb, var(--felt) 35%, white);
+  box-shadow: inset 0 -3px var(--felt);
+  color: var(--ink);
+  font: 700 calc(var(--tile-size, 2.35rem) * 0.58) / 1 var(--font-heading);
+}
+.tile[aria-pressed="true"] { rotate: -7deg; scale: 1.12; background: var(--ink); box-shadow: 0 0 0 3px var(--gold); color: white }
+
+.tally { display: flex; justify-content: space-between; gap: 1rem; margin: 0 0 0.4rem; color: var(--faded-ink) }
+.tally b { color: var(--ink) }
+
+.buttons { display: flex; flex-wrap: wrap; justify-content: center; gap: 0.4rem; margin-top: 0.9rem }

@@ -12,14 +12,38 @@ main {
     "keys book" 1fr
     / clamp(31rem, (100dvh - 19rem) * 1.8, 58%) minmax(0, 38rem);
   justify-content: center;
-  align-items: start;
   column-gap: 1.5rem;
 }
+
+.keys {
+  grid-area: keys;
+  padding: 0 0.6rem 0.6rem;
+  border-top: 5px solid var(--gold);
+  border-radius: 0 0 18px 18px;
+  background: var(--wood);
+}
+
+.book {
+  grid-area: book;
+  padding: 1.1rem 1.4rem 1.3rem;
+  border-radius: 6px 18px 18px 6px;
+  background: var(--paper);
+  box-shadow: inset 7px 0 var(--paper-edge), 0 10px 30px #0006;
+}
+h2 { margin: 0 0 0.4rem; font-size: 1.7rem; text-align: center }
 
 @media (max-width: 58rem) {
   .playhouse { max-width: 42rem; padding: 0 0.4rem }
   header { min-height: 3.4rem }
   h1 { padding-left: 0.3rem; font-size: 1.15rem }
   h1 span { display: block }
-  main { display: flex; flex-direction: column; align-items: stretch }
+  main { display: flex; flex-direction: column }
+  h2 { font-size: 1.3rem }
+  .book { padding: 0.7rem; border-radius: 0; box-shadow: none }
+  .keys { padding: 0 0.2rem 0.3rem; border-radius: 0 }
+}
+
+/* On a phone the keys stay under the thumb, while the script scrolls behind them. */
+@media (max-width: 58rem) and (min-height: 36rem) {
+  .keys { position: sticky; bottom: 0 }
 }

@@ -1,11 +1,22 @@
-import ./rules/repertoire { written_plays }
+import ./state/playhouse
+import ./views/ledge { Ledge }
+import ./views/rehearse { Rehearse }
 import ./views/stage { Stage }
+import ./views/trays { Trays }
 
 view Page() {
   <div class="playhouse light">
     <header><h1>"Five Puppets " <span>"Share the Alphabet"</span></h1></header>
     <main>
-      <Stage scene={written_plays[0].scene}/>
+      <Stage scene={playhouse.play.scene}/>
+      <section class="book" aria-labelledby="play-title">
+        <h2 id="play-title">{playhouse.play.title}</h2>
+        <Rehearse/>
+      </section>
+      <section class="keys" aria-label="The puppets and their letters">
+        <Ledge/>
+        <Trays/>
+      </section>
     </main>
   </div>
 }

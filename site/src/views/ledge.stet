@@ -1,0 +1,42 @@
+// The board along the front of the stage, which says what to do next.
+import ../rules/alphabet { Word }
+import ../rules/prompter { Effect }
+import ../state/playhouse
+import ../state/rehearsal
+
+pub view Ledge() {
+  <div class="ledge" role="status">{rehearsal_message()}</div>
+}
+
+fn rehearsal_message() -> Text {
+  match rehearsal.news {
+    :hinted(move) => "Psst! Try giving {Char(move.letter)} to {move.to.title}."
+    :empty_handed => "Pick up a letter first, and then tap the puppet who should have it."
+    :moved(move, effect) => "{move.to.title} takes {Char(move.letter)}. {describe(effect)}"
+    :quiet if rehearsal.held is some(letter) =>
+      "Who gets {Char(letter)}? The tags count words mended (+) and spoiled (−)."
+    :quiet if playhouse.is_word_perfect => "Every word comes out right. It’s time to perform!"
+    :quiet => "Words with the same taps get mixed up. Move a letter to tell them apart."
+  }
+}
+
+fn describe(effect: Effect) -> Text {
+  if playhouse.is_word_perfect { return "Now every word is right. It’s time to perform!" }
+
+  match (effect.mended.is_empty(), effect.spoiled.is_empty()) {
+    (true, true) => "That mends nothing, and spoils nothing."
+    (false, true) => "That mends {name_words(effect.mended)}."
+    (true, false) => "That spoils {name_words(effect.spoiled)}."
+    (false, false) =>
+      "That mends {name_words(effect.mended)}, but spoils {name_words(effect.spoiled)}."
+  }
+}
+
+fn name_words(words: [Word]) -> Text {
+  var names = List<Word>()
+  for word in words {
+    if not names.has(word) { names.push(word) }
+  }
+
+  names.join(", ")
+}

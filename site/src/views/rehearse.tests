@@ -1,0 +1,78 @@
+import test_tabs { css, open_tab }
+import ../driver { first_opening, give, ledge, mix_ups, tally, trays }
+
+with test_tabs
+
+test "the first play opens with its mix-ups written in" {
+  tab = open_tab("/")
+  expect trays(tab) == first_opening
+  expect mix_ups(tab) == ["FROG", "FISH", "FROG", "SOME"]
+  expect tally(tab) == ["9 of 13 words right", "0 letters moved, par 2"]
+}
+
+test "each letter of the script is underlined in its puppet's color" {
+  tab = open_tab("/")
+  expect tab.texts(css(".script p:first-child .of-fox")) == ["I", "G", "R", "G"]
+  give(tab, "K", 2)
+  expect tab.texts(css(".script p:first-child .of-fox")) == ["K", "I", "G", "R", "G"]
+}
+
+test "two moves mend the first play" {
+  tab = open_tab("/")
+  give(tab, "F", 2)
+  expect ledge(tab) == "Fox takes F. That mends KING, KISS."
+  give(tab, "H", 4)
+  expect trays(tab) == "EKMT FGIRVZ JPSY AHNOUWX BCDLQ"
+  expect mix_ups(tab).is_empty() and tab.is_disabled("Hint")
+  expect tally(tab) == ["13 of 13 words right", "2 letters moved, par 2"]
+}
+
+test "a held letter is marked in the script, and each move is forecast truly" {
+  tab = open_tab("/")
+  tab.click("Letter I")
+  expect tab.texts(css(".script .held")) == ["I", "I", "I", "I", "I"]
+  expect tab.texts(css(".forecast")) == ["+2 −1", "+2 −1", "+0 −1", "+2 −0"]
+  tab.click("Owl, key 4")
+  expect ledge(tab) == "Owl takes I. That spoils IT."
+  tab.click("Undo")
+  give(tab, "I", 1)
+  expect ledge(tab) == "Mouse takes I. That mends KING, but spoils ME."
+}
+
+test "a letter that's put back, or given to its own puppet, is no move" {
+  tab = open_tab("/")
+  tab.click("Letter K")
+  tab.click("Letter K")
+  tab.click("Fox, key 2")
+  expect ledge(tab).starts_with("Pick up a letter first")
+  give(tab, "K", 1)
+  expect trays(tab) == first_opening and tab.is_disabled("Undo")
+}
+
+test "a letter counts as moved once, and not at all when it's home again" {
+  tab = open_tab("/")
+  give(tab, "Q", 1)
+  give(tab, "Q", 2)
+  expect tally(tab)[1] == "1 letter moved, par 2"
+  give(tab, "Q", 5)
+  expect tally(tab)[1] == "0 letters moved, par 2"
+}
+
+test "Undo takes back a move, and a Start over too" {
+  tab = open_tab("/")
+  give(tab, "K", 5)
+  tab.click("Start over")
+  expect trays(tab) == first_opening
+  tab.click("Undo")
+  expect trays(tab) == "EFMT GIRVZ HJPSY ANOUWX BCDKLQ"
+  tab.click("Undo")
+  expect trays(tab) == first_opening and tab.is_disabled("Undo")
+}
+
+test "a hint picks a letter up, and leaves the move to the player" {
+  tab = open_tab("/")
+  tab.click("Hint")
+  expect ledge(tab) == "Psst! Try giving F to Fox." and trays(tab) == first_opening
+  tab.click("Fox, key 2")
+  expect mix_ups(tab) == ["SOME"]
+}

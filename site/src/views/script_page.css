@@ -1,0 +1,23 @@
+.script { font: 1.2rem/1.15 var(--font-heading) }
+p { display: flex; flex-wrap: wrap; justify-content: center; margin: 0 }
+
+.cue { display: block; padding: 1.15rem 0.3rem 0.35rem; white-space: nowrap }
+.letters { position: relative; display: inline-flex; gap: 1px }
+.letter { min-width: 0.45em; border-bottom: 4px solid var(--felt); text-align: center }
+.wrong .letter { color: var(--faded-ink); text-decoration: line-through 1px var(--velvet) }
+.letter.held { border-radius: 3px 3px 0 0; background: var(--ink); color: white }
+
+.instead {
+  position: absolute;
+  bottom: 98%;
+  left: 50%;
+  translate: -50%;
+  rotate: -3deg;
+  color: var(--velvet);
+  font: italic 700 0.95rem/1 var(--font-sans);
+  letter-spacing: 0.04em;
+}
+
+@media (max-width: 75rem) {
+  .script { font-size: 1rem }
+}

@@ -1,0 +1,43 @@
+// A script as it's printed, with whatever the troupe gets wrong written in above it.
+import ../rules/alphabet { Word }
+import ../rules/script { Cue, Script }
+import ../state/playhouse
+import ../state/rehearsal
+
+// What's shown for a run of taps that spells no word.
+pub const mumble = "mmf?"
+
+pub fn wording(spoken: Word?) -> Text { spoken else mumble }
+
+// `word` draws the cue at each position in the script.
+pub view ScriptPage(script: Script, word: view(Int)) {
+  <div class="script">
+    for line in 0..script.line_count() {
+      <p>
+        for at, cue in script.cues key at {
+          if cue.line == line { word(at) }
+        }
+      </p>
+    }
+  </div>
+}
+
+pub view PrintedCue(cue: Cue, spoken: Word?) {
+  is_wrong = spoken != some(cue.word)
+
+  <span class="cue" class.wrong={is_wrong}>
+    {cue.before}
+    <span class="letters">
+      for at, letter in cue.word.bytes key at {
+        <span
+          class="letter of-{playhouse.division.owner(letter).name}"
+          class.held={rehearsal.held == some(letter)}
+        >
+          "{Char(letter)}"
+        </span>
+      }
+      if is_wrong { <span class="instead">{wording(spoken)}</span> }
+    </span>
+    {cue.after}
+  </span>
+}

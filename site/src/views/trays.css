@@ -1,0 +1,59 @@
+.trays { display: grid; grid-template-columns: repeat(5, minmax(0, 1fr)); gap: 0.5rem; user-select: none }
+
+.tray { container-type: inline-size; border-radius: 10px; background: color-mix(in srgb, var(--felt) 16%, #24130f) }
+
+.key {
+  position: relative;
+  display: flex;
+  align-items: center;
+  justify-content: space-evenly;
+  gap: 0;
+  width: 100%;
+  height: 2.8rem;
+  border-radius: 10px;
+  background: var(--felt);
+  box-shadow: 0 3px color-mix(in srgb, var(--felt) 55%, black);
+  color: var(--ink);
+  font-weight: 700;
+  touch-action: manipulation;
+}
+.key:hover { filter: brightness(1.07) }
+.key:active { translate: 0 2px; box-shadow: none }
+.name { font: 700 1.1rem var(--font-heading) }
+.digit { width: 1.4rem; border-radius: 50%; background: #fffaf0; line-height: 1.4rem; text-align: center }
+
+.forecast {
+  position: absolute;
+  top: -0.95rem;
+  left: 50%;
+  translate: -50%;
+  padding: 0 0.55rem;
+  border: 2px solid var(--ink);
+  border-radius: 1rem;
+  background: white;
+  color: var(--faded-ink);
+  font-size: 0.9rem;
+  font-weight: 400;
+  line-height: 1.25rem;
+  white-space: nowrap;
+}
+.gain { color: var(--good); font-weight: 700 }
+.loss { color: var(--velvet); font-weight: 700 }
+
+.tiles {
+  display: flex;
+  flex-wrap: wrap;
+  place-content: start center;
+  gap: 5px;
+  min-height: 6.2rem;
+  padding: 0.7rem 0 0.5rem;
+}
+
+@container (max-width: 7.2rem) {
+  .name { display: none }
+  .tiles { --tile-size: 2rem; gap: 4px 2px }
+}
+
+@media (max-width: 58rem) {
+  .trays { gap: 0.2rem }
+}

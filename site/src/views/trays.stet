@@ -1,0 +1,63 @@
+// The five keys, each above the letters that its puppet holds.
+import ../rules/alphabet { Letter }
+import ../rules/division { Move, Puppet }
+import ../rules/prompter
+import ../state/playhouse
+import ../state/rehearsal
+import ./puppets { Portrait }
+
+pub view Trays() {
+  <div class="trays">
+    for puppet in Puppet.all {
+      <div class="tray of-{puppet.name}" role="group" aria-label="{puppet.title}’s letters">
+        <Key puppet={puppet}/>
+        <div class="tiles">
+          for letter in playhouse.division.letters_of(puppet) {
+            <button
+              class="plain tile"
+              aria-label="Letter {Char(letter)}"
+              aria-pressed={rehearsal.held == some(letter)}
+              on.click={rehearsal.toggle(letter)}
+            >
+              "{Char(letter)}"
+            </button>
+          }
+        </div>
+      </div>
+    }
+  </div>
+}
+
+view Key(puppet: Puppet) {
+  <button
+    class="plain key"
+    aria-label="{puppet.title}, key {puppet.number}"
+    aria-describedby="forecast-{puppet.name}"
+    on.click={rehearsal.give_to(puppet)}
+  >
+    <Portrait puppet={puppet}/>
+    <span class="name">{puppet.title}</span>
+    <span class="digit">"{puppet.number}"</span>
+    if rehearsal.held is some(letter) and playhouse.division.owner(letter) != puppet {
+      <Forecast letter={letter} to={puppet}/>
+    }
+  </button>
+}
+
+// How many words would be mended and spoiled if this puppet were given the letter.
+view Forecast(letter: Letter, to: Puppet) {
+  after = playhouse.division.after(Move { letter, to })
+  effect = prompter.compare(playhouse.play.script, playhouse.division, after)
+  (mended, spoiled) = (effect.mended.size, effect.spoiled.size)
+
+  <span
+    class="forecast"
+    id="forecast-{to.name}"
+    role="img"
+    aria-label="Mends {mended}, spoils {spoiled}"
+  >
+    <span class.gain={mended > 0}>"+{mended}"</span>
+    " "
+    <span class.loss={spoiled > 0}>"−{spoiled}"</span>
+  </span>
+}
