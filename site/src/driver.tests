@@ -18,3 +18,8 @@ pub fn ledge(tab: BrowserTab) -> Text { tab.texts(css(".ledge")).join("") }
 pub fn tally(tab: BrowserTab) -> List<Text> { tab.texts(css(".tally > span")) }
 
 pub const first_opening = "EFKMT GIRVZ HJPSY ANOUWX BCDLQ"
+
+pub fn rivals(tab: BrowserTab) -> List<Text> { tab.texts(css(".rivals li")) }
+
+// The word in the speech bubble, and under it, the word that it should have been.
+pub fn bubble(tab: BrowserTab) -> List<Text> { tab.texts(css(".bubble text")) }

@@ -3,6 +3,7 @@ import extra/undo { History }
 import ../rules/alphabet { Letter }
 import ../rules/division { Division, Move, Puppet }
 import ../rules/prompter { Effect }
+import ../rules/troupe
 import ./playhouse
 
 // The latest thing that the player should be told.
@@ -11,10 +12,22 @@ pub type News = quiet | moved(Move, Effect) | hinted(Move) | empty_handed
 pub var held: Letter? = none
 pub var news = News.quiet
 var history = History<Division>.new()
+var chosen: Int? = none
 
+live first_mix_up =
+  playhouse.play.script.cues.find_where(cue => not troupe.can_say(playhouse.division, cue.word))
+
+// The position in the script of the word whose rivals are on show.
+pub live studied = @chosen else @first_mix_up else 0
+pub live studied_word = playhouse.play.script.cues[@studied].word
 pub live can_undo = @history.can_undo()
 
+pub fn study(at: Int) { @chosen = at }
+
 pub fn pick_up(letter: Letter) {
+  // A word that's already right is no help with the next move.
+  if troupe.can_say(playhouse.division, @studied_word) and @first_mix_up is some(at) { study(at) }
+
   @held = letter
   @news = :quiet
 }
@@ -37,6 +50,9 @@ pub fn give_to(puppet: Puppet) {
   put_back()
   if playhouse.division.owner(letter) == puppet { return }
 
+  // Stay on this word, so that the player sees what the move makes of it.
+  study(@studied)
+
   move = Move { letter, to: puppet }
   after = playhouse.division.after(move)
   @news = :moved(move, prompter.compare(playhouse.play.script, playhouse.division, after))
@@ -56,12 +72,13 @@ pub fn undo_change() {
 
 pub fn start_over() {
   put_back()
+  @chosen = none
   change_to(playhouse.play.opening)
 }
 
 // The prompter only picks the letter up, and leaves the move to the player.
 pub fn ask_for_hint() {
   move = prompter.hint(playhouse.play.script, playhouse.division) else return
-  @held = move.letter
+  pick_up(move.letter)
   @news = :hinted(move)
 }

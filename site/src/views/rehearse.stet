@@ -1,8 +1,11 @@
 // The page of the book for rehearsing, which shows how the script would come out.
 import icons { Icon }
+import ../rules/alphabet { Letter, Word }
+import ../rules/prompter
 import ../rules/troupe
 import ../state/playhouse
 import ../state/rehearsal
+import ./rivals { Rivals }
 import ./script_page { PrintedCue, ScriptPage }
 
 pub view Rehearse() {
@@ -18,7 +21,13 @@ pub view Rehearse() {
   <ScriptPage script={script}>
     view word(at) {
       cue = script.cues[at]
-      <PrintedCue cue={cue} spoken={troupe.say_word(playhouse.division, cue.word)}/>
+      <button
+        class="plain word"
+        aria-pressed={at == rehearsal.studied}
+        on.click={rehearsal.study(at)}
+      >
+        <PrintedCue cue={cue} spoken={troupe.say_word(playhouse.division, cue.word)}/>
+      </button>
     }
   </ScriptPage>
   <div class="buttons">
@@ -32,4 +41,30 @@ pub view Rehearse() {
       <Icon name={icons.lightbulb}/>"Hint"
     </button>
   </div>
+  <Study word={rehearsal.studied_word}/>
+}
+
+view Study(word: Word) {
+  <Rivals taps={playhouse.division.fingering(word)} wanted={word}/>
+  if troupe.say_word(playhouse.division, word) is some(rival) and rival != word {
+    <p class="advice">
+      <span>"To tell {word} from {rival}, split up one pair:"</span>
+      for at, pair in prompter.pairs_to_part(word, rival) key at {
+        <span class="pair"><SmallTile letter={pair.0}/><SmallTile letter={pair.1}/></span>
+      }
+    </p>
+  } else {
+    <p class="advice">"{word} comes out right. Choose any word to see its rivals."</p>
+  }
+}
+
+view SmallTile(letter: Letter) {
+  <button
+    class="plain tile of-{playhouse.division.owner(letter).name}"
+    aria-label="Move {Char(letter)}"
+    aria-pressed={rehearsal.held == some(letter)}
+    on.click={rehearsal.toggle(letter)}
+  >
+    "{Char(letter)}"
+  </button>
 }

@@ -24,8 +24,10 @@ pub view ScriptPage(script: Script, word: view(Int)) {
 
 pub view PrintedCue(cue: Cue, spoken: Word?) {
   is_wrong = spoken != some(cue.word)
+  label: Text = if is_wrong { "{cue.word}, said as {wording(spoken)}" } else { cue.word }
 
-  <span class="cue" class.wrong={is_wrong}>
+  // Without the label, a screen reader would spell the word out.
+  <span class="cue" class.wrong={is_wrong} role="img" aria-label={label}>
     {cue.before}
     <span class="letters">
       for at, letter in cue.word.bytes key at {

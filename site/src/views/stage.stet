@@ -1,16 +1,52 @@
 // The toy theater.
+import ../rules/alphabet { Word }
 import ../rules/play { Scene }
+import ../state/director { Speech }
+import ./props { prop_for }
 import ./puppets { Hand }
 import ./scenery { Backdrop }
+import ./script_page { wording }
 
 pub view Stage(scene: Scene) {
   <svg class="stage" viewBox="0 0 800 440" role="img" aria-label="Five finger puppets on a stage">
     <Backdrop scene={scene}/>
     <Hand/>
+    if director.speech is some(speech) {
+      <Bubble key={wording(speech.spoken)} speech={speech}/>
+      if speech.spoken is some(word) { <Prop key={word} word={word}/> }
+    }
     <Curtain/>
     <g transform="translate(800 0) scale(-1 1)"><Curtain/></g>
     <path class="valance" d="M-5-5V20H0{"q50 36 100 0".repeat(8)}h5V-5Z"/>
   </svg>
+}
+
+view Bubble(speech: Speech) {
+  text = wording(speech.spoken)
+  width = max(190, 60 + 32 * text.size)
+  missed = if speech.wanted == speech.spoken { none } else { speech.wanted }
+
+  <g class="bubble" class.wrong={missed is not none}>
+    <rect x={400 - width / 2} y="48" width={width} height="78" rx="36"/>
+    <path d="M340 124l-12 26l36-26zM460 124l12 26l-36-26z"/>
+    <text class="spoken" x="400" y={if missed is none { 102 } else { 93 }}>
+      {text}
+    </text>
+    if missed is some(word) {
+      <text class="missed" x="400" y="116">"instead of {word}"</text>
+    }
+  </g>
+}
+
+// The stagehands lower whatever they hear called for, right or wrong.
+view Prop(word: Word) {
+  picture = prop_for(word) else return
+
+  <g class="prop">
+    <path d="M618 0V110"/>
+    <circle cx="618" cy="150" r="50"/>
+    <text x="618" y="170">{picture}</text>
+  </g>
 }
 
 view Curtain() {

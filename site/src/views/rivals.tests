@@ -1,0 +1,36 @@
+import test_tabs { css, open_tab }
+import ../driver { bubble, give, rivals, trays }
+
+with test_tabs
+
+test "the page opens on the first mix-up, with its rivals and its prop" {
+  tab = open_tab("/")
+  expect bubble(tab) == ["FROG", "instead of KING"] and tab.texts(css(".prop")) == ["🐸"]
+  expect tab.texts(css(".rivals .tap")) == ["1", "2", "4", "2"]
+  expect rivals(tab) == ["FROG #258", "KING #259"]
+  expect tab.texts(css(".pair .tile")) == ["K", "F", "I", "R", "N", "O"]
+}
+
+test "choosing a word lists the rivals above it and below it" {
+  tab = open_tab("/")
+  tab.click("KISS, said as FISH")
+  expect rivals(tab) == ["FISH #291", "KISS #519", "MISS #713"]
+  expect tab.texts(css(".rivals .spoken")) == ["FISH #291"]
+  expect tab.texts(css(".rivals .wanted")) == ["KISS #519"]
+}
+
+test "splitting a pair gives the king his crown back" {
+  tab = open_tab("/")
+  tab.click("Move F")
+  tab.click("Fox, key 2")
+  expect trays(tab) == "EKMT FGIRVZ HJPSY ANOUWX BCDLQ"
+  expect bubble(tab) == ["KING"] and tab.texts(css(".prop")) == ["👑"]
+  expect rivals(tab) == ["KING #259"] and tab.count(css(".pair")) == 0
+}
+
+test "once a word is mended, picking up a letter turns to the next mix-up" {
+  tab = open_tab("/")
+  give(tab, "F", 2)
+  tab.click("Letter H")
+  expect bubble(tab) == ["SOME", "instead of HOME"] and tab.count(css(".prop")) == 0
+}
