@@ -30,7 +30,6 @@ main {
   background: var(--paper);
   box-shadow: inset 7px 0 var(--paper-edge), 0 10px 30px #0006;
 }
-h2 { margin: 0 0 0.4rem; font-size: 1.7rem; text-align: center }
 
 @media (max-width: 58rem) {
   .playhouse { max-width: 42rem; padding: 0 0.4rem }
@@ -38,7 +37,6 @@ h2 { margin: 0 0 0.4rem; font-size: 1.7rem; text-align: center }
   h1 { padding-left: 0.3rem; font-size: 1.15rem }
   h1 span { display: block }
   main { display: flex; flex-direction: column }
-  h2 { font-size: 1.3rem }
   .book { padding: 0.7rem; border-radius: 0; box-shadow: none }
   .keys { padding: 0 0.2rem 0.3rem; border-radius: 0 }
 }

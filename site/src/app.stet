@@ -1,6 +1,6 @@
 import ./state/playhouse
+import ./views/book { Book }
 import ./views/ledge { Ledge }
-import ./views/rehearse { Rehearse }
 import ./views/stage { Stage }
 import ./views/trays { Trays }
 
@@ -10,8 +10,7 @@ view Page() {
     <main>
       <Stage scene={playhouse.play.scene}/>
       <section class="book" aria-labelledby="play-title">
-        <h2 id="play-title">{playhouse.play.title}</h2>
-        <Rehearse/>
+        <Book/>
       </section>
       <section class="keys" aria-label="The puppets and their letters">
         <Ledge/>

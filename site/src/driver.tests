@@ -1,5 +1,5 @@
 // Steps and readings that the page's tests share.
-import test_tabs { BrowserTab, css }
+import test_tabs { BrowserTab, css, wait }
 
 pub fn give(tab: BrowserTab, letter: Str, key: Int) {
   tab.click("Letter {letter}")
@@ -23,3 +23,24 @@ pub fn rivals(tab: BrowserTab) -> List<Text> { tab.texts(css(".rivals li")) }
 
 // The word in the speech bubble, and under it, the word that it should have been.
 pub fn bubble(tab: BrowserTab) -> List<Text> { tab.texts(css(".bubble text")) }
+
+// Taps the keys for a run of digits such as "131 1242", in which the spaces are only for the
+// reader.
+pub fn tap_out(tab: BrowserTab, digits: Str) {
+  for digit in digits.replace(" ", "").chars { tab.click(css(".tray:nth-child({digit}) .key")) }
+}
+
+pub fn mend_first_play(tab: BrowserTab) {
+  give(tab, "F", 2)
+  give(tab, "H", 4)
+}
+
+pub const mended_taps = "141 1242 111 4 2242 1233 11 21 3425 141 1242 244 4411"
+
+pub fn watch_performance(tab: BrowserTab) {
+  tab.click("Curtain up")
+  tab.click("Tap it for me")
+  wait(1m)
+}
+
+pub fn review(tab: BrowserTab) -> List<Text> { tab.texts(css(".review h3, .review p")) }

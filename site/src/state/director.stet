@@ -1,12 +1,91 @@
-// What is happening on the stage.
-import ../rules/alphabet { Word }
+// What is happening on the stage, and so what a tap on a puppet means.
+import ../rules/alphabet { Letter, Word }
+import ../rules/division { Puppet }
 import ../rules/troupe
 import ./playhouse
 import ./rehearsal
+import ./show
 
-pub data Speech { spoken: Word?, wanted: Word? }
+const between_taps = 170ms
+const between_words = 700ms
 
-pub live speech: Speech? = Speech {
-  spoken: troupe.say_word(playhouse.division, rehearsal.studied_word),
-  wanted: rehearsal.studied_word,
+pub table Mode | label: Str {
+  rehearse     | "Rehearse"
+  perform      | "Perform"
+}
+
+pub data Speech { taps: List<Puppet>, spoken: Word?, wanted: Word? }
+
+pub var mode = Mode.rehearse
+pub var is_troupe_playing = false
+
+// How often each puppet has been tapped. A new count makes it nod again.
+pub var nods = Map<Puppet, Int>()
+
+pub live speech = latest_speech()
+pub live is_curtain_call = @mode == :perform and show.current.is_over()
+
+fn latest_speech() -> Speech? {
+  match @mode {
+    :rehearse => {
+      taps = playhouse.division.fingering(rehearsal.studied_word)
+      Speech { taps, spoken: troupe.say(playhouse.division, taps), wanted: rehearsal.studied_word }
+    }
+    :perform => {
+      utterance = try show.current.spoken.last()
+      cue = show.current.script.cues[show.current.spoken.size - 1]
+      Speech { taps: utterance.taps, spoken: utterance.word, wanted: cue.word }
+    }
+  }
+}
+
+pub fn switch_to(next: Mode) {
+  if next == @mode { return }
+  @mode = next
+  rehearsal.put_back()
+  from_the_top()
+}
+
+pub fn from_the_top() {
+  @is_troupe_playing = false
+  show.begin()
+}
+
+pub fn tap(puppet: Puppet) {
+  // The player can't know which letter the troupe has reached, so this tap only stops it.
+  if @is_troupe_playing { @is_troupe_playing = false } else { act_out(puppet) }
+}
+
+fn act_out(puppet: Puppet) {
+  @nods.get_or_insert(puppet, 0) += 1
+  match @mode {
+    :rehearse => rehearsal.give_to(puppet)
+    :perform => _ = show.tap(puppet)
+  }
+}
+
+// Letters move only in a rehearsal. At other times a tile is just part of its puppet's key.
+pub fn press_tile(letter: Letter) {
+  if @mode == :rehearse { rehearsal.toggle(letter) } else { tap(playhouse.division.owner(letter)) }
+}
+
+pub fn take_back() {
+  @is_troupe_playing = false
+  match @mode {
+    :rehearse => rehearsal.undo_change()
+    :perform => show.take_back()
+  }
+}
+
+pub fn toggle_troupe() { @is_troupe_playing = not @is_troupe_playing }
+
+task let_the_troupe_play {
+  run while @is_troupe_playing
+
+  while show.current.next_tap() is some(puppet) {
+    act_out(puppet)
+    await sleep(if show.current.run.is_empty() { between_words } else { between_taps })
+  }
+
+  @is_troupe_playing = false
 }

@@ -11,6 +11,14 @@
   text-wrap: balance;
 }
 
+strong { font-size: 1.6rem }
+
+.cue-letter { min-width: 2.7rem; margin-top: 0.4rem; padding: 0 0.2rem; border-radius: 7px; background: var(--felt); color: var(--ink); font-size: 1.7rem; font-weight: 700; line-height: 2.2rem }
+.cue-letter small { color: inherit; font: 700 0.85rem var(--font-sans) }
+.next { outline: 3px solid white }
+.tapped { opacity: 0.4 }
+.slipped { background: var(--velvet); color: white; opacity: 1; text-decoration: line-through }
+
 @media (max-width: 58rem) {
   .ledge { min-height: 3.6rem; font-size: 1rem }
 }

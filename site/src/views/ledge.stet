@@ -1,11 +1,43 @@
 // The board along the front of the stage, which says what to do next.
 import ../rules/alphabet { Word }
 import ../rules/prompter { Effect }
+import ../state/director
 import ../state/playhouse
 import ../state/rehearsal
+import ../state/show
+import ./review { StarRow, headline }
 
 pub view Ledge() {
-  <div class="ledge" role="status">{rehearsal_message()}</div>
+  <div class="ledge" role="status">
+    match director.mode {
+      :rehearse => "{rehearsal_message()}"
+      :perform => if show.current.cue() is some(cue) {
+        <CueCard word={cue.word}/>
+      } else {
+        <Applause/>
+      }
+    }
+  </div>
+}
+
+// The word to tap next, with the key for each of its letters.
+view CueCard(word: Word) {
+  run = show.current.run
+
+  for at, puppet in show.current.division.fingering(word) key at {
+    <span
+      class="cue-letter of-{puppet.name}"
+      class.next={at == run.size}
+      class.tapped={at < run.size}
+      class.slipped={at < run.size and run[at] != puppet}
+    >
+      "{Char(word[at])}"<small>"{puppet.number}"</small>
+    </span>
+  }
+}
+
+view Applause() {
+  <strong>{headline(show.tally.stars())} " " <StarRow earned={show.tally.stars()}/></strong>
 }
 
 fn rehearsal_message() -> Text {

@@ -1,6 +1,7 @@
 .glove { fill: #fdf8ee }
 .seam { fill: none; stroke: #d9cbb6; stroke-width: 4; stroke-linecap: round }
 
+.puppet { cursor: pointer; -webkit-tap-highlight-color: transparent }
 .felt { fill: var(--felt) }
 .cream { fill: #fffaf0 }
 .ink { fill: var(--ink) }
@@ -16,12 +17,17 @@
 
 @media (prefers-reduced-motion: no-preference) {
   .puppet .eyes { animation: blink 6s var(--blink-delay, 0s) infinite }
+  .nodding { animation: nod 0.28s ease-out }
+  .nodding .mouth { animation: speak 0.28s ease-out }
+  .bowing { animation: nod 0.9s 0.4s ease-in-out 3 }
   .of-fox { --blink-delay: -2.3s }
   .of-king { --blink-delay: -4.1s }
   .of-owl { --blink-delay: -1.2s }
   .of-frog { --blink-delay: -3.4s }
 }
 
+@keyframes nod { 30% { translate: 0 12px; scale: 1.07 0.86 } }
+@keyframes speak { 30% { scale: 1 2.2 } }
 @keyframes blink {
   0%, 96%, 100% { scale: 1 1 }
   98% { scale: 1 0.1 }

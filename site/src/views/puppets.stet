@@ -1,5 +1,6 @@
 // The puppeteer's hand, and the five puppets on it.
 import ../rules/division { Puppet }
+import ../state/director
 
 // Where the hem of a puppet sits on the stage, and how far its finger leans, in degrees.
 data Pose { x: Int, y: Int, lean: Int }
@@ -22,7 +23,14 @@ pub view Hand() {
   <path class="seam" d="M358 398l8 36M400 392v42M442 398l-8 36"/>
   for puppet in Puppet.all {
     <OnFinger puppet={puppet}>
-      <g class="puppet of-{puppet.name}"><Figure puppet={puppet}/></g>
+      nods = director.nods.get(puppet) else 0
+      <g
+        class="puppet of-{puppet.name}"
+        class.bowing={director.is_curtain_call}
+        on.click={director.tap(puppet)}
+      >
+        <g key={nods} class.nodding={nods > 0}><Figure puppet={puppet}/></g>
+      </g>
     </OnFinger>
   }
 }

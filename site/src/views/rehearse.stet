@@ -3,6 +3,7 @@ import icons { Icon }
 import ../rules/alphabet { Letter, Word }
 import ../rules/prompter
 import ../rules/troupe
+import ../state/director
 import ../state/playhouse
 import ../state/rehearsal
 import ./rivals { Rivals }
@@ -39,6 +40,9 @@ pub view Rehearse() {
     </button>
     <button class="ghost" disabled={playhouse.is_word_perfect} on.click={rehearsal.ask_for_hint()}>
       <Icon name={icons.lightbulb}/>"Hint"
+    </button>
+    <button class.primary={playhouse.is_word_perfect} on.click={director.switch_to(:perform)}>
+      "Curtain up"
     </button>
   </div>
   <Study word={rehearsal.studied_word}/>

@@ -6,6 +6,7 @@
   border: 5px solid var(--gold);
   border-bottom: 0;
   border-radius: 18px 18px 0 0;
+  touch-action: manipulation;
   user-select: none;
 }
 
@@ -26,11 +27,16 @@ text { text-anchor: middle; font-family: var(--font-heading) }
 .prop circle { fill: var(--paper); stroke: var(--gold); stroke-width: 5 }
 .prop text { font-size: 58px }
 
+.tribute { font-size: 40px; transform-box: fill-box; transform-origin: center; rotate: 50deg }
+.tribute:nth-of-type(odd) { rotate: -35deg }
+
 @media (prefers-reduced-motion: no-preference) {
   .bubble { animation: pop 0.18s ease-out }
+  .tribute { animation: throw 0.8s ease-in backwards }
   .prop { animation: lower 0.35s cubic-bezier(0.3, 1.4, 0.6, 1), swing 2.4s ease-in-out }
 }
 
 @keyframes pop { from { scale: 0.6 } }
 @keyframes lower { from { translate: 0 -200px } }
+@keyframes throw { from { translate: -60px -480px; rotate: -400deg } }
 @keyframes swing { 20% { rotate: 6deg } 50% { rotate: -4deg } 78% { rotate: 2deg } }

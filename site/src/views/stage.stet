@@ -2,6 +2,7 @@
 import ../rules/alphabet { Word }
 import ../rules/play { Scene }
 import ../state/director { Speech }
+import ../state/show
 import ./props { prop_for }
 import ./puppets { Hand }
 import ./scenery { Backdrop }
@@ -18,6 +19,7 @@ pub view Stage(scene: Scene) {
     <Curtain/>
     <g transform="translate(800 0) scale(-1 1)"><Curtain/></g>
     <path class="valance" d="M-5-5V20H0{"q50 36 100 0".repeat(8)}h5V-5Z"/>
+    if director.is_curtain_call { <Tributes/> }
   </svg>
 }
 
@@ -47,6 +49,22 @@ view Prop(word: Word) {
     <circle cx="618" cy="150" r="50"/>
     <text x="618" y="170">{picture}</text>
   </g>
+}
+
+// The audience throws four roses for each star, or else tomatoes.
+view Tributes() {
+  stars = show.tally.stars()
+
+  for throw in 0..max(4 * stars, 3) {
+    <text
+      class="tribute"
+      x={110 + throw * 229 % 590}
+      y={428 - throw * 7 % 20}
+      style.animation-delay="{throw * 130}ms"
+    >
+      if stars > 0 { "🌹" } else { "🍅" }
+    </text>
+  }
 }
 
 view Curtain() {

@@ -2,6 +2,7 @@
 import ../rules/alphabet { Letter }
 import ../rules/division { Move, Puppet }
 import ../rules/prompter
+import ../state/director
 import ../state/playhouse
 import ../state/rehearsal
 import ./puppets { Portrait }
@@ -17,7 +18,7 @@ pub view Trays() {
               class="plain tile"
               aria-label="Letter {Char(letter)}"
               aria-pressed={rehearsal.held == some(letter)}
-              on.click={rehearsal.toggle(letter)}
+              on.click={director.press_tile(letter)}
             >
               "{Char(letter)}"
             </button>
@@ -33,7 +34,7 @@ view Key(puppet: Puppet) {
     class="plain key"
     aria-label="{puppet.title}, key {puppet.number}"
     aria-describedby="forecast-{puppet.name}"
-    on.click={rehearsal.give_to(puppet)}
+    on.click={director.tap(puppet)}
   >
     <Portrait puppet={puppet}/>
     <span class="name">{puppet.title}</span>
