@@ -1,3 +1,4 @@
+import ./state/keyboard
 import ./state/playhouse
 import ./views/book { Book }
 import ./views/ledge { Ledge }
@@ -5,7 +6,7 @@ import ./views/stage { Stage }
 import ./views/trays { Trays }
 
 view Page() {
-  <div class="playhouse light">
+  <div class="playhouse light" on.keydown={keyboard.press(event)}>
     <header><h1>"Five Puppets " <span>"Share the Alphabet"</span></h1></header>
     <main>
       <Stage scene={playhouse.play.scene}/>

@@ -1,0 +1,38 @@
+// What the keys of a real keyboard do.
+import widgets/shortcuts { Command, Listener }
+import ../rules/alphabet { parse_letter }
+import ../rules/division { Puppet }
+import ./director
+import ./rehearsal
+
+pub type Shortcut = tap(Puppet) | undo | put_back
+
+pub const commands: List<Command<Shortcut>> = Puppet.all.map(tap_command) + [
+  Command { id: :undo, label: "Undo", keys: "backspace" },
+  Command { id: :put_back, label: "Put a letter back", keys: "escape" },
+]
+
+fn tap_command(puppet: Puppet) -> Command<Shortcut> {
+  Command { id: :tap(puppet), label: "Tap {puppet.title}", keys: "{puppet.number}" }
+}
+
+var listener = Listener()
+
+pub fn press(event: KeyEvent) {
+  // A finger that rests on a key has tapped it once.
+  if event.repeat { return }
+
+  match @listener.press(event, commands) {
+    some(:tap(puppet)) => director.tap(puppet)
+    some(:undo) => director.take_back()
+    some(:put_back) => rehearsal.put_back()
+    none => press_letter(event)
+  }
+}
+
+fn press_letter(event: KeyEvent) {
+  if director.mode != :rehearse or event.ctrl or event.meta or event.alt { return }
+  letter = parse_letter(event.key) else return
+  event.prevent_default()
+  rehearsal.toggle(letter)
+}
