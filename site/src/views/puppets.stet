@@ -26,6 +26,7 @@ pub view Hand() {
       nods = director.nods.get(puppet) else 0
       <g
         class="puppet of-{puppet.name}"
+        data-puppet={puppet.name}
         class.bowing={director.is_curtain_call}
         on.click={director.tap(puppet)}
       >

@@ -49,6 +49,10 @@
   padding: 0.7rem 0 0.5rem;
 }
 
+.movable .tile { cursor: grab; touch-action: none }
+.target { outline: 3px solid white }
+.carried { --tile-size: 3rem; position: fixed; z-index: 1; translate: -50% -70%; rotate: 6deg; box-shadow: 0 6px 14px #0008; pointer-events: none }
+
 @container (max-width: 7.2rem) {
   .name { display: none }
   .tiles { --tile-size: 2rem; gap: 4px 2px }

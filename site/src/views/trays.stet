@@ -2,6 +2,7 @@
 import ../rules/alphabet { Letter }
 import ../rules/division { Move, Puppet }
 import ../rules/prompter
+import ../state/carrying
 import ../state/director
 import ../state/playhouse
 import ../state/rehearsal
@@ -9,23 +10,42 @@ import ./puppets { Portrait }
 
 pub view Trays() {
   <div class="trays">
-    for puppet in Puppet.all {
-      <div class="tray of-{puppet.name}" role="group" aria-label="{puppet.title}’s letters">
-        <Key puppet={puppet}/>
-        <div class="tiles">
-          for letter in playhouse.division.letters_of(puppet) {
-            <button
-              class="plain tile"
-              aria-label="Letter {Char(letter)}"
-              aria-pressed={rehearsal.held == some(letter)}
-              on.click={director.press_tile(letter)}
-            >
-              "{Char(letter)}"
-            </button>
-          }
-        </div>
-      </div>
-    }
+    for puppet in Puppet.all { <Tray puppet={puppet}/> }
+  </div>
+  if carrying.drag.is_lifted and rehearsal.held is some(letter) {
+    <span
+      class="tile carried of-{(carrying.target else playhouse.division.owner(letter)).name}"
+      aria-hidden="true"
+      style.left="{carrying.drag.pointer.x}px"
+      style.top="{carrying.drag.pointer.y}px"
+    >
+      "{Char(letter)}"
+    </span>
+  }
+}
+
+view Tray(puppet: Puppet) {
+  <div
+    class="tray of-{puppet.name}"
+    data-puppet={puppet.name}
+    class.target={carrying.target == some(puppet)}
+    role="group"
+    aria-label="{puppet.title}’s letters"
+  >
+    <Key puppet={puppet}/>
+    <div class="tiles" class.movable={director.mode == :rehearse}>
+      for letter in playhouse.division.letters_of(puppet) {
+        <button
+          class="plain tile"
+          aria-label="Letter {Char(letter)}"
+          aria-pressed={rehearsal.held == some(letter)}
+          on.pointerdown={carrying.begin(letter, event)}
+          on.click={director.press_tile(letter)}
+        >
+          "{Char(letter)}"
+        </button>
+      }
+    </div>
   </div>
 }
 
