@@ -1,10 +1,18 @@
 // The plays, from the easiest to the hardest.
 import ./division { Division }
 import ./play { Play, Scene }
+import ./playwright
 import ./script { Script }
 
 // This is worked out by the compiler, so a play that can't be performed stops the build.
 pub const written_plays: List<Play> = manuscripts.map(stage)
+
+pub type PlayNumber = Int where it >= 1
+
+// After the written plays come made-up ones, without end.
+pub fn play_numbered(number: PlayNumber) -> Play {
+  written_plays.get(number - 1) else playwright.invent(number)
+}
 
 data Manuscript { title: Text, scene: Scene, opening: Text, known: Text, text: Text }
 

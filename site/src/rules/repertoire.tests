@@ -11,3 +11,9 @@ test "every play opens with something to mend, and par never falls" {
 test "the first play opens with the king turned into a frog" {
   expect troupe.say_word(written_plays[0].opening, "KING") == some("FROG")
 }
+
+test "the made-up plays begin after the last written one" {
+  expect play_numbered(1).title == "The King and the Frog"
+  expect play_numbered(7).title == "The Goat Who Ate the Play"
+  expect play_numbered(8) == playwright.invent(8)
+}

@@ -1,0 +1,105 @@
+// Makes up plays. It deals the alphabet first, and then writes with the words that this deal can
+// say, so every play has an answer.
+import random { Rng }
+import ./alphabet { letter_count }
+import ./division { Division, Move, Puppet }
+import ./play { Play, Scene }
+import ./script { Script }
+
+const letters_to_misplace = 4
+const tries_per_letter = 12
+
+// None of these begins with a vowel, so each can follow "a".
+const characters = """
+  king queen frog wolf bear fox goat duck hen pig cow cat dog witch giant ghost cook maid duke crab
+  toad swan mule troll lion crow mouse rat bee whale monk mole
+  """
+const moods = "sad shy bold wise vain lazy rude glum smug proud brave tiny rich sly calm jolly"
+
+const things =
+  "hat cake ring key pie drum bell boot lamp map wig sock crown spoon kite harp pear broom"
+
+const places = "pond cave barn hill well mill lake road gate wood tower shop farm beach moat"
+
+// A play takes one line from each of these. A word in capitals is a part to be cast.
+const plot: List<List<Text>> = [
+  ["A MOOD HERO had a THING.", "The MOOD HERO won a THING.", "A MOOD HERO found a THING."],
+  ["One night a FOE took it", "But a FOE stole it", "Then a big bad FOE got it"],
+  ["and ran off to the PLACE.", "and hid it by the PLACE.", "and sat on it at the PLACE."],
+  ["“Give it back!” said the HERO.", "“Stop, thief!” cried the HERO.", "The HERO wept for a week."],
+  [
+    "The FOE felt very small.",
+    "Now they share the THING.",
+    "So the FOE ate the THING.",
+    "They were wed in May.",
+  ],
+]
+
+// The same seed always gives the same play.
+pub fn invent(seed: Int) -> Play {
+  var rng = random.new(seed)
+  loop {
+    if draft(edit rng) is some(play) { return play }
+  }
+}
+
+// Returns none if the deal can't fill a part or say a line, or if it leaves nothing to mend.
+fn draft(edit rng: Rng) -> Play? {
+  known = shuffle_alphabet(edit rng)
+  hero = try choose(edit rng, words_of(characters), known)
+  foe = try choose(edit rng, words_of(characters).filter(word => word != hero), known)
+  mood = try choose(edit rng, words_of(moods), known)
+  thing = try choose(edit rng, words_of(things), known)
+  place = try choose(edit rng, words_of(places), known)
+
+  var lines = List<Text>()
+  for wordings in plot {
+    cast = wordings.map(
+      line => line
+        .replace("HERO", hero)
+        .replace("FOE", foe)
+        .replace("MOOD", mood)
+        .replace("THING", thing)
+        .replace("PLACE", place)
+    )
+    lines.push(try choose(edit rng, cast, known))
+  }
+
+  script = try Script.parse(lines.join("\n"), known)
+  opening = misdeal(edit rng, script)
+  if script.score(opening) == script.cues.size { return none }
+
+  title = "The {capitalize(mood)} {capitalize(hero)}’s {capitalize(thing)}"
+  Play { title, scene: try rng.choice(Scene.all), script, opening }
+}
+
+fn shuffle_alphabet(edit rng: Rng) -> Division {
+  var owners = [Puppet.mouse; letter_count]
+  for at in 0..letter_count { owners[at] = Puppet.all[at % Puppet.all.size] }
+  rng.shuffle(edit owners)
+  Division { owners }
+}
+
+// Picks one of the words or lines that this division can say.
+fn choose(edit rng: Rng, options: [Text], division: Division) -> Text? {
+  rng.choice(options.filter(option => Script.parse(option, division) is not none))
+}
+
+// Moves a few letters away from the answer, each time taking the worst of several tries.
+fn misdeal(edit rng: Rng, script: Script) -> Division {
+  var division = script.known
+  for _ in 0..letters_to_misplace {
+    tries = List.filled_by(tries_per_letter, _ => division.after(any_move(edit rng)))
+    division = tries.min_by(tried => script.score(tried)) else panic("there were no tries")
+  }
+
+  division
+}
+
+fn any_move(edit rng: Rng) -> Move {
+  Move { letter: u8('A' + rng.below(letter_count)), to: Puppet.all[rng.below(Puppet.all.size)] }
+}
+
+fn words_of(text: Str) -> List<Text> { text.words().list().map(word => "{word}") }
+
+fn capitalize(word: Str) -> Text { word[..1].upper_ascii() + word[1..] }

@@ -1,0 +1,20 @@
+import ./troupe { vocabulary }
+
+test "the troupe knows every word that a part can be given" {
+  for word in words_of("{characters} {moods} {things} {places}") {
+    expect vocabulary.any(known => known == word.upper_ascii()) and not "aeiou".has(word[0])
+  }
+}
+
+test "a made-up play has five lines, something to mend and a par of at most four" {
+  set_time_limit(120s)
+  plays = List.filled_by(40, seed => invent(seed))
+  for play in plays {
+    expect play.script.line_count() == 5 and 1 <= play.par() <= 4
+    expect play.script.score(play.opening) < play.script.cues.size
+  }
+
+  expect Set.of(plays.map(play => play.title)).size > 35
+}
+
+test "a seed always gives the same play" { expect invent(8) == invent(8) }
