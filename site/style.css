@@ -45,3 +45,6 @@ h2, h3 { font-family: var(--font-heading) }
 .buttons { display: flex; flex-wrap: wrap; justify-content: center; gap: 0.4rem; margin-top: 0.9rem }
 .buttons > button:not(.ghost, .primary) { background: var(--paper-edge) }
 .aside { margin: 1.2rem 1rem 0; color: var(--faded-ink); font: italic 1.1rem/1.35 var(--font-heading); text-align: center }
+
+dialog { background: var(--paper); color: var(--ink); border: 4px solid var(--gold) }
+dialog h2 { margin-bottom: 0.6rem; font-size: 1.8rem; text-align: center }

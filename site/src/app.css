@@ -1,6 +1,8 @@
 .playhouse { max-width: 88rem; margin: 0 auto; padding: 0 1.5rem 1rem; background: none; color: var(--ink) }
 
 header { display: flex; align-items: center; gap: 0.25rem; min-height: 4rem }
+header button { background: #ffffff14; color: var(--paper) }
+header button:hover { background: #ffffff30 }
 h1 { margin: 0 auto 0 0; color: var(--gold); font-size: 1.9rem; line-height: 1.05 }
 h1 span { color: var(--paper); font-style: italic; font-weight: 400 }
 

@@ -2,8 +2,8 @@
 import test_tabs { BrowserTab, css, wait }
 
 pub fn give(tab: BrowserTab, letter: Str, key: Int) {
-  tab.click("Letter {letter}")
-  tab.click(css(".tray:nth-child({key}) .key"))
+  tab.press(letter.lower_ascii())
+  tab.press("{key}")
 }
 
 // The letters on show, as in "ABCDE FGHIJ KLMNO PQRST UVWXYZ".
@@ -44,3 +44,8 @@ pub fn watch_performance(tab: BrowserTab) {
 }
 
 pub fn review(tab: BrowserTab) -> List<Text> { tab.texts(css(".review h3, .review p")) }
+
+pub fn choose_play(tab: BrowserTab, number: Int) {
+  tab.click("Playbill")
+  tab.click(css("li:nth-child({number}) .listing"))
+}

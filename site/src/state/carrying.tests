@@ -1,5 +1,5 @@
 import test_tabs { css, open_blank_tab, open_tab }
-import ../driver { first_opening, give, trays }
+import ../driver { first_opening, trays }
 
 with test_tabs
 
@@ -10,7 +10,8 @@ test "a letter can be dragged to a tray or to a puppet, and clicking still works
   tab.drag("Letter Z", css(".puppet.of-king"))
   expect trays(tab) == "EFMT GIRV HJPSYZ ANOUWX BCDKLQ"
   expect tab.count(css(".carried, .target, .forecast")) == 0
-  give(tab, "A", 1)
+  tab.click("Letter A")
+  tab.click("Mouse, key 1")
   expect trays(tab) == "AEFMT GIRV HJPSYZ NOUWX BCDKLQ"
 }
 

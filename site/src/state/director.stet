@@ -1,6 +1,7 @@
 // What is happening on the stage, and so what a tap on a puppet means.
 import ../rules/alphabet { Letter, Word }
 import ../rules/division { Puppet }
+import ../rules/repertoire { PlayNumber }
 import ../rules/troupe
 import ./playhouse
 import ./rehearsal
@@ -37,6 +38,13 @@ fn latest_speech() -> Speech? {
       Speech { taps: utterance.taps, spoken: utterance.word, wanted: cue.word }
     }
   }
+}
+
+pub fn put_on(number: PlayNumber) {
+  if number == playhouse.number { return }
+  switch_to(:rehearse)
+  rehearsal.forget()
+  playhouse.open(number)
 }
 
 pub fn switch_to(next: Mode) {

@@ -76,6 +76,13 @@ pub fn start_over() {
   change_to(playhouse.play.opening)
 }
 
+// Nothing from one play's rehearsal applies to the next.
+pub fn forget() {
+  put_back()
+  @chosen = none
+  @history.clear()
+}
+
 // The prompter only picks the letter up, and leaves the move to the player.
 pub fn ask_for_hint() {
   move = prompter.hint(playhouse.play.script, playhouse.division) else return

@@ -17,7 +17,11 @@ pub fn begin() {
   @current = Performance(playhouse.play.script, playhouse.division)
 }
 
-pub fn tap(puppet: Puppet) -> Utterance? { @current.tap(puppet) }
+pub fn tap(puppet: Puppet) -> Utterance? {
+  utterance = try @current.tap(puppet)
+  if @current.is_over() { playhouse.save(earned: @tally.stars()) }
+  utterance
+}
 
 pub fn take_back() {
   if not @current.is_over() { @current.take_back() }

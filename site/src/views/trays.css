@@ -50,7 +50,7 @@
 }
 
 .movable .tile { cursor: grab; touch-action: none }
-.target { outline: 3px solid white }
+.target, .hinted { outline: 3px solid white }
 .carried { --tile-size: 3rem; position: fixed; z-index: 1; translate: -50% -70%; rotate: 6deg; box-shadow: 0 6px 14px #0008; pointer-events: none }
 
 @container (max-width: 7.2rem) {

@@ -52,6 +52,7 @@ view Tray(puppet: Puppet) {
 view Key(puppet: Puppet) {
   <button
     class="plain key"
+    class.hinted={rehearsal.news is :hinted(move) and move.to == puppet}
     aria-label="{puppet.title}, key {puppet.number}"
     aria-describedby="forecast-{puppet.name}"
     on.click={director.tap(puppet)}

@@ -1,0 +1,96 @@
+import test_tabs { BrowserTab, css, open_blank_tab, open_tab, wait }
+import ../driver {
+  choose_play, first_opening, give, mend_first_play, review, tally, trays, watch_performance,
+}
+
+with test_tabs
+
+fn listings(tab: BrowserTab) -> List<Text> {
+  tab.click("Playbill")
+  texts = tab.texts(css(".listing"))
+  tab.click("Close")
+  texts
+}
+
+fn title(tab: BrowserTab) -> Text { tab.texts(css("#play-title")).join("") }
+
+test "each play keeps its own letters, even after a reload" {
+  tab = open_tab("/")
+  mend_first_play(tab)
+  choose_play(tab, 2)
+  expect trays(tab) == "BGJLOP CQVWY AIKSX DEMNR FHTUZ" and tab.is_disabled("Undo")
+  give(tab, "Q", 1)
+  tab.reload()
+  expect title(tab) == "The Owl in Love" and trays(tab) == "BGJLOPQ CVWY AIKSX DEMNR FHTUZ"
+  choose_play(tab, 1)
+  expect tally(tab) == ["13 of 13 words right", "2 letters moved, par 2"]
+}
+
+test "a worse performance takes no stars away" {
+  tab = open_tab("/")
+  mend_first_play(tab)
+  expect listings(tab)[0] == "1. The King and the Frog ☆☆☆"
+  watch_performance(tab)
+  tab.click("Back to rehearsal")
+  tab.click("Start over")
+  watch_performance(tab)
+  tab.click("Next play")
+  expect title(tab) == "The Owl in Love"
+  expect listings(tab)[..2] == ["1. The King and the Frog ★★★", "2. The Owl in Love ☆☆☆"]
+}
+
+test "a change of play forgets the chosen word and the held letter, and stops the show" {
+  tab = open_tab("/")
+  choose_play(tab, 7)
+  tab.click("END")
+  tab.press("k")
+  choose_play(tab, 1)
+  expect tab.count(css(".forecast")) == 0 and tab.is_visible("instead of KING")
+  tab.click("Curtain up")
+  tab.click("Tap it for me")
+  choose_play(tab, 2)
+  tab.click("Curtain up")
+  wait(10s)
+  expect tally(tab)[0] == "0 of 18 words spoken"
+}
+
+test "a made-up play is the same after a reload, and hints lead to three stars" {
+  tab = open_tab("/")
+  for _ in 0..2 {
+    tab.click("Playbill")
+    tab.click("Make up a new play")
+  }
+
+  tab.reload()
+  expect title(tab) == "The Lazy Mouse’s Harp"
+  while tab.is_enabled("Hint") {
+    tab.click("Hint")
+    tab.click(css(".key.hinted"))
+  }
+
+  watch_performance(tab)
+  expect review(tab)[0] == "A triumph! ★★★"
+  expect listings(tab)[7..] == ["8. The Calm Witch’s Crown ☆☆☆", "9. The Lazy Mouse’s Harp ★★★"]
+}
+
+test "two tabs keep their own plays, and share their stars" {
+  (first, second) = (open_tab("/"), open_tab("/"))
+  mend_first_play(first)
+  first.click("Curtain up")
+  first.click("Tap it for me")
+  choose_play(second, 3)
+  wait(1m)
+  give(second, "A", 1)
+  expect title(first) == "The King and the Frog"
+  expect listings(second)[0] == "1. The King and the Frog ★★★"
+}
+
+test "the game can be played when its save is damaged, and there's no room for another" {
+  tab = open_blank_tab()
+  tab.store(:local, "progress", each("nonsense", `{"current":0}`))
+  tab.set_storage_full(true)
+  tab.visit("/")
+  expect trays(tab) == first_opening
+  mend_first_play(tab)
+  expect tally(tab)[0] == "13 of 13 words right"
+}
