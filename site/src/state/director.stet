@@ -3,6 +3,7 @@ import ../rules/alphabet { Letter, Word }
 import ../rules/division { Puppet }
 import ../rules/repertoire { PlayNumber }
 import ../rules/troupe
+import ./ad_lib
 import ./playhouse
 import ./rehearsal
 import ./show
@@ -13,6 +14,7 @@ const between_words = 700ms
 pub table Mode | label: Str {
   rehearse     | "Rehearse"
   perform      | "Perform"
+  ad_lib       | "Ad lib"
 }
 
 pub data Speech { taps: List<Puppet>, spoken: Word?, wanted: Word? }
@@ -37,6 +39,8 @@ fn latest_speech() -> Speech? {
       cue = show.current.script.cues[show.current.spoken.size - 1]
       Speech { taps: utterance.taps, spoken: utterance.word, wanted: cue.word }
     }
+    :ad_lib =>
+      ad_lib.latest.map(said => Speech { taps: said.taps, spoken: said.word, wanted: none })
   }
 }
 
@@ -51,6 +55,7 @@ pub fn switch_to(next: Mode) {
   if next == @mode { return }
   @mode = next
   rehearsal.put_back()
+  ad_lib.clear()
   from_the_top()
 }
 
@@ -69,8 +74,11 @@ fn act_out(puppet: Puppet) {
   match @mode {
     :rehearse => rehearsal.give_to(puppet)
     :perform => _ = show.tap(puppet)
+    :ad_lib => _ = ad_lib.tap(puppet)
   }
 }
+
+pub fn end_word() { _ = ad_lib.end_word() }
 
 // Letters move only in a rehearsal. At other times a tile is just part of its puppet's key.
 pub fn press_tile(letter: Letter) {
@@ -82,6 +90,7 @@ pub fn take_back() {
   match @mode {
     :rehearse => rehearsal.undo_change()
     :perform => show.take_back()
+    :ad_lib => ad_lib.take_back()
   }
 }
 

@@ -5,12 +5,16 @@ import ../rules/division { Puppet }
 import ./director
 import ./rehearsal
 
-pub type Shortcut = tap(Puppet) | undo | put_back
+pub type Shortcut = tap(Puppet) | undo | put_back | end_word
 
-pub const commands: List<Command<Shortcut>> = Puppet.all.map(tap_command) + [
+const commands: List<Command<Shortcut>> = Puppet.all.map(tap_command) + [
   Command { id: :undo, label: "Undo", keys: "backspace" },
   Command { id: :put_back, label: "Put a letter back", keys: "escape" },
 ]
+
+// At other times, Space is left to press the button that has the focus.
+pub const ad_lib_commands: List<Command<Shortcut>> =
+  commands + [Command { id: :end_word, label: "End a word in an ad lib", keys: "space" }]
 
 fn tap_command(puppet: Puppet) -> Command<Shortcut> {
   Command { id: :tap(puppet), label: "Tap {puppet.title}", keys: "{puppet.number}" }
@@ -22,10 +26,11 @@ pub fn press(event: KeyEvent) {
   // A finger that rests on a key has tapped it once.
   if event.repeat { return }
 
-  match @listener.press(event, commands) {
+  match @listener.press(event, if director.mode == :ad_lib { ad_lib_commands } else { commands }) {
     some(:tap(puppet)) => director.tap(puppet)
     some(:undo) => director.take_back()
     some(:put_back) => rehearsal.put_back()
+    some(:end_word) => director.end_word()
     none => press_letter(event)
   }
 }

@@ -2,6 +2,7 @@
 import widgets/tabs
 import ../state/director { Mode }
 import ../state/playhouse
+import ./improvise { Improvise }
 import ./perform { Perform }
 import ./rehearse { Rehearse }
 
@@ -21,6 +22,7 @@ pub view Book() {
     match director.mode {
       :rehearse => <Rehearse/>
       :perform => <Perform/>
+      :ad_lib => <Improvise/>
     }
   </tabs.Panel>
 }

@@ -11,6 +11,7 @@
   text-wrap: balance;
 }
 
+.say { margin-left: 0.5rem; background: var(--gold); color: var(--ink) }
 strong { font-size: 1.6rem }
 
 .cue-letter { min-width: 2.7rem; margin-top: 0.4rem; padding: 0 0.2rem; border-radius: 7px; background: var(--felt); color: var(--ink); font-size: 1.7rem; font-weight: 700; line-height: 2.2rem }

@@ -1,11 +1,13 @@
 // The board along the front of the stage, which says what to do next.
 import ../rules/alphabet { Word }
 import ../rules/prompter { Effect }
+import ../state/ad_lib
 import ../state/director
 import ../state/playhouse
 import ../state/rehearsal
 import ../state/show
 import ./review { StarRow, headline }
+import ./rivals { Taps }
 
 pub view Ledge() {
   <div class="ledge" role="status">
@@ -16,6 +18,7 @@ pub view Ledge() {
       } else {
         <Applause/>
       }
+      :ad_lib => <OpenRun/>
     }
   </div>
 }
@@ -33,6 +36,15 @@ view CueCard(word: Word) {
     >
       "{Char(word[at])}"<small>"{puppet.number}"</small>
     </span>
+  }
+}
+
+view OpenRun() {
+  if ad_lib.run.is_empty() {
+    "Tap any puppets, and see what comes out."
+  } else {
+    <Taps taps={ad_lib.run}/>
+    <button class="say" on.click={director.end_word()}>"Say it"</button>
   }
 }
 

@@ -15,10 +15,7 @@ pub view Rivals(taps: [Puppet], wanted: Word?) {
       <small>"The most common one is spoken."</small>
       <ol tabindex="0" aria-label="Rivals, by rank">
         for at, word in words key word {
-          <li
-            class.spoken={at == 0}
-            class.wanted={wanted is none and at == 0 or wanted == some(word)}
-          >
+          <li class.spoken={at == 0} class.wanted={wanted == some(word)}>
             {word}
             if troupe.rank_of(word) is some(rank) { <small>" #{rank}"</small> }
           </li>

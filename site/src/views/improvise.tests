@@ -1,0 +1,43 @@
+import test_tabs { BrowserTab, css, open_tab }
+import ../driver { bubble, give, rivals, tap_out }
+
+with test_tabs
+
+fn transcript(tab: BrowserTab) -> Text { tab.texts(css(".transcript")).join("") }
+
+test "the troupe guesses at each tap, and speaks when the word is ended" {
+  tab = open_tab("/")
+  tab.click("Ad lib")
+  tap_out(tab, "4")
+  expect bubble(tab) == ["A"] and transcript(tab) == ""
+  tab.click("Say it")
+  tap_out(tab, "1233")
+
+  // The last key has the focus, and Space mustn't press it again.
+  tab.press("space")
+  tab.press("space")
+  expect transcript(tab) == "A FISH" and rivals(tab) == ["FISH #291", "KISS #519", "MISS #713"]
+  tab.click("Undo")
+  expect transcript(tab) == "A"
+  tab.click("Clear")
+  expect transcript(tab) == "" and bubble(tab).is_empty()
+}
+
+test "a run that's longer than any word is mumbled" {
+  tab = open_tab("/")
+  tab.click("Ad lib")
+  tap_out(tab, "12345 12345")
+  expect transcript(tab) == "mmf?"
+}
+
+test "an ad lib starts afresh with the letters as they're now dealt" {
+  tab = open_tab("/")
+  tab.click("Ad lib")
+  tap_out(tab, "1242")
+  expect bubble(tab) == ["FROG"]
+  tab.click("Rehearse")
+  give(tab, "F", 2)
+  tab.click("Ad lib")
+  tap_out(tab, "1242")
+  expect bubble(tab) == ["KING"]
+}
