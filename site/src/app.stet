@@ -1,11 +1,16 @@
 import icons { Icon }
+import widgets/tooltips
+import ./loudspeaker { BrowserLoudspeaker, Loudspeaker }
 import ./state/keyboard
 import ./state/playhouse
+import ./state/sound
 import ./views/book { Book }
 import ./views/ledge { Ledge }
 import ./views/playbill { Playbill }
 import ./views/stage { Stage }
 import ./views/trays { Trays }
+
+with Loudspeaker = BrowserLoudspeaker {}
 
 view Page() {
   <div class="playhouse light" on.keydown={keyboard.press(event)}>
@@ -29,6 +34,16 @@ view Marquee() {
   <header>
     <h1>"Five Puppets " <span>"Share the Alphabet"</span></h1>
     <button on.click={@shows_playbill = true}><Icon name={icons.drama}/>"Playbill"</button>
+    <button
+      class="icon"
+      aria-label="Sound"
+      data-tip="Sound"
+      aria-pressed={sound.is_on}
+      on.click={sound.toggle()}
+    >
+      <Icon name={if sound.is_on { icons.volume_2 } else { icons.volume_x }}/>
+    </button>
   </header>
+  <tooltips.Tooltips/>
   if @shows_playbill { <Playbill on.close={@shows_playbill = false}/> }
 }

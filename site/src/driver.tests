@@ -1,5 +1,13 @@
 // Steps and readings that the page's tests share.
 import test_tabs { BrowserTab, css, wait }
+import ./loudspeaker { Loudspeaker }
+
+pub data Silence {}
+
+pub Silence is Loudspeaker {
+  fn play_note(self, _frequency: F64) {}
+  fn speak(self, _text: Str, _pitch: F64) {}
+}
 
 pub fn give(tab: BrowserTab, letter: Str, key: Int) {
   tab.press(letter.lower_ascii())

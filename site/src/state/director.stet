@@ -7,6 +7,7 @@ import ./ad_lib
 import ./playhouse
 import ./rehearsal
 import ./show
+import ./sound
 
 const between_taps = 170ms
 const between_words = 700ms
@@ -71,14 +72,17 @@ pub fn tap(puppet: Puppet) {
 
 fn act_out(puppet: Puppet) {
   @nods.get_or_insert(puppet, 0) += 1
+  sound.play_note(puppet)
   match @mode {
     :rehearse => rehearsal.give_to(puppet)
-    :perform => _ = show.tap(puppet)
-    :ad_lib => _ = ad_lib.tap(puppet)
+    :perform => if show.tap(puppet) is some(utterance) { sound.speak(utterance) }
+    :ad_lib => if ad_lib.tap(puppet) is some(utterance) { sound.speak(utterance) }
   }
 }
 
-pub fn end_word() { _ = ad_lib.end_word() }
+pub fn end_word() {
+  if ad_lib.end_word() is some(utterance) { sound.speak(utterance) }
+}
 
 // Letters move only in a rehearsal. At other times a tile is just part of its puppet's key.
 pub fn press_tile(letter: Letter) {

@@ -1,7 +1,8 @@
 import test_tabs { css, open_tab }
-import ../driver { bubble, first_opening, trays }
+import ../driver { Silence, bubble, first_opening, trays }
+import ../loudspeaker { Loudspeaker }
 
-with test_tabs
+with test_tabs, Loudspeaker = Silence {}
 
 test "a letter and then a digit moves that letter, and Backspace undoes it" {
   tab = open_tab("/")

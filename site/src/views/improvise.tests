@@ -1,7 +1,8 @@
 import test_tabs { BrowserTab, css, open_tab }
-import ../driver { bubble, give, rivals, tap_out }
+import ../driver { Silence, bubble, give, rivals, tap_out }
+import ../loudspeaker { Loudspeaker }
 
-with test_tabs
+with test_tabs, Loudspeaker = Silence {}
 
 fn transcript(tab: BrowserTab) -> Text { tab.texts(css(".transcript")).join("") }
 

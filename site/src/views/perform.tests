@@ -1,10 +1,11 @@
 import test_tabs { BrowserTab, css, open_tab, wait }
 import ../driver {
-  bubble, first_opening, give, mend_first_play, mended_taps, mix_ups, review, rivals, tally,
-  tap_out, trays, watch_performance,
+  Silence, bubble, first_opening, give, mend_first_play, mended_taps, mix_ups, review, rivals,
+  tally, tap_out, trays, watch_performance,
 }
+import ../loudspeaker { Loudspeaker }
 
-with test_tabs
+with test_tabs, Loudspeaker = Silence {}
 
 fn curtain_up() -> BrowserTab {
   tab = open_tab("/")

@@ -1,9 +1,11 @@
 import test_tabs { BrowserTab, css, open_blank_tab, open_tab, wait }
 import ../driver {
-  choose_play, first_opening, give, mend_first_play, review, tally, trays, watch_performance,
+  Silence, choose_play, first_opening, give, mend_first_play, review, tally, trays,
+  watch_performance,
 }
+import ../loudspeaker { Loudspeaker }
 
-with test_tabs
+with test_tabs, Loudspeaker = Silence {}
 
 fn listings(tab: BrowserTab) -> List<Text> {
   tab.click("Playbill")

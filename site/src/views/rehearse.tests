@@ -1,7 +1,8 @@
 import test_tabs { css, open_tab }
-import ../driver { first_opening, give, ledge, mix_ups, tally, trays }
+import ../driver { Silence, first_opening, give, ledge, mix_ups, tally, trays }
+import ../loudspeaker { Loudspeaker }
 
-with test_tabs
+with test_tabs, Loudspeaker = Silence {}
 
 test "the first play opens with its mix-ups written in" {
   tab = open_tab("/")

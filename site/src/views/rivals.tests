@@ -1,7 +1,8 @@
 import test_tabs { css, open_tab }
-import ../driver { bubble, give, rivals, trays }
+import ../driver { Silence, bubble, give, rivals, trays }
+import ../loudspeaker { Loudspeaker }
 
-with test_tabs
+with test_tabs, Loudspeaker = Silence {}
 
 test "the page opens on the first mix-up, with its rivals and its prop" {
   tab = open_tab("/")
