@@ -5,6 +5,7 @@ import ./state/keyboard
 import ./state/playhouse
 import ./state/sound
 import ./views/book { Book }
+import ./views/help { Help }
 import ./views/ledge { Ledge }
 import ./views/playbill { Playbill }
 import ./views/stage { Stage }
@@ -30,6 +31,7 @@ view Page() {
 
 view Marquee() {
   var shows_playbill = false
+  var shows_help = false
 
   <header>
     <h1>"Five Puppets " <span>"Share the Alphabet"</span></h1>
@@ -43,7 +45,16 @@ view Marquee() {
     >
       <Icon name={if sound.is_on { icons.volume_2 } else { icons.volume_x }}/>
     </button>
+    <button
+      class="icon"
+      aria-label="How to play"
+      data-tip="How to play"
+      on.click={@shows_help = true}
+    >
+      <Icon name={icons.circle_question_mark}/>
+    </button>
   </header>
   <tooltips.Tooltips/>
+  if @shows_help { <Help on.close={@shows_help = false}/> }
   if @shows_playbill { <Playbill on.close={@shows_playbill = false}/> }
 }

@@ -1,7 +1,41 @@
 import test_tabs { css, open_tab }
+import ./driver { Silence, bubble, choose_play, first_opening, give, tap_out, trays }
 
-with test_tabs
-
-test "five numbered puppets stand on the stage" {
+test "five numbered puppets stand on the stage" with test_tabs {
   expect open_tab("/").texts(css(".stage .puppet")) == ["1", "2", "3", "4", "5"]
+}
+
+test "keys do nothing behind the help" with test_tabs {
+  tab = open_tab("/")
+  tab.click("How to play")
+  expect tab.has_text(css("dialog"), "out of the 2,404 that it knows")
+  give(tab, "K", 5)
+  tab.click("On with the show")
+  expect trays(tab) == first_opening
+}
+
+test "a word can be performed with the browser's real sound" with test_tabs {
+  set_time_limit(120s)
+  tab = open_tab("/")
+  tab.click("Curtain up")
+  tap_out(tab, "131")
+  expect bubble(tab) == ["THE"]
+}
+
+test "the longest play fits a small phone, with the keys in view" with test_tabs {
+  set_time_limit(120s)
+  tab = open_tab("/")
+  tab.resize(360, 640)
+  choose_play(tab, 7)
+  expect not tab.overflows_horizontally(css("html"))
+  keys = tab.bounding_box(css(".trays"))
+  expect keys.y + keys.height <= 640.0
+}
+
+test "random play leaves each letter on show exactly once"
+    with test_tabs, Loudspeaker = Silence {} {
+  set_time_limit(180s)
+  tab = open_tab("/")
+  tab.run_random_steps(60)
+  expect trays(tab).replace(" ", "").bytes.sorted() == "ABCDEFGHIJKLMNOPQRSTUVWXYZ".bytes
 }

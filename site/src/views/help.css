@@ -1,0 +1,2 @@
+.help { width: min(34rem, 100vw - 1.5rem); font-size: 0.95rem }
+h2 { outline: none }
