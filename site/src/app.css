@@ -1,4 +1,14 @@
-.playhouse { max-width: 88rem; margin: 0 auto; padding: 0 1.5rem 1rem; background: none; color: var(--ink) }
+/* The stage is as wide as it can be without pushing the letters off a short screen. */
+.playhouse {
+  --stage-width: max(31rem, (100dvh - 19rem) * 1.8);
+  max-width: min(92rem, var(--stage-width) + 42rem);
+  margin: 0 auto;
+  padding: 0 1.5rem 1rem;
+  background: none;
+  color: var(--ink);
+}
+
+:is(header, .keys) :global(:focus-visible) { outline-color: var(--gold) }
 
 header { display: flex; align-items: center; gap: 0.25rem; min-height: 4rem }
 header button { background: #ffffff14; color: var(--paper) }
@@ -6,14 +16,12 @@ header button:hover { background: #ffffff30 }
 h1 { margin: 0 auto 0 0; color: var(--gold); font-size: 1.9rem; line-height: 1.05 }
 h1 span { color: var(--paper); font-style: italic; font-weight: 400 }
 
-/* The stage is as wide as it can be without pushing the letters off a short screen. */
 main {
   display: grid;
   grid-template:
     "stage book" auto
     "keys book" 1fr
-    / clamp(31rem, (100dvh - 19rem) * 1.8, 58%) minmax(0, 38rem);
-  justify-content: center;
+    / min(var(--stage-width), 58%) minmax(0, 1fr);
   column-gap: 1.5rem;
 }
 
@@ -33,7 +41,7 @@ main {
   box-shadow: inset 7px 0 var(--paper-edge), 0 10px 30px #0006;
 }
 
-@media (max-width: 58rem) {
+@media (max-width: 38rem), (max-width: 58rem) and (min-height: 36rem) {
   .playhouse { max-width: 42rem; padding: 0 0.4rem }
   header { min-height: 3.4rem }
   h1 { padding-left: 0.3rem; font-size: 1.15rem }
@@ -45,5 +53,5 @@ main {
 
 /* On a phone the keys stay under the thumb, while the script scrolls behind them. */
 @media (max-width: 58rem) and (min-height: 36rem) {
-  .keys { position: sticky; bottom: 0 }
+  .keys { position: sticky; bottom: 0; box-shadow: 0 -10px 16px -4px #0006 }
 }

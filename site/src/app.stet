@@ -2,7 +2,6 @@ import icons { Icon }
 import widgets/tooltips
 import ./loudspeaker { BrowserLoudspeaker, Loudspeaker }
 import ./state/keyboard
-import ./state/playhouse
 import ./state/sound
 import ./views/book { Book }
 import ./views/help { Help }
@@ -17,7 +16,7 @@ view Page() {
   <div class="playhouse light" on.keydown={keyboard.press(event)}>
     <Marquee/>
     <main>
-      <Stage scene={playhouse.play.scene}/>
+      <Stage/>
       <section class="book" aria-labelledby="play-title">
         <Book/>
       </section>

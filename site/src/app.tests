@@ -1,4 +1,4 @@
-import test_tabs { css, open_tab }
+import test_tabs { css, open_tab, wait }
 import ./driver { Silence, bubble, choose_play, first_opening, give, tap_out, trays }
 
 test "five numbered puppets stand on the stage" with test_tabs {
@@ -30,6 +30,19 @@ test "the longest play fits a small phone, with the keys in view" with test_tabs
   expect not tab.overflows_horizontally(css("html"))
   keys = tab.bounding_box(css(".trays"))
   expect keys.y + keys.height <= 640.0
+}
+
+test "on a phone, the page scrolls to the stage for a show, and then to the review" with test_tabs {
+  set_time_limit(120s)
+  tab = open_tab("/")
+  tab.resize(390, 700)
+  tab.click("Curtain up")
+  tab.click("Tap it for me")
+  wait(1s)
+  expect tab.bounding_box(css(".stage")).y >= 0.0
+  wait(30s)
+  review = tab.bounding_box(css(".review"))
+  expect 0.0 <= review.y and review.y + review.height <= tab.bounding_box(css(".keys")).y
 }
 
 test "random play leaves each letter on show exactly once"

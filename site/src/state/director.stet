@@ -63,7 +63,11 @@ pub fn switch_to(next: Mode) {
 pub fn from_the_top() {
   @is_troupe_playing = false
   show.begin()
+  look_at_stage()
 }
+
+// On a phone, the player has scrolled away from the stage to reach the book's buttons.
+fn look_at_stage() { Window.scroll_into_view("stage") }
 
 pub fn tap(puppet: Puppet) {
   // The player can't know which letter the troupe has reached, so this tap only stops it.
@@ -103,6 +107,7 @@ pub fn toggle_troupe() { @is_troupe_playing = not @is_troupe_playing }
 task let_the_troupe_play {
   run while @is_troupe_playing
 
+  look_at_stage()
   while show.current.next_tap() is some(puppet) {
     act_out(puppet)
     await sleep(if show.current.run.is_empty() { between_words } else { between_taps })

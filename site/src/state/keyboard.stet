@@ -14,7 +14,7 @@ const commands: List<Command<Shortcut>> = Puppet.all.map(tap_command) + [
 
 // At other times, Space is left to press the button that has the focus.
 pub const ad_lib_commands: List<Command<Shortcut>> =
-  commands + [Command { id: :end_word, label: "End a word in an ad lib", keys: "space" }]
+  commands + [Command { id: :end_word, label: "End an ad-libbed word", keys: "space" }]
 
 fn tap_command(puppet: Puppet) -> Command<Shortcut> {
   Command { id: :tap(puppet), label: "Tap {puppet.title}", keys: "{puppet.number}" }

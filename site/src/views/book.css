@@ -2,6 +2,6 @@ h2 { margin: 0; font-size: 1.7rem; text-align: center }
 .modes { justify-content: center; margin: 0; font-size: 1rem }
 .leaf { margin: 0; padding: 0.7rem 0 0 }
 
-@media (max-width: 58rem) {
+@media (max-width: 58rem), (max-height: 46rem) {
   h2 { font-size: 1.3rem }
 }

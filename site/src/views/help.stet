@@ -22,7 +22,7 @@ pub view Help(on.close) {
       "also stay within par, which counts the letters that end up on a new puppet."
     </p>
     <p><b>"Keys. "</b> "In a rehearsal, type a letter to pick it up."</p>
-    <shortcuts.Sheet commands={keyboard.ad_lib_commands}/>
+    <shortcuts.Sheet class="key-list" commands={keyboard.ad_lib_commands}/>
     <div class="buttons">
       <button class="primary" on.click={on.close()}>"On with the show"</button>
     </div>

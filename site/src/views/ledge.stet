@@ -54,13 +54,13 @@ view Applause() {
 
 fn rehearsal_message() -> Text {
   match rehearsal.news {
-    :hinted(move) => "Psst! Try giving {Char(move.letter)} to {move.to.title}."
+    :hinted(move) => "Psst! In the prompter’s answer, {move.to.title} has the {Char(move.letter)}."
     :empty_handed => "Pick up a letter first, and then tap the puppet who should have it."
     :moved(move, effect) => "{move.to.title} takes {Char(move.letter)}. {describe(effect)}"
     :quiet if rehearsal.held is some(letter) =>
-      "Who gets {Char(letter)}? The tags count words mended (+) and spoiled (−)."
+      "Who gets the {Char(letter)}? The tags count words mended (+) and spoiled (−)."
     :quiet if playhouse.is_word_perfect => "Every word comes out right. It’s time to perform!"
-    :quiet => "Words with the same taps get mixed up. Move a letter to tell them apart."
+    :quiet => "Words with the same taps get mixed up. Drag a letter to another puppet."
   }
 }
 

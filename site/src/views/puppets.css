@@ -13,7 +13,7 @@
 
 .mouth { fill: #6d1b2e; transform-box: fill-box; transform-origin: top }
 .eyes { transform-box: fill-box; transform-origin: center }
-.portrait { width: 2.1rem; height: 2.1rem; flex: none }
+.portrait { width: 2.1rem; height: 2.1rem; min-width: 0 }
 
 @media (prefers-reduced-motion: no-preference) {
   .puppet .eyes { animation: blink 6s var(--blink-delay, 0s) infinite }

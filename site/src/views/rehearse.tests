@@ -73,7 +73,8 @@ test "Undo takes back a move, and a Start over too" {
 test "a hint picks a letter up, and leaves the move to the player" {
   tab = open_tab("/")
   tab.click("Hint")
-  expect ledge(tab) == "Psst! Try giving F to Fox." and trays(tab) == first_opening
+  expect ledge(tab) == "Psst! In the prompter’s answer, Fox has the F."
+    and trays(tab) == first_opening
   tab.click("Fox, key 2")
   expect mix_ups(tab) == ["SOME"]
 }

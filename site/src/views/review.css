@@ -3,3 +3,8 @@ small { display: block; border-bottom: 3px double; font-family: var(--font-headi
 h3 { margin: 0.4rem 0 0.2rem; font-size: 1.6rem }
 p { margin: 0; font: 1.05rem/1.3 var(--font-heading) }
 .stars { color: #c98a12; white-space: nowrap }
+
+/* This clears the keys, which cover the foot of a phone's screen. */
+@media (max-width: 58rem) and (min-height: 36rem) {
+  .review { scroll-margin-bottom: 18rem }
+}

@@ -14,9 +14,15 @@ pub table headline(earned: Stars) -> Str {
 }
 
 pub view Review() {
+  // On a small screen the review is out of sight, so go to it once the roses have landed.
+  task come_into_view {
+    await sleep(2.5s)
+    Window.scroll_into_view("review")
+  }
+
   earned = show.tally.stars()
 
-  <article class="review">
+  <article id="review" class="review">
     <small>"The Thimble Times"</small>
     <h3>{headline(earned)} " " <StarRow earned={earned}/></h3>
     <p>{verdict(show.current, show.tally)}</p>

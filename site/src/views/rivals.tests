@@ -35,3 +35,21 @@ test "once a word is mended, picking up a letter turns to the next mix-up" {
   tab.click("Letter H")
   expect bubble(tab) == ["SOME", "instead of HOME"] and tab.count(css(".prop")) == 0
 }
+
+test "on a phone, the stage names the runners-up" {
+  tab = open_tab("/")
+  tab.resize(390, 760)
+  expect tab.texts(css(".runners-up")) == ["Rivals: KING"]
+  tab.click("RAN")
+  expect tab.texts(css(".runners-up")) == ["Rivals: RUN, VAN, ROW and 5 more"]
+  tab.click("ME")
+  expect tab.texts(css(".runners-up")).is_empty()
+}
+
+test "if one puppet holds every letter, every word of four letters is a rival" {
+  set_time_limit(120s)
+  tab = open_tab("/")
+  for letter in "GIRVZHJPSYANOUWXBCDLQ".chars { give(tab, "{letter}", 1) }
+  tab.click("KISS, said as THAT")
+  expect tab.count(css(".rivals li")) == 1017
+}

@@ -18,6 +18,7 @@ p { display: flex; flex-wrap: wrap; justify-content: center; margin: 0 }
   letter-spacing: 0.04em;
 }
 
-@media (max-width: 75rem) {
+@media (max-width: 75rem), (max-height: 46rem) {
+  .cue { padding-block: 1rem 0.25rem }
   .script { font-size: 1rem }
 }

@@ -30,6 +30,13 @@ text { text-anchor: middle; font-family: var(--font-heading) }
 .tribute { font-size: 40px; transform-box: fill-box; transform-origin: center; rotate: 50deg }
 .tribute:nth-of-type(odd) { rotate: -35deg }
 
+.runners-up rect { fill: var(--ink); opacity: 0.85 }
+.runners-up text { fill: var(--paper); font-size: 25px }
+
+@media (min-width: 58.01rem) and (min-height: 40rem) {
+  .runners-up { display: none }
+}
+
 @media (prefers-reduced-motion: no-preference) {
   .bubble { animation: pop 0.18s ease-out }
   .tribute { animation: throw 0.8s ease-in backwards }

@@ -1,20 +1,29 @@
 // The toy theater.
 import ../rules/alphabet { Word }
-import ../rules/play { Scene }
+import ../rules/division { Puppet }
+import ../rules/troupe
 import ../state/director { Speech }
+import ../state/playhouse
 import ../state/show
 import ./props { prop_for }
 import ./puppets { Hand }
 import ./scenery { Backdrop }
 import ./script_page { wording }
 
-pub view Stage(scene: Scene) {
-  <svg class="stage" viewBox="0 0 800 440" role="img" aria-label="Five finger puppets on a stage">
-    <Backdrop scene={scene}/>
+pub view Stage() {
+  <svg
+    id="stage"
+    class="stage"
+    viewBox="0 0 800 440"
+    role="img"
+    aria-label="Five finger puppets on a stage"
+  >
+    <Backdrop scene={playhouse.play.scene}/>
     <Hand/>
     if director.speech is some(speech) {
       <Bubble key={wording(speech.spoken)} speech={speech}/>
       if speech.spoken is some(word) { <Prop key={word} word={word}/> }
+      <RunnersUp taps={speech.taps}/>
     }
     <Curtain/>
     <g transform="translate(800 0) scale(-1 1)"><Curtain/></g>
@@ -37,6 +46,25 @@ view Bubble(speech: Speech) {
     if missed is some(word) {
       <text class="missed" x="400" y="116">"instead of {word}"</text>
     }
+  </g>
+}
+
+const runners_up_named = 3
+
+// This is for screens so small that the book's full list of rivals may be out of sight.
+view RunnersUp(taps: [Puppet]) {
+  rivals = troupe.rivals(playhouse.division, taps)
+
+  if rivals.size < 2 { return }
+
+  named = rivals[1..].first_items(runners_up_named)
+  others = rivals.size - 1 - named.size
+
+  <g class="runners-up">
+    <rect y="404" width="800" height="36"/>
+    <text x="400" y="430">
+      "Rivals: {named.join(", ")}" if others > 0 { " and {others} more" }
+    </text>
   </g>
 }
 

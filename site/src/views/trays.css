@@ -1,6 +1,6 @@
-.trays { display: grid; grid-template-columns: repeat(5, minmax(0, 1fr)); gap: 0.5rem; user-select: none }
+.trays { display: flex; gap: 0.5rem; user-select: none }
 
-.tray { container-type: inline-size; border-radius: 10px; background: color-mix(in srgb, var(--felt) 16%, #24130f) }
+.tray { flex-basis: 0; container-type: inline-size; border-radius: 10px; background: color-mix(in srgb, var(--felt) 16%, #24130f) }
 
 .key {
   position: relative;
@@ -55,7 +55,7 @@
 
 @container (max-width: 7.2rem) {
   .name { display: none }
-  .tiles { --tile-size: 2rem; gap: 4px 2px }
+  .tiles { --tile-size: min(2rem, 47cqw); gap: 4px 2px }
 }
 
 @media (max-width: 58rem) {

@@ -24,17 +24,23 @@ pub view Trays() {
   }
 }
 
+// A tray with more letters than this grows wider, so that it doesn't grow down a phone's screen.
+const roomy_tray = 8
+
 view Tray(puppet: Puppet) {
+  letters = playhouse.division.letters_of(puppet)
+
   <div
     class="tray of-{puppet.name}"
     data-puppet={puppet.name}
     class.target={carrying.target == some(puppet)}
+    style.flex-grow={max(letters.size, roomy_tray)}
     role="group"
     aria-label="{puppet.title}’s letters"
   >
     <Key puppet={puppet}/>
     <div class="tiles" class.movable={director.mode == :rehearse}>
-      for letter in playhouse.division.letters_of(puppet) {
+      for letter in letters {
         <button
           class="plain tile"
           aria-label="Letter {Char(letter)}"
