@@ -1,5 +1,4 @@
-import ./helpers { bewitched, in_order }
-import ./repertoire { written_plays }
+import ./helpers { bewitched, in_order, written_plays }
 
 fn a_king(division: Division) -> Performance {
   Performance(Script.parse("A king", in_order()) else panic("refused"), division)
@@ -14,7 +13,7 @@ fn follow_script(edit performance: Performance) {
 }
 
 test "every written play comes out word for word with its known division" {
-  for play in written_plays {
+  for play in written_plays() {
     var performance = Performance(play.script, play.script.known)
     follow_script(edit performance)
     expect performance.spoken.map(said => said.word) == play.script.cues.map(cue => some(cue.word))

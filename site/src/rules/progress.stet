@@ -1,7 +1,7 @@
 // What's remembered from one visit to the next.
 import json { Json }
 import ./division { Division }
-import ./repertoire { PlayNumber, written_plays }
+import ./repertoire { PlayNumber, written_titles }
 import ./stars { Stars }
 
 // The title is kept so that a made-up play can be listed without being made up again.
@@ -25,12 +25,12 @@ pub fn Progress.record(edit self, number: PlayNumber, entry: Entry) {
 // All the written plays, and then the made-up ones that have been opened.
 pub fn Progress.playbill(self) -> List<Listing> {
   var listings = List<Listing>()
-  for at, play in written_plays {
-    listings.push(Listing { number: at + 1, title: play.title, best: @best(at + 1) })
+  for at, title in written_titles {
+    listings.push(Listing { number: at + 1, title, best: @best(at + 1) })
   }
 
   for number, entry in @plays {
-    if number > written_plays.size {
+    if number > written_titles.size {
       listings.push(Listing { number, title: entry.title, best: entry.best })
     }
   }
@@ -40,7 +40,7 @@ pub fn Progress.playbill(self) -> List<Listing> {
 
 // The first made-up play that hasn't been opened.
 pub fn Progress.unseen_play(self) -> PlayNumber {
-  var number = written_plays.size + 1
+  var number = written_titles.size + 1
   while @plays.has(number) { number += 1 }
   number
 }

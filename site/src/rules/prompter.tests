@@ -1,5 +1,4 @@
-import ./helpers { bewitched, in_order }
-import ./repertoire { written_plays }
+import ./helpers { bewitched, in_order, written_plays }
 
 test "one move can mend one word and spoil another" {
   script = Script.parse("king I king", in_order()) else panic("refused")
@@ -8,7 +7,7 @@ test "one move can mend one word and spoil another" {
 }
 
 test "following the hints mends each written play at par" {
-  for play in written_plays {
+  for play in written_plays() {
     var division = play.opening
     for _ in 0..play.par() {
       division = division.after(hint(play.script, division) else panic("no hint"))

@@ -4,14 +4,17 @@ import ./play { Play, Scene }
 import ./playwright
 import ./script { Script }
 
-// This is worked out by the compiler, so a play that can't be performed stops the build.
-pub const written_plays: List<Play> = manuscripts.map(stage)
+pub const written_titles: List<Text> = manuscripts.map(manuscript => manuscript.title)
 
 pub type PlayNumber = Int where it >= 1
 
 // After the written plays come made-up ones, without end.
 pub fn play_numbered(number: PlayNumber) -> Play {
-  written_plays.get(number - 1) else playwright.invent(number)
+  if number <= manuscripts.size {
+    stage(manuscripts[number - 1])
+  } else {
+    playwright.invent(number)
+  }
 }
 
 data Manuscript { title: Text, scene: Scene, opening: Text, known: Text, text: Text }

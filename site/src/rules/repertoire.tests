@@ -1,15 +1,16 @@
+import ./helpers { written_plays }
 import ./troupe
 
 test "every play opens with something to mend, and par never falls" {
-  for play in written_plays {
+  for play in written_plays() {
     expect play.script.score(play.opening) < play.script.cues.size
   }
 
-  expect written_plays.map(play => play.par()) == [2, 3, 3, 4, 5, 6, 7]
+  expect written_plays().map(play => play.par()) == [2, 3, 3, 4, 5, 6, 7]
 }
 
 test "the first play opens with the king turned into a frog" {
-  expect troupe.say_word(written_plays[0].opening, "KING") == some("FROG")
+  expect troupe.say_word(written_plays()[0].opening, "KING") == some("FROG")
 }
 
 test "the made-up plays begin after the last written one" {
