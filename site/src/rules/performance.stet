@@ -28,6 +28,8 @@ pub fn Performance.is_over(self) -> Bool { @spoken.size == @script.cues.size }
 // Five keys leave none for a space, so a run ends when it's as long as the script's word.
 // Returns what was said, if this tap ended the run.
 pub fn Performance.tap(edit self, puppet: Puppet) -> Utterance? {
+  claim (result is not none)
+    == ((old self).cue() is some(due) and (old @run).size + 1 >= due.word.size)
   claim match result {
     some(utterance) => utterance.taps == old @run + [puppet]
       and @spoken == old @spoken + [utterance]
@@ -63,6 +65,12 @@ pub fn Performance.outcomes(self) -> List<Outcome> {
   claim result.size == @spoken.size
   claim every at in 0..result.size {
     (result[at] == :right) == (@spoken[at].word == some(@script.cues[at].word))
+  }
+
+  claim every at in 0..result.size {
+    if result[at] == :slipped {
+      @spoken[at].taps != @division.fingering(@script.cues[at].word)
+    }
   }
 
   // With the known division, nothing but the player's own fingers can spoil the play.

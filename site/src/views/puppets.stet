@@ -24,7 +24,9 @@ pub view Hand() {
   for puppet in Puppet.all {
     <OnFinger puppet={puppet}>
       nods = director.nods.get(puppet) else 0
+      // The keyboard and screen readers use the five buttons below the stage instead.
       <g
+        role="presentation"
         class="puppet of-{puppet.name}"
         data-puppet={puppet.name}
         class.bowing={director.is_curtain_call}
