@@ -48,10 +48,7 @@ pub fn rivals(division: Division, taps: [Puppet]) -> List<Word> {
 proof fn first_of_filter(words: [Word], is_wanted: fn(Word) -> Bool) {
   claim words.filter(is_wanted).first() == words.first_where(is_wanted)
 
-  if words.size > 0 {
-    first_of_filter(words[1..], is_wanted)
-    filter_join(words[..1], words[1..], is_wanted)
-  }
+  if words.size > 0 { first_of_filter(words[1..], is_wanted) }
 }
 
 // What comes out when a word is tapped without a slip.
