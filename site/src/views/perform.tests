@@ -106,3 +106,16 @@ test "the troupe stops tapping when the player steps in" {
   wait(10s)
   expect tab.texts(place) == stopped
 }
+
+test "the puppet who's tapped is the one who nods" {
+  tab = curtain_up()
+  tap_out(tab, "4")
+  expect tab.texts(css(".nodding")) == ["4"]
+}
+
+test "Backspace can't reopen a play that has been reviewed" {
+  tab = open_tab("/")
+  watch_performance(tab)
+  tab.press("backspace")
+  expect tally(tab) == ["13 of 13 words spoken", "9 right"]
+}

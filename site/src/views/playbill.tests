@@ -96,3 +96,12 @@ test "the game can be played when its save is damaged, and there's no room for a
   mend_first_play(tab)
   expect tally(tab)[0] == "13 of 13 words right"
 }
+
+test "a play has its own backdrop, and choosing it again disturbs nothing" {
+  tab = open_tab("/")
+  choose_play(tab, 4)
+  expect tab.attribute(css("[data-scene]"), "data-scene") == some("sea")
+  give(tab, "H", 1)
+  choose_play(tab, 4)
+  expect tab.is_enabled("Undo")
+}
