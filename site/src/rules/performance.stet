@@ -15,26 +15,42 @@ pub type Performance {
 }
   claim every utterance in @spoken { utterance.word == troupe.say(@division, utterance.taps) }
   claim @spoken.size <= @script.cues.size
+  // Each word took one tap for each of its letters, and the open run is still short of that.
+  claim every at in 0..@spoken.size { @spoken[at].taps.size == @script.cues[at].word.size }
+  claim if @spoken.size < @script.cues.size {
+    @run.size < @script.cues[@spoken.size].word.size
+  } else {
+    @run.is_empty()
+  }
 
 pub fn Performance.new(script: Script, division: Division) -> Performance {
+  claim result.script == script and result.division == division
+  claim result.spoken.is_empty() and result.run.is_empty()
+
   Performance { script, division }
 }
 
 // The word that's being tapped, or none once the play is over.
 pub fn Performance.cue(self) -> Cue? { @script.cues.get(@spoken.size) }
 
-pub fn Performance.is_over(self) -> Bool { @spoken.size == @script.cues.size }
+pub fn Performance.is_over(self) -> Bool {
+  claim result == (@cue() is none)
+
+  @spoken.size == @script.cues.size
+}
 
 // Five keys leave none for a space, so a run ends when it's as long as the script's word.
 // Returns what was said, if this tap ended the run.
 pub fn Performance.tap(edit self, puppet: Puppet) -> Utterance? {
+  claim @script == old @script and @division == old @division
   claim (result is not none)
-    == ((old self).cue() is some(due) and (old @run).size + 1 >= due.word.size)
+    == ((old self).cue() is some(due) and (old @run).size + 1 == due.word.size)
   claim match result {
     some(utterance) => utterance.taps == old @run + [puppet]
       and @spoken == old @spoken + [utterance]
       and @run.is_empty()
-    none => @spoken == old @spoken
+    none if (old self).is_over() => identical(self, old self)
+    none => @spoken == old @spoken and @run == old @run + [puppet]
   }
 
   cue = try @cue()
@@ -49,11 +65,21 @@ pub fn Performance.tap(edit self, puppet: Puppet) -> Utterance? {
 
 // Takes back the last tap, or between words, the whole of the last word.
 pub fn Performance.take_back(edit self) {
+  claim @script == old @script and @division == old @division
+  claim @run == without_last(old @run)
+  claim @spoken == if (old @run).is_empty() { without_last(old @spoken) } else { old @spoken }
+
   if @run.pop() is none { _ = @spoken.pop() }
 }
 
+pub spec fn without_last<T>(items: [T]) -> [T] { items[..max(items.size - 1, 0)] }
+
 // The puppet that holds the next letter of the script.
 pub fn Performance.next_tap(self) -> Puppet? {
+  claim never panics
+  claim (result is none) == @is_over()
+  claim if @cue() is some(due) { result == some(@division.owner(due.word[@run.size])) }
+
   cue = try @cue()
   @division.fingering(cue.word)[@run.size]
 }
@@ -68,8 +94,16 @@ pub fn Performance.outcomes(self) -> List<Outcome> {
   }
 
   claim every at in 0..result.size {
-    if result[at] == :slipped {
-      @spoken[at].taps != @division.fingering(@script.cues[at].word)
+    if result[at] != :right {
+      (result[at] == :mixed_up) == (@spoken[at].taps == @division.fingering(@script.cues[at].word))
+    }
+  }
+
+  // The rehearsal never misleads: a word that it marked wrong can't come out right, and one that it
+  // passed can't be mixed up.
+  claim every at in 0..result.size {
+    if result[at] != :slipped {
+      (result[at] == :right) == troupe.can_say(@division, @script.cues[at].word)
     }
   }
 
@@ -84,4 +118,69 @@ fn judge(utterance: Utterance, wanted: Word, division: Division) -> Outcome {
   if utterance.taps == division.fingering(wanted) { :mixed_up } else { :slipped }
 }
 
-pub fn Performance.score(self) -> Int { @outcomes().count(outcome => outcome == :right) }
+pub fn Performance.score(self) -> Int {
+  claim result
+    == range_list(0, @spoken.size).count(at => @spoken[at].word == some(@script.cues[at].word))
+
+  @outcomes().count(outcome => outcome == :right)
+}
+
+// A whole performance without a slip, as "Tap it for me" gives one. The page makes these same calls
+// with a pause between them, and this states what they add up to.
+pub fn tap_through(script: Script, division: Division) -> Performance {
+  claim terminates
+  claim never panics
+  claim result.script == script and result.division == division and result.is_over()
+  claim every at, cue in script.cues {
+    result.spoken[at].word == troupe.say_word(division, cue.word)
+  }
+
+  claim result.score() == script.score(division)
+  claim if division == script.known {
+    every at, cue in script.cues { result.spoken[at].word == some(cue.word) }
+  }
+
+  var performance = Performance(script, division)
+  while performance.next_tap() is some(puppet) {
+    invariant performance.script == script and performance.division == division
+    invariant every at, said in performance.spoken {
+      said.taps == division.fingering(script.cues[at].word)
+    }
+
+    invariant if performance.cue() is some(due) {
+      performance.run.is_prefix_of(division.fingering(due.word))
+    }
+
+    decreases (
+      script.cues.size - performance.spoken.size,
+      (performance.cue()?.word.size else 0) - performance.run.size,
+    )
+
+    _ = performance.tap(puppet)
+  }
+
+  prove every at, cue in script.cues {
+    (performance.spoken[at].word == some(cue.word)) == troupe.can_say(division, cue.word)
+  }
+
+  proof scores_agree(performance, script.cues.size)
+  prove performance.script.cues[..script.cues.size] == script.cues
+  prove performance.score() == script.cues.count(cue => troupe.can_say(division, cue.word))
+  prove script.score(division) == script.cues.count(cue => troupe.can_say(division, cue.word))
+  performance
+}
+
+proof fn scores_agree(performance: Performance, words: Int) {
+  spec spoken = performance.spoken
+  spec cues = performance.script.cues
+
+  require 0 <= words <= spoken.size
+  require every at in 0..words {
+    (spoken[at].word == some(cues[at].word)) == troupe.can_say(performance.division, cues[at].word)
+  }
+
+  claim range_list(0, words).count(at => spoken[at].word == some(cues[at].word))
+    == cues[..words].count(cue => troupe.can_say(performance.division, cue.word))
+
+  if words > 0 { scores_agree(performance, words - 1) }
+}

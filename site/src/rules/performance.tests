@@ -60,3 +60,17 @@ test "a play can be finished after any taps and corrections" (steps: List<Puppet
   follow_script(edit performance)
   expect performance.spoken.map(said => said.taps.size) == [1, 4]
 }
+
+test "a run-through gets the words wrong that the rehearsal did" {
+  play = written_plays()[0]
+  performance = tap_through(play.script, play.opening)
+  expect performance.spoken.filter_map(said => said.word).join(" ")
+    == "THE FROG MET A FROG FISH ME IT SAID THE FROG RAN SOME"
+  expect performance.score() == 9
+}
+
+test "a slip in a word that would have been mixed up is still a slip" {
+  var performance = a_king(bewitched())
+  tap_all(edit performance, [:mouse, :fox, :king, :owl, :mouse])
+  expect performance.outcomes() == [:right, :slipped]
+}
