@@ -1,41 +1,19 @@
-// Tapping with no script, where the player says when each word ends.
+// The ad lib that's under way.
 import ../rules/division { Puppet }
+import ../rules/improvisation { Improvisation }
 import ../rules/performance { Utterance }
-import ../rules/troupe { vocabulary }
 import ./playhouse
 
-const longest_word = vocabulary.map(word => word.size).max() else 0
+var current = Improvisation(playhouse.division)
 
-pub var run = List<Puppet>()
-pub var spoken = List<Utterance>()
+pub live run = @current.run
+pub live spoken = @current.spoken
+pub live latest = @current.latest()
 
-// What the troupe makes of the taps so far, or between words, what it said last.
-pub live latest: Utterance? = if @run.is_empty() { @spoken.last() } else { read_run() }
+pub fn tap(puppet: Puppet) -> Utterance? { @current.tap(puppet) }
 
-fn read_run() -> Utterance {
-  Utterance { taps: @run, word: troupe.say(playhouse.division, @run) }
-}
+pub fn end_word() -> Utterance? { @current.end_word() }
 
-// A run ends by itself once it's too long to be any word.
-pub fn tap(puppet: Puppet) -> Utterance? {
-  @run.push(puppet)
-  if @run.size > longest_word { end_word() } else { none }
-}
+pub fn take_back() { @current.take_back() }
 
-pub fn end_word() -> Utterance? {
-  if @run.is_empty() { return none }
-
-  utterance = read_run()
-  @spoken.push(utterance)
-  @run.clear()
-  utterance
-}
-
-pub fn take_back() {
-  if @run.pop() is none { _ = @spoken.pop() }
-}
-
-pub fn clear() {
-  @run.clear()
-  @spoken.clear()
-}
+pub fn clear() { @current = Improvisation(playhouse.division) }
