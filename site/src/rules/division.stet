@@ -53,16 +53,24 @@ pub fn Division.fingering(self, word: Word) -> List<Puppet> {
   word.bytes.map(letter => @owner(letter))
 }
 
+// How many letters the two divisions give to different puppets.
+pub spec fn distance(from: Division, to: Division) -> Int {
+  range_list(0, letter_count).count(at => from.owners[at] != to.owners[at])
+}
+
 // The moves that turn this division into the goal, one for each letter on which they differ.
 pub fn Division.moves_to(self, goal: Division) -> List<Move> {
   claim every move: Move {
     result.has(move) == (move.to == goal.owner(move.letter) and move.to != @owner(move.letter))
   }
 
+  claim result.size == distance(self, goal)
   claim if result.is_empty() { self == goal }
 
   var moves = List<Move>()
   for letter in u8('A')..=u8('Z') {
+    invariant moves.size == range_list(0, letter - 'A').count(at => @owners[at] != goal.owners[at])
+
     if @owner(letter) != goal.owner(letter) { moves.push(Move { letter, to: goal.owner(letter) }) }
   }
 

@@ -1,4 +1,4 @@
-import ./division { Division }
+import ./division { Division, distance }
 import ./script { Script }
 
 pub type Scene = pond | night | forest | sea | hills | hall | farm
@@ -7,7 +7,15 @@ pub type Scene = pond | night | forest | sea | hills | hall | farm
 pub data Play { title: Text, scene: Scene, script: Script, opening: Division }
 
 // How many letters are away from the puppet that they started on. Moving one back is free.
-pub fn Play.letters_moved(self, division: Division) -> Int { @opening.moves_to(division).size }
+pub fn Play.letters_moved(self, division: Division) -> Int {
+  claim result == distance(@opening, division)
+
+  @opening.moves_to(division).size
+}
 
 // Moving this many letters is known to be enough.
-pub fn Play.par(self) -> Int { @letters_moved(@script.known) }
+pub fn Play.par(self) -> Int {
+  claim result == distance(@opening, @script.known)
+
+  @letters_moved(@script.known)
+}
