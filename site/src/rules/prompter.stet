@@ -1,19 +1,28 @@
 // Advice for a rehearsal: what a move would do, and which move to try.
 import ./alphabet { Letter, Word }
 import ./division { Division, Move }
-import ./script { Script }
+import ./script { Cue, Script }
 import ./troupe { can_say }
 
 // A word is listed each time that the script uses it.
 pub data Effect { mended: List<Word>, spoiled: List<Word> }
 
+// The words that are wrong with one division, and right with the other.
+pub spec fn gained(cues: [Cue], from: Division, to: Division) -> [Word] {
+  cues.filter(cue => not can_say(from, cue.word) and can_say(to, cue.word)).map(cue => cue.word)
+}
+
 pub fn compare(script: Script, before: Division, after: Division) -> Effect {
   claim script.score(after) == script.score(before) + result.mended.size - result.spoiled.size
+  claim result.mended == gained(script.cues, before, after)
+  claim result.spoiled == gained(script.cues, after, before)
 
   var mended = List<Word>(), spoiled = List<Word>()
   for at, cue in script.cues {
     invariant script.cues[..at].count(done => can_say(after, done.word))
       == script.cues[..at].count(done => can_say(before, done.word)) + mended.size - spoiled.size
+    invariant mended == gained(script.cues[..at], before, after)
+    invariant spoiled == gained(script.cues[..at], after, before)
 
     (was_right, is_right) = (can_say(before, cue.word), can_say(after, cue.word))
     if is_right and not was_right { mended.push(cue.word) }
@@ -38,6 +47,19 @@ pub fn hint(script: Script, division: Division) -> Move? {
 // Two rivals are told apart as soon as any one of these pairs of letters is on two puppets.
 pub fn pairs_to_part(word: Word, rival: Word) -> List<(Letter, Letter)> {
   require word.size == rival.size
+  claim every division: Division {
+    (division.fingering(word) != division.fingering(rival))
+      == any pair in result { division.owner(pair.0) != division.owner(pair.1) }
+  }
+
+  // Each pair is two letters that differ at one place in the words, and none is named twice.
+  claim every pair in result {
+    pair.0 != pair.1 and any at in 0..word.size { pair.0 == word[at] and pair.1 == rival[at] }
+  }
+
+  claim every at, pair in result {
+    not result[..at].has(pair) and not result[..at].has((pair.1, pair.0))
+  }
 
   var pairs = List<(Letter, Letter)>()
   for at in 0..word.size {

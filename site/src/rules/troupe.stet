@@ -61,4 +61,9 @@ pub fn can_say(division: Division, word: Word) -> Bool {
 }
 
 // A word's place in the list, where the most common is 1.
-pub fn rank_of(word: Word) -> Int? { vocabulary.find(word).map(at => at + 1) }
+pub fn rank_of(word: Word) -> Int? {
+  claim (result is none) == not vocabulary.has(word)
+  claim if result is some(rank) { vocabulary.get(rank - 1) == some(word) }
+
+  vocabulary.find(word).map(at => at + 1)
+}
