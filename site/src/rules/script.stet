@@ -20,10 +20,75 @@ pub fn Script.assemble(cues: [Cue], known: Division) -> Script? {
   Script { cues, known }
 }
 
+pub spec fn is_letter(byte: u8) -> Bool { byte is 'a'..='z' | 'A'..='Z' }
+
+// It has letters, and nothing else comes between them.
+pub spec fn is_one_word(piece: [u8]) -> Bool {
+  opaque
+
+  (any byte in piece { is_letter(byte) }) and every last in 0..piece.size {
+    every middle in 0..last {
+      every first in 0..middle {
+        if is_letter(piece[first]) and is_letter(piece[last]) { is_letter(piece[middle]) }
+      }
+    }
+  }
+}
+
+// A piece of text without its punctuation, in capitals.
+pub spec fn spelling(piece: [u8]) -> [u8] {
+  piece.filter(is_letter).map(byte => byte.upper_ascii())
+}
+
+pub spec fn is_sayable(piece: [u8], known: Division) -> Bool {
+  is_one_word(piece) and every word: Word {
+    if word.bytes == spelling(piece) { troupe.can_say(known, word) }
+  }
+}
+
+// Whatever stands between the spaces of a text, each with the number of its line.
+pub spec fn pieces(lines: [Str]) -> [(Int, [u8])] {
+  claim every piece in result { 0 <= piece.0 <= result[result.size - 1].0 < lines.size }
+
+  last = lines.last() else return []
+  pieces(lines[..lines.size - 1]) + last.word_list().map(piece => (lines.size - 1, piece))
+}
+
 pub fn Script.parse(text: Str, known: Division) -> Script? {
+  spec written = pieces(text.lines())
+
+  // The cues are the words of the text, all of them and in order, and each keeps its line.
+  claim if result is some(script) {
+    script.known == known and script.cues.size == written.size and every at, cue in script.cues {
+      cue.line == written[at].0 and cue.word.bytes == spelling(written[at].1)
+    }
+  }
+
+  // No word falls off the page, which prints the lines up to `line_count`.
+  claim if result is some(script) {
+    every cue in script.cues { 0 <= cue.line < script.line_count() }
+  }
+
+  // A text is refused only if it's blank, or has something that isn't a word that `known` can say.
+  claim if result is none {
+    written.is_empty() or any piece in written { not is_sayable(piece.1, known) }
+  }
+
   var cues = List<Cue>()
-  for line, line_text in text.lines() {
+  lines = text.lines()
+  for line, line_text in lines {
+    invariant cues.size == pieces(lines[..line]).size
+    invariant every at, cue in cues {
+      cue.line == pieces(lines[..line])[at].0
+        and cue.word.bytes == spelling(pieces(lines[..line])[at].1)
+    }
+
+    proof pieces_has_line(lines, line)
     for piece in line_text.words() { cues.push(try parse_cue(piece, line)) }
+  }
+
+  prove every at, cue in cues {
+    troupe.can_say(known, cue.word) or not is_sayable(written[at].1, known)
   }
 
   Script.assemble(cues, known)
@@ -32,12 +97,34 @@ pub fn Script.parse(text: Str, known: Division) -> Script? {
 const letters = ascii_set_where(c => c is 'a'..='z' | 'A'..='Z')
 
 fn parse_cue(piece: Str, line: Int) -> Cue? {
+  claim (result is not none) == is_one_word(piece)
+  claim if result is some(cue) { cue.line == line and cue.word.bytes == spelling(piece) }
+
   start = try piece.bytes.find_in(letters)
   end = piece.bytes.skip(start, letters)
 
   // The T of "don't" would be printed, and never tapped.
   if piece[end..].bytes.find_in(letters) is not none { return none }
+  proof only_letters_between(piece, start, end)
   Cue { word: try parse_word(piece[start..end]), line, before: piece[..start], after: piece[end..] }
+}
+
+proof fn pieces_has_line(lines: [Str], line: Int) {
+  require 0 <= line < lines.size
+  claim every piece in lines[line].word_list() { pieces(lines).has((line, piece)) }
+
+  if line < lines.size - 1 { pieces_has_line(lines[..lines.size - 1], line) }
+}
+
+proof fn only_letters_between(piece: [u8], start: Int, end: Int) {
+  require 0 <= start <= end <= piece.size
+  require every at, byte in piece { is_letter(byte) == (start <= at < end) }
+  claim piece.filter(is_letter) == piece[start..end]
+
+  filter_none(piece[..start], is_letter)
+  filter_all(piece[start..end], is_letter)
+  filter_none(piece[end..], is_letter)
+  prove piece == piece[..start] + piece[start..end] + piece[end..]
 }
 
 pub fn Script.line_count(self) -> Int { @cues[@cues.size - 1].line + 1 }

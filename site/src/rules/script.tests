@@ -11,6 +11,12 @@ test "a script keeps its lines and its punctuation apart from its words" {
   expect script.line_count() == 2
 }
 
+test "blank lines and extra spaces neither add a word nor lose one" {
+  script = Script.parse("\n the  the\tking \r\n\nfrog\n\n", in_order()) else panic("refused")
+  expect script.cues.map(cue => "{cue.line} {cue.word}") == ["1 THE", "1 THE", "1 KING", "3 FROG"]
+  expect script.line_count() == 4
+}
+
 test "a script is refused unless its division says every word" {
   expect Script.parse("the frog", bewitched()) is not none
   expect Script.parse("the king", bewitched()) is none
