@@ -39,6 +39,7 @@ pub proof fn every_letter_has_exactly_one_puppet(division: Division, letter: Let
 pub fn Division.after(self, move: Move) -> Division {
   claim result.owner(move.letter) == move.to
   claim every other: Letter { other == move.letter or result.owner(other) == @owner(other) }
+  claim every goal: Division { distance(result, goal) <= distance(self, goal) + 1 }
 
   var owners = @owners
   owners[move.letter - 'A'] = move.to

@@ -2,12 +2,15 @@
 // say, so every play has an answer.
 import random { Rng }
 import ./alphabet { letter_count }
-import ./division { Division, Move, Puppet }
+import ./division { Division, Move, Puppet, distance }
 import ./play { Play, Scene }
 import ./script { Script }
 
 const letters_to_misplace = 4
 const tries_per_letter = 12
+
+// About one draft in four works, so all of these fail for one seed in 10^25.
+pub const max_drafts = 200
 
 // None of these begins with a vowel, so each can follow "a".
 const characters = """
@@ -35,16 +38,26 @@ const plot: List<List<Text>> = [
   ],
 ]
 
-// The same seed always gives the same play.
-pub fn invent(seed: Int) -> Play {
+// The same seed always gives the same play. Returns none if no draft works.
+pub fn invent(seed: Int, drafts: Int = max_drafts) -> Play? {
+  claim terminates
+  claim never panics
+  claim if result is some(play) { play.par() <= letters_to_misplace }
+
   var rng = random.new(seed)
-  loop {
+  for _ in 0..drafts {
     if draft(edit rng) is some(play) { return play }
   }
+
+  none
 }
 
 // Returns none if the deal can't fill a part or say a line, or if it leaves nothing to mend.
 fn draft(edit rng: Rng) -> Play? {
+  claim if result is some(play) {
+    distance(play.opening, play.script.known) <= letters_to_misplace
+  }
+
   known = shuffle_alphabet(edit rng)
   hero = try choose(edit rng, words_of(characters), known)
   foe = try choose(edit rng, words_of(characters).filter(word => word != hero), known)
@@ -70,7 +83,7 @@ fn draft(edit rng: Rng) -> Play? {
   if script.score(opening) == script.cues.size { return none }
 
   title = "The {capitalize(mood)} {capitalize(hero)}’s {capitalize(thing)}"
-  Play { title, scene: try rng.choice(Scene.all), script, opening }
+  Play(title, try rng.choice(Scene.all), script, opening)
 }
 
 fn shuffle_alphabet(edit rng: Rng) -> Division {
@@ -87,8 +100,12 @@ fn choose(edit rng: Rng, options: [Text], division: Division) -> Text? {
 
 // Moves a few letters away from the answer, each time taking the worst of several tries.
 fn misdeal(edit rng: Rng, script: Script) -> Division {
+  claim distance(result, script.known) <= letters_to_misplace
+
   var division = script.known
-  for _ in 0..letters_to_misplace {
+  for moved in 0..letters_to_misplace {
+    invariant distance(division, script.known) <= moved
+
     tries = List.filled_by(tries_per_letter, _ => division.after(any_move(edit rng)))
     division = tries.min_by(tried => script.score(tried)) else panic("there were no tries")
   }
@@ -102,4 +119,7 @@ fn any_move(edit rng: Rng) -> Move {
 
 fn words_of(text: Str) -> List<Text> { text.words().list().map(word => "{word}") }
 
-fn capitalize(word: Str) -> Text { word[..1].upper_ascii() + word[1..] }
+fn capitalize(word: Str) -> Text {
+  initial = word.first_bytes(1)
+  initial.upper_ascii() + word[initial.size..]
+}

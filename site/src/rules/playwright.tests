@@ -8,7 +8,7 @@ test "the troupe knows every word that a part can be given" {
 
 test "a made-up play has five lines, something to mend and a par of at most four" {
   set_time_limit(120s)
-  plays = List.filled_by(40, seed => invent(seed))
+  plays = List.filled_by(40, seed => invent(seed) else panic("the playwright gave up"))
   for play in plays {
     expect play.script.line_count() == 5 and 1 <= play.par() <= 4
     expect play.script.score(play.opening) < play.script.cues.size
@@ -18,3 +18,17 @@ test "a made-up play has five lines, something to mend and a par of at most four
 }
 
 test "a seed always gives the same play" { expect invent(8) == invent(8) }
+
+// The bound on drafts counts on this, and an edit to the word list or the plot could spoil it.
+test "more than one draft in five works" {
+  var rng = random.new(1), plays = 0
+  for _ in 0..300 {
+    if draft(edit rng) is not none { plays += 1 }
+  }
+
+  expect plays > 60
+}
+
+test "any seed gives a play of five lines" (seed: Int) {
+  expect invent(seed)?.script.line_count() == some(5)
+}

@@ -8,23 +8,31 @@ pub const written_titles: List<Text> = manuscripts.map(manuscript => manuscript.
 
 pub type PlayNumber = Int where it >= 1
 
-// After the written plays come made-up ones, without end.
-pub fn play_numbered(number: PlayNumber) -> Play {
-  if number <= manuscripts.size {
-    stage(manuscripts[number - 1])
-  } else {
-    playwright.invent(number)
-  }
+// After the written plays come made-up ones, without end. If the playwright gives up, a written
+// play is revived.
+pub fn play_numbered(number: PlayNumber, drafts: Int = playwright.max_drafts) -> Play {
+  claim terminates
+
+  if number > manuscripts.size and playwright.invent(number, drafts) is some(play) { return play }
+
+  stage(manuscripts[(number - 1) % manuscripts.size]) else panic("a written play is spoiled")
 }
 
 data Manuscript { title: Text, scene: Scene, opening: Text, known: Text, text: Text }
 
-fn stage(manuscript: Manuscript) -> Play {
-  opening = Division.parse(manuscript.opening) else panic("the opening isn't a division")
-  known = Division.parse(manuscript.known) else panic("the answer isn't a division")
-  script = Script.parse(manuscript.text, known) else panic("the answer gets a word wrong")
-  Play { title: manuscript.title, scene: manuscript.scene, script, opening }
+// Returns none unless the answer gets every word right, and the opening doesn't.
+fn stage(manuscript: Manuscript) -> Play? {
+  opening = try Division.parse(manuscript.opening)
+  script = try Script.parse(manuscript.text, try Division.parse(manuscript.known))
+  if script.score(opening) == script.cues.size { return none }
+
+  Play(manuscript.title, manuscript.scene, script, opening)
 }
+
+// The build works this out, from the word list as it is today.
+const can_stage_all: Bool = manuscripts.all(manuscript => stage(manuscript) is not none)
+
+pub proof fn every_written_play_can_be_staged() { claim can_stage_all }
 
 const manuscripts: List<Manuscript> = [
   Manuscript {

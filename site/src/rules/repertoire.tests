@@ -16,5 +16,9 @@ test "the first play opens with the king turned into a frog" {
 test "the made-up plays begin after the last written one" {
   expect play_numbered(1).title == "The King and the Frog"
   expect play_numbered(7).title == "The Goat Who Ate the Play"
-  expect play_numbered(8) == playwright.invent(8)
+  expect some(play_numbered(8)) == playwright.invent(8)
+}
+
+test "a written play is revived if the playwright gives up" {
+  expect play_numbered(9, drafts: 0) == play_numbered(2)
 }
