@@ -12,24 +12,57 @@ pub Progress is Json
 
 pub data Listing { key number: PlayNumber, title: Text, best: Stars }
 
-pub fn Progress.best(self, number: PlayNumber) -> Stars { @plays.get(number)?.best else 0 }
+pub fn Progress.best(self, number: PlayNumber) -> Stars {
+  claim match @plays.get(number) {
+    some(entry) => result == entry.best
+    none => result == 0
+  }
+
+  @plays.get(number)?.best else 0
+}
 
 pub fn Progress.record(edit self, number: PlayNumber, entry: Entry) {
   claim @best(number) == max(old @best(number), entry.best)
   claim every other: PlayNumber { other == number or @best(other) == (old self).best(other) }
 
+  // This play keeps the letters that it's given, and no other play is touched, added or dropped.
+  claim @current == number
+  claim @plays.get(number) is some(kept)
+    and kept.division == entry.division
+    and kept.title == entry.title
+  claim every other: PlayNumber {
+    other == number or @plays.get(other) == (old @plays).get(other)
+  }
+
   @current = number
   @plays[number] = Entry { ..entry, best: max(@best(number), entry.best) }
 }
 
+pub spec fn times_listed(listings: [Listing], number: PlayNumber) -> Int {
+  listings.count(listing => listing.number == number)
+}
+
 // All the written plays, and then the made-up ones that have been opened.
 pub fn Progress.playbill(self) -> List<Listing> {
+  claim every number: PlayNumber {
+    times_listed(result, number) == Int(number <= written_titles.size or @plays.has(number))
+  }
+
+  claim every listing in result { listing.best == @best(listing.number) }
+
   var listings = List<Listing>()
   for at, title in written_titles {
+    invariant every number: PlayNumber { times_listed(listings, number) == Int(number <= at) }
+
     listings.push(Listing { number: at + 1, title, best: @best(at + 1) })
   }
 
   for number, entry in @plays {
+    invariant every other: PlayNumber {
+      times_listed(listings, other)
+        == Int(other <= written_titles.size or (@plays.has(other) and not _rest.has(other)))
+    }
+
     if number > written_titles.size {
       listings.push(Listing { number, title: entry.title, best: entry.best })
     }
@@ -40,6 +73,11 @@ pub fn Progress.playbill(self) -> List<Listing> {
 
 // The first made-up play that hasn't been opened.
 pub fn Progress.unseen_play(self) -> PlayNumber {
+  claim result > written_titles.size and not @plays.has(result)
+  claim every earlier: PlayNumber {
+    if written_titles.size < earlier < result { @plays.has(earlier) }
+  }
+
   var number = written_titles.size + 1
   while @plays.has(number) { number += 1 }
   number

@@ -1,0 +1,28 @@
+import ./helpers { bewitched, in_order }
+
+test "new letters replace the old ones, even when they earn fewer stars" {
+  var progress = Progress {}
+  progress.record(9, Entry { title: "Nine", division: in_order(), best: 3 })
+  progress.record(2, Entry { title: "Two", division: in_order(), best: 1 })
+  progress.record(9, Entry { title: "Nine", division: bewitched() })
+  expect progress.plays.get(9) == some(Entry { title: "Nine", division: bewitched(), best: 3 })
+  expect progress.playbill().map(listing => "{listing.number}:{listing.best}").join(" ")
+    == "1:0 2:1 3:0 4:0 5:0 6:0 7:0 9:3"
+  expect progress.unseen_play() == 8
+}
+
+test "any progress reads back as it was saved" (progress: Progress) {
+  expect json.try_decode<Progress>(json.encode(progress)) == some(progress)
+}
+
+test "a save is refused if a letter has no puppet, or a play has too many stars" {
+  var progress = Progress {}
+  progress.record(1, Entry { title: "One", division: bewitched(), best: 3 })
+  (sound, damaged) = each(
+    (`"frog",`, ""),
+    (`"frog",`, `"frog","frog",`),
+    (`"frog"`, `"toad"`),
+    (`"best":3`, `"best":4`),
+  )
+  expect json.try_decode<Progress>(json.encode(progress).replace(sound, damaged)) is none
+}
