@@ -1,5 +1,7 @@
 import ./division { Division, distance }
+import ./performance { Performance }
 import ./script { Script }
+import ./stars { Tally }
 import ./troupe
 
 pub type Scene = pond | night | forest | sea | hills | hall | farm
@@ -33,4 +35,22 @@ pub fn Play.par(self) -> Int {
   claim result >= 1
 
   @letters_moved(@script.known)
+}
+
+// What the critics go by.
+pub fn Play.tally(self, performance: Performance) -> Tally {
+  spec is_word_perfect = performance.is_over()
+    and every at, said in performance.spoken { said.word == some(performance.script.cues[at].word) }
+  claim result.right == performance.score() and result.words == performance.script.cues.size
+  claim (result.stars() >= 2) == is_word_perfect
+  claim (result.stars() == 3)
+    == (is_word_perfect
+      and distance(@opening, performance.division) <= distance(@opening, @script.known))
+
+  Tally {
+    right: performance.score(),
+    words: performance.script.cues.size,
+    letters_moved: @letters_moved(performance.division),
+    par: @par(),
+  }
 }

@@ -1,6 +1,7 @@
 // What is happening on the stage, and so what a tap on a puppet means.
 import ../rules/alphabet { Letter, Word }
 import ../rules/division { Puppet }
+import ../rules/production { Mode }
 import ../rules/repertoire { PlayNumber }
 import ../rules/troupe
 import ./ad_lib
@@ -12,20 +13,14 @@ import ./sound
 const between_taps = 170ms
 const between_words = 700ms
 
-pub table Mode | label: Str {
-  rehearse     | "Rehearse"
-  perform      | "Perform"
-  ad_lib       | "Ad lib"
-}
-
 pub data Speech { taps: List<Puppet>, spoken: Word?, wanted: Word? }
 
-pub var mode = Mode.rehearse
 pub var is_troupe_playing = false
 
 // How often each puppet has been tapped. A new count makes it nod again.
 pub var nods = Map<Puppet, Int>()
 
+pub live mode = playhouse.production.mode
 pub live speech = latest_speech()
 pub live is_curtain_call = @mode == :perform and show.current.is_over()
 
@@ -54,15 +49,15 @@ pub fn put_on(number: PlayNumber) {
 
 pub fn switch_to(next: Mode) {
   if next == @mode { return }
-  @mode = next
   rehearsal.put_back()
-  ad_lib.clear()
-  from_the_top()
+  begin(next)
 }
 
-pub fn from_the_top() {
+pub fn from_the_top() { begin(:perform) }
+
+fn begin(mode: Mode) {
   @is_troupe_playing = false
-  show.begin()
+  playhouse.begin(mode)
   look_at_stage()
 }
 
@@ -79,13 +74,12 @@ fn act_out(puppet: Puppet) {
   sound.play_note(puppet)
   match @mode {
     :rehearse => rehearsal.give_to(puppet)
-    :perform => if show.tap(puppet) is some(utterance) { sound.speak(utterance) }
-    :ad_lib => if ad_lib.tap(puppet) is some(utterance) { sound.speak(utterance) }
+    :perform | :ad_lib => if playhouse.tap(puppet) is some(utterance) { sound.speak(utterance) }
   }
 }
 
 pub fn end_word() {
-  if ad_lib.end_word() is some(utterance) { sound.speak(utterance) }
+  if playhouse.end_word() is some(utterance) { sound.speak(utterance) }
 }
 
 // Letters move only in a rehearsal. At other times a tile is just part of its puppet's key.
@@ -97,8 +91,7 @@ pub fn take_back() {
   @is_troupe_playing = false
   match @mode {
     :rehearse => rehearsal.undo_change()
-    :perform => show.take_back()
-    :ad_lib => ad_lib.take_back()
+    :perform | :ad_lib => playhouse.take_back()
   }
 }
 

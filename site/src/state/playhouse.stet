@@ -1,6 +1,8 @@
-// Which play is on, and how its letters are dealt.
+// Which play is on, how its letters are dealt, and what's being tapped.
 import storage
-import ../rules/division { Division }
+import ../rules/division { Division, Puppet }
+import ../rules/performance { Utterance }
+import ../rules/production { Mode, Production }
 import ../rules/progress { Entry, Progress }
 import ../rules/repertoire { PlayNumber, play_numbered }
 import ../rules/stars { Stars }
@@ -10,26 +12,46 @@ pub live career = @saved.value
 
 // These are the tab's own, so that another tab can't change the play in the middle of a show.
 pub var number: PlayNumber = @career.current
-pub live play = play_numbered(@number)
-pub var division = division_as_left()
+pub var production = production_as_left()
 
+pub live play = @production.play
+pub live division = @production.division
 pub live score = @play.script.score(@division)
 pub live is_word_perfect = @score == @play.script.cues.size
 pub live letters_moved = @play.letters_moved(@division)
 
-fn division_as_left() -> Division { @career.plays.get(@number)?.division else @play.opening }
+fn production_as_left() -> Production {
+  chosen = play_numbered(@number)
+  Production(chosen, @career.plays.get(@number)?.division else chosen.opening)
+}
 
 pub fn open(chosen: PlayNumber) {
   @number = chosen
-  deal(division_as_left())
-}
-
-pub fn deal(dealt: Division) {
-  @division = dealt
+  @production = production_as_left()
   save()
 }
 
-pub fn save(earned: Stars = 0) {
+pub fn deal(dealt: Division) {
+  @production.deal(dealt)
+  save()
+}
+
+pub fn begin(mode: Mode) { @production.begin(mode) }
+
+pub fn tap(puppet: Puppet) -> Utterance? {
+  utterance = try @production.tap(puppet)
+  if @production.performance.is_over() {
+    save(earned: @play.tally(@production.performance).stars())
+  }
+
+  utterance
+}
+
+pub fn end_word() -> Utterance? { @production.end_word() }
+
+pub fn take_back() { @production.take_back() }
+
+fn save(earned: Stars = 0) {
   (playing, entry) = (@number, Entry { title: @play.title, division: @division, best: earned })
   @saved.change(it => it.record(playing, entry))
 }

@@ -1,6 +1,7 @@
 // The prompt book beside the stage, which has a page for each thing to do with a play.
 import widgets/tabs
-import ../state/director { Mode }
+import ../rules/production { Mode }
+import ../state/director
 import ../state/playhouse
 import ./improvise { Improvise }
 import ./perform { Perform }
