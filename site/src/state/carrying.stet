@@ -20,6 +20,14 @@ pub fn begin(letter: Letter, event: PointerEvent) {
   if director.mode == :rehearse { @drag.begin(letter, event.handle, on_handle: true) }
 }
 
+// A key or a second finger can end the rehearsal while the first finger is still on a letter.
+task end_with_the_rehearsal {
+  run while director.mode != :rehearse
+
+  @drag.stop()
+  @target = none
+}
+
 fn lift(letter: Letter) {
   rehearsal.pick_up(letter)
   aim()

@@ -42,3 +42,19 @@ test "a finger's drag may be interrupted by the browser or by a key" {
   tab.finger_up()
   expect trays(tab) == "EFMT GIRVZ HJPSY ANOUWX BCDKLQ"
 }
+
+test "a drag ends if the curtain goes up while the finger is down" {
+  set_time_limit(120s)
+  tab = open_blank_tab()
+  tab.add_touch_screen()
+  tab.visit("/")
+  tab.finger_down("Letter K", 10.0, 10.0)
+  is_lifted_first = each(false, true)
+  if is_lifted_first { tab.finger_move(css(".tray.of-fox"), 20.0, 20.0) }
+  tab.press_in("Curtain up", "enter")
+  expect tab.texts(css(".cue-letter.next")) == ["T1"]
+  tab.finger_move(css(".tray.of-owl"), 20.0, 20.0)
+  in_the_air = tab.count(css(".carried, .target, .forecast"))
+  tab.finger_up()
+  expect (in_the_air, tab.count(css(".tapped, .forecast")), trays(tab)) == (0, 0, first_opening)
+}

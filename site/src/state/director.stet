@@ -24,6 +24,10 @@ pub live mode = playhouse.production.mode
 pub live speech = latest_speech()
 pub live is_curtain_call = @mode == :perform and show.current.is_over()
 
+// These are tested after each event of every page test.
+tested claim if rehearsal.held is not none { @mode == :rehearse }
+tested claim if @is_troupe_playing { @mode == :perform }
+
 fn latest_speech() -> Speech? {
   match @mode {
     :rehearse => {
