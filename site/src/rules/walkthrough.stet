@@ -1,0 +1,56 @@
+// A whole play, won by taking every hint and then tapping without a slip. The page never runs this.
+// It's here to prove that the rules fit together.
+import ./alphabet { letter_count }
+import ./division { Division, Move, distance }
+import ./performance { tap_through }
+import ./play { Play }
+import ./prompter
+import ./stars { Stars }
+import ./troupe
+
+pub fn win(play: Play) -> Stars {
+  claim terminates
+  claim result == 3
+
+  play.tally(tap_through(play.script, follow_hints(play))).stars()
+}
+
+fn follow_hints(play: Play) -> Division {
+  claim every cue in play.script.cues { troupe.can_say(result, cue.word) }
+  claim distance(play.opening, result) <= distance(play.opening, play.script.known)
+
+  var division = play.opening
+  while prompter.hint(play.script, division) is some(move) {
+    invariant distance(play.opening, division) + distance(division, play.script.known)
+      <= distance(play.opening, play.script.known)
+    decreases distance(division, play.script.known)
+
+    proof a_hint_is_one_step(play.opening, division, play.script.known, move)
+    division = division.after(move)
+  }
+
+  division
+}
+
+proof fn a_hint_is_one_step(start: Division, division: Division, goal: Division, move: Move) {
+  spec next = division.after(move)
+
+  require move.to == goal.owner(move.letter) and move.to != division.owner(move.letter)
+
+  claim distance(next, goal) == distance(division, goal) - 1
+  claim distance(start, next) <= distance(start, division) + 1
+
+  (places, moved) = (range_list(0, letter_count), move.letter - 'A')
+  count_differs_at(
+    places,
+    moved,
+    at => next.owners.get(at) != goal.owners.get(at),
+    at => division.owners.get(at) != goal.owners.get(at),
+  )
+  count_differs_at(
+    places,
+    moved,
+    at => start.owners.get(at) != next.owners.get(at),
+    at => start.owners.get(at) != division.owners.get(at),
+  )
+}
