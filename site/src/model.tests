@@ -1,0 +1,291 @@
+// The page beside a slow, plain model of README.md's rules, which shares no code with it. No claim
+// says what a view draws or which rule a gesture calls, so this reads all of that back.
+import random { Rng }
+import test_tabs { BrowserTab, css, open_tab }
+import ./driver { Silence, bubble, choose_play, give, mix_ups, rivals, tally, trays }
+import ./loudspeaker { Loudspeaker }
+
+with test_tabs, Loudspeaker = Silence {}
+
+const word_file: Str = embed "rules/words.txt"
+const ranked: List<List<u8>> = words_in(word_file).map(word => concat([word]))
+const alphabet = "ABCDEFGHIJKLMNOPQRSTUVWXYZ"
+
+const frog_text = "the king met a frog kiss me it said the king ran home"
+const owl_text = "an owl fell in love with the moon she sang to it all night it was a lamp"
+
+table Piece | number: Int | par: Int | opening: Str                     | text: Str {
+  frog      | 1           | 2        | "EFKMT GIRVZ HJPSY ANOUWX BCDLQ" | frog_text
+  owl       | 2           | 3        | "BGJLOP CQVWY AIKSX DEMNR FHTUZ" | owl_text
+}
+
+table Leaf | label: Str {
+  rehearse | "Rehearse"
+  perform  | "Perform"
+  ad_lib   | "Ad lib"
+}
+
+type Key = Int where 1 <= it <= 5
+type Tile = u8 where 'A' <= it <= 'Z'
+
+// `spell` taps the next few words of the script without a slip.
+type Step = move(Tile, Key) | tap(Key) | spell(Int) | end_word | undo
+
+// A visit to one page of the prompt book.
+data Visit { piece: Piece, leaf: Leaf, steps: List<Step>, ends_in_reload: Bool = false }
+
+// A division is its groups of letters, and a run of taps is its digits, as in "131".
+data Model {
+  piece: Piece = :frog,
+  leaf: Leaf = :rehearse,
+  deals: List<Text> = [Piece.frog.opening, Piece.owl.opening],
+  best: List<Int> = [0, 0],
+  history: List<Text> = [],
+  runs: List<Text> = [],
+  run: Text = "",
+}
+
+fn words_in(text: Str) -> List<Text> { text.words().list().map(word => word.upper_ascii()) }
+
+fn digits(deal: Str, word: Str) -> Text {
+  word.bytes.map(letter => "{deal.cut(letter).0.bytes.count(byte => byte == ' ') + 1}").join("")
+}
+
+fn fits(word: [u8], choices: [Set<u8>]) -> Bool {
+  if word.size != choices.size { return false }
+  for at, letter in word {
+    if not choices[at].has(letter) { return false }
+  }
+
+  true
+}
+
+fn Model.deal(self) -> Text { @deals[Int(@piece)] }
+
+fn Model.rivals(self, run: Str) -> List<Text> {
+  groups = @deal().split(' ').list()
+  choices = run.bytes.map(digit => Set.of(groups[digit - '1'].bytes))
+  var found = List<Text>()
+  for rank, word in ranked {
+    if fits(word, choices) { found.push("{word.utf8_lossy()} #{rank + 1}") }
+  }
+
+  found
+}
+
+fn Model.say(self, run: Str) -> Text { (@rivals(run).first() else "mmf?").cut(' ').0 }
+
+// What's said in place of each word that comes out wrong.
+fn Model.mix_ups(self, runs: [Text]) -> List<Text> {
+  var wrong = List<Text>()
+  for at, run in runs {
+    said = @say(run)
+    if said != words_in(@piece.text)[at] { wrong.push(said) }
+  }
+
+  wrong
+}
+
+fn Model.moved(self) -> Int {
+  alphabet.bytes.count(
+    letter => digits(@deal(), "{Char(letter)}") != digits(@piece.opening, "{Char(letter)}")
+  )
+}
+
+fn Model.is_over(self) -> Bool {
+  @leaf == :perform and @runs.size == words_in(@piece.text).size
+}
+
+fn Model.stars(self) -> Int {
+  wrong = @mix_ups(@runs).size
+  Int(wrong * 10 <= @runs.size) + Int(wrong == 0) + Int(wrong == 0 and @moved() <= @piece.par)
+}
+
+fn Model.turn_to(edit self, leaf: Leaf) {
+  @leaf = leaf
+  @runs.clear()
+  @run.clear()
+}
+
+fn Model.open(edit self, piece: Piece) {
+  @piece = piece
+  @history.clear()
+  @turn_to(:rehearse)
+}
+
+fn Model.move(edit self, letter: Str, key: Key) {
+  if digits(@deal(), letter) == "{key}" { return }
+
+  @history.push(@deal())
+  var groups = @deal().replace(letter, "").split(' ').list().map(group => "{group}")
+  groups[key - 1] = (groups[key - 1] + letter).bytes.sorted().utf8_lossy()
+  @deals[Int(@piece)] = groups.join(" ")
+}
+
+fn Model.end_word(edit self) {
+  if not @run.is_empty() { @runs.push(replace(edit @run, "")) }
+  if @is_over() { @best[Int(@piece)] = max(@best[Int(@piece)], @stars()) }
+}
+
+fn Model.tap(edit self, digit: Str) {
+  if @leaf == :rehearse or @is_over() { return }
+
+  @run.add(digit)
+  is_ended = if @leaf == :perform {
+    @run.size == words_in(@piece.text)[@runs.size].size
+  } else {
+    ranked.all(word => word.size < @run.size)
+  }
+
+  if is_ended { @end_word() }
+}
+
+fn Model.undo(edit self) {
+  if @leaf == :rehearse {
+    if @history.pop() is some(deal) { @deals[Int(@piece)] = deal }
+  } else if not @run.is_empty() {
+    @run.truncate(@run.size - 1)
+  } else if not @is_over() {
+    _ = @runs.pop()
+  }
+}
+
+fn take_step(tab: BrowserTab, edit model: Model, step: Step) {
+  match step {
+    :move(tile, key) => {
+      give(tab, "{Char(tile)}", key)
+      if model.leaf == :rehearse { model.move("{Char(tile)}", key) } else { model.tap("{key}") }
+    }
+    :tap(key) => {
+      tab.press("{key}")
+      model.tap("{key}")
+    }
+    :spell(count) => for _ in 0..count {
+      word = words_in(model.piece.text).get(model.runs.size) else return
+      for at, digit in digits(model.deal(), word).bytes {
+        if at >= model.run.size { take_step(tab, edit model, :tap(digit - '0')) }
+      }
+
+      take_step(tab, edit model, :end_word)
+    }
+    // At other times, Space presses whichever button has the focus.
+    :end_word => if model.leaf == :ad_lib {
+      tab.press("space")
+      model.end_word()
+    }
+    :undo => {
+      tab.press("backspace")
+      model.undo()
+    }
+  }
+}
+
+fn star_row(stars: Int) -> Text { "★".repeat(stars) + "☆".repeat(3 - stars) }
+
+fn read_back(tab: BrowserTab, model: Model) {
+  words = words_in(model.piece.text)
+  expect trays(tab) == model.deal()
+
+  shown_run = tab.texts(css(".rivals .tap")).join("")
+  expect rivals(tab) == model.rivals(shown_run)
+  expect bubble(tab).first() == if shown_run.is_empty() { none } else { some(model.say(shown_run)) }
+
+  match model.leaf {
+    :rehearse => {
+      wrong = model.mix_ups(words.map(word => digits(model.deal(), word)))
+      expect mix_ups(tab) == wrong
+      expect tally(tab) == [
+        "{words.size - wrong.size} of {words.size} words right",
+        "{model.moved().with_noun("letter", "letters")} moved, par {model.piece.par}",
+      ]
+      expect shown_run
+        == digits(model.deal(), tab.texts(css(`.word[aria-pressed="true"] .letter`)).join(""))
+    }
+    :perform => {
+      wrong = model.mix_ups(model.runs)
+      expect mix_ups(tab) == wrong and shown_run == (model.runs.last() else "")
+      expect tally(tab) == [
+        "{model.runs.size} of {words.size} words spoken",
+        "{model.runs.size - wrong.size} right",
+      ]
+      expect tab.count(css(".cue-letter.tapped")) == model.run.size
+      expect tab.texts(css(".cue-letter small")).join("")
+        == digits(model.deal(), words.get(model.runs.size) else "")
+      expect tab.texts(css(".stars")).join("")
+        == if model.is_over() { star_row(model.stars()).repeat(2) } else { "" }
+    }
+    :ad_lib => {
+      expect tab.texts(css(".transcript")).join("")
+        == model.runs.map(run => model.say(run)).join(" ")
+      expect tab.texts(css(".ledge .tap")).join("") == model.run
+      expect shown_run == if model.run.is_empty() { model.runs.last() else "" } else { model.run }
+    }
+  }
+}
+
+// Returns the stars that each play ends with.
+fn play_beside_the_model(visits: [Visit]) -> List<Int> {
+  tab = open_tab("/")
+  var model = Model {}
+  for visit in visits {
+    choose_play(tab, visit.piece.number)
+    if visit.piece != model.piece { model.open(visit.piece) }
+    tab.click(visit.leaf.label)
+    if visit.leaf != model.leaf { model.turn_to(visit.leaf) }
+    read_back(tab, model)
+
+    for step in visit.steps {
+      take_step(tab, edit model, step)
+      read_back(tab, model)
+    }
+
+    if visit.ends_in_reload {
+      tab.reload()
+      model.open(visit.piece)
+      read_back(tab, model)
+    }
+  }
+
+  tab.click("Playbill")
+  expect tab.texts(css(".listing .stars"))[..2] == model.best.map(star_row)
+  model.best
+}
+
+fn any_step(edit rng: Rng) -> Step {
+  match rng.below(7) {
+    0 | 1 => :move(alphabet[rng.below(alphabet.size)], rng.between(1, 5))
+    2 | 3 => :tap(rng.between(1, 5))
+    4 => :spell(if rng.chance(0.3) { 18 } else { 1 })
+    5 => :end_word
+    else => :undo
+  }
+}
+
+// Reading the page is slow, so this plays a few long sessions and not hundreds of short ones.
+test "the page agrees with the model in random play" {
+  set_time_limit(180s)
+  var rng = random.new(each(0..6)), visits = List<Visit>()
+  for leaf in [Leaf.rehearse] + rng.sample(Leaf.all, 3) {
+    piece: Piece = if rng.chance(0.7) { :frog } else { :owl }
+    steps = List.filled_by(5, _ => any_step(edit rng))
+    visits.push(Visit { piece, leaf, steps, ends_in_reload: rng.chance(0.25) })
+  }
+
+  _ = play_beside_the_model(visits)
+}
+
+// Moves at random seldom mend a play.
+test "the page agrees with the model while stars are won" {
+  set_time_limit(180s)
+  stars = play_beside_the_model([
+    Visit { piece: :frog, leaf: :rehearse, steps: [:move('F', 2), :move('H', 4), :move('Q', 1)] },
+    Visit { piece: :frog, leaf: :perform, steps: [:spell(13), :undo] },
+    Visit { piece: :frog, leaf: :ad_lib, steps: [:spell(2), :move('K', 5), :undo, :undo] },
+    Visit { piece: :frog, leaf: :rehearse, steps: [:undo], ends_in_reload: true },
+    Visit { piece: :frog, leaf: :perform, steps: [:tap(5), :spell(1), :undo, :spell(13)] },
+    Visit { piece: :owl, leaf: :rehearse, steps: [:move('F', 1), :move('A', 2), :move('N', 2)] },
+    // This is nine words in ten, but it's never finished.
+    Visit { piece: :owl, leaf: :perform, steps: [:spell(17)], ends_in_reload: true },
+  ])
+  expect stars == [3, 0]
+}
