@@ -13,6 +13,17 @@ test "each tap has its puppet's note, and the voice says the word that came out"
   expect Loudspeaker.speak.calls.map(call => call.args.text) == ["the", "frog"]
 }
 
+test "the voice says each ad-libbed word once it's ended, and hums a mumble" {
+  tab = open_tab("/")
+  tab.click("Ad lib")
+  for run in ["1242", "5555"] {
+    tap_out(tab, run)
+    tab.click("Say it")
+  }
+
+  expect Loudspeaker.speak.calls.map(call => call.args.text) == ["frog", "hmm"]
+}
+
 test "sound stays off after a reload" {
   tab = open_tab("/")
   tab.click("Sound")

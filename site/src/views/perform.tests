@@ -107,6 +107,20 @@ test "the troupe stops tapping when the player steps in" {
   expect tab.texts(place) == stopped
 }
 
+test "the tap that stops the troupe isn't part of the performance" {
+  tab = curtain_up()
+  tab.click("Tap it for me")
+  tab.click("Frog, key 5")
+  expect tab.texts(css(".cue-letter.tapped")) == ["T1"] and tab.is_visible("Tap it for me")
+}
+
+test "From the top discards every word and tap" {
+  tab = curtain_up()
+  tap_out(tab, "131 12")
+  tab.click("From the top")
+  expect tally(tab)[0] == "0 of 13 words spoken" and tab.texts(css(".cue-letter.next")) == ["T1"]
+}
+
 test "the puppet who's tapped is the one who nods" {
   tab = curtain_up()
   tap_out(tab, "4")

@@ -87,6 +87,14 @@ test "two tabs keep their own plays, and share their stars" {
   expect listings(second)[0] == "1. The King and the Frog ★★★"
 }
 
+test "Next play follows this tab's play, and not the one that another tab saved" {
+  (first, second) = (open_tab("/"), open_tab("/"))
+  watch_performance(first)
+  choose_play(second, 5)
+  first.click("Next play")
+  expect title(first) == "The Owl in Love"
+}
+
 test "the game can be played when its save is damaged, and there's no room for another" {
   tab = open_blank_tab()
   tab.store(:local, "progress", each("nonsense", `{"current":0}`))

@@ -78,3 +78,13 @@ test "a hint picks a letter up, and leaves the move to the player" {
   tab.click("Fox, key 2")
   expect mix_ups(tab) == ["SOME"]
 }
+
+test "a hint that's asked for twice is still in hand, with forecasts from the letters as they are" {
+  tab = open_tab("/")
+  give(tab, "F", 2)
+  tab.click("Hint")
+  tab.click("Hint")
+  expect tab.texts(css(".key.hinted .forecast")) == ["+1 −0"]
+  tab.click("Owl, key 4")
+  expect tally(tab)[0] == "13 of 13 words right"
+}

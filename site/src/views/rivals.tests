@@ -46,6 +46,16 @@ test "on a phone, the stage names the runners-up" {
   expect tab.texts(css(".runners-up")).is_empty()
 }
 
+test "the runners-up and the pairs' colors follow the letters as they move" {
+  tab = open_tab("/")
+  tab.resize(390, 760)
+  give(tab, "K", 5)
+  give(tab, "F", 5)
+  tab.click(css(".script p:first-child .word:nth-child(2)"))
+  expect tab.texts(css(".runners-up")) == ["Rivals: KING, DRAG, BRAG and 1 more"]
+  expect tab.texts(css(".pair .of-frog")) == ["K", "F"]
+}
+
 test "if one puppet holds every letter, every word of four letters is a rival" {
   set_time_limit(120s)
   tab = open_tab("/")
