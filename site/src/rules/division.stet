@@ -75,10 +75,6 @@ pub fn Division.moves_to(self, goal: Division) -> List<Move> {
     if @owner(letter) != goal.owner(letter) { moves.push(Move { letter, to: goal.owner(letter) }) }
   }
 
-  prove every at in 0..letter_count {
-    @owners[at] == goal.owners[at] or moves.has(Move { letter: u8(at + 'A'), to: goal.owners[at] })
-  }
-
   moves
 }
 

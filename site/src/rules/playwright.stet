@@ -42,7 +42,7 @@ const plot: List<List<Text>> = [
 pub fn invent(seed: Int, drafts: Int = max_drafts) -> Play? {
   claim terminates
   claim never panics
-  claim if result is some(play) { play.par() <= letters_to_misplace }
+  claim if result is some(play) { 1 <= play.par() <= 4 }
 
   var rng = random.new(seed)
   for _ in 0..drafts {

@@ -29,6 +29,9 @@ pub fn compare(script: Script, before: Division, after: Division) -> Effect {
     if was_right and not is_right { spoiled.push(cue.word) }
   }
 
+  // These two only make the proof quicker.
+  prove script.score(after) == script.cues.count(done => can_say(after, done.word))
+  prove script.score(before) == script.cues.count(done => can_say(before, done.word))
   Effect { mended, spoiled }
 }
 

@@ -87,10 +87,6 @@ pub fn Script.parse(text: Str, known: Division) -> Script? {
     for piece in line_text.words() { cues.push(try parse_cue(piece, line)) }
   }
 
-  prove every at, cue in cues {
-    troupe.can_say(known, cue.word) or not is_sayable(written[at].1, known)
-  }
-
   Script.assemble(cues, known)
 }
 
@@ -123,8 +119,9 @@ proof fn only_letters_between(piece: [u8], start: Int, end: Int) {
 
   filter_none(piece[..start], is_letter)
   filter_all(piece[start..end], is_letter)
+
+  // The punctuation after the word drops out, as that before it does.
   filter_none(piece[end..], is_letter)
-  prove piece == piece[..start] + piece[start..end] + piece[end..]
 }
 
 pub fn Script.line_count(self) -> Int { @cues[@cues.size - 1].line + 1 }

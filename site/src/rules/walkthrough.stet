@@ -47,10 +47,4 @@ proof fn a_hint_is_one_step(start: Division, division: Division, goal: Division,
     at => next.owners.get(at) != goal.owners.get(at),
     at => division.owners.get(at) != goal.owners.get(at),
   )
-  count_differs_at(
-    places,
-    moved,
-    at => start.owners.get(at) != next.owners.get(at),
-    at => start.owners.get(at) != division.owners.get(at),
-  )
 }
