@@ -26,22 +26,43 @@ It's written in Stet, whose pages are experimental, and it has been tried only i
    puppet's list, once, and that a move changes the owner of that letter alone.
 2. **The troupe says the highest-ranked word with exactly those taps, and shows the rivals.** It's
    proved that the word it says has those taps, that no earlier word in its list does, and that it
-   mumbles only if none does. That holds for each word of a performance, whatever is tapped. The
-   rivals are proved to be all the words with those taps, in order, starting with the one it says.
+   mumbles only if none does. That holds for each word of a performance or an ad lib, whatever is
+   tapped. The rivals are proved to be all the words with those taps, in order, starting with the
+   one it says. A performance and an ad lib are proved to use the same division that the page keeps
+   for its trays and rivals. Reading the list from words.txt is only tested.
 3. **Each script is made of words that a known division performs perfectly.** That's checked each
-   time a script is assembled, and it's proved that no script can exist without it. That the seven
-   written plays pass the check, and that making up a play comes to an end, are only tested.
+   time a script is assembled, and it's proved that no script can exist without it. It's proved that
+   a script has all the words of its text, in order and on their lines, and that tapping it out with
+   its known division ends with every word right. Only A to Z count as letters. The build runs the
+   check on the seven written plays, and `stet prove` fails unless they all pass.
 
 These are proved too:
 
-- A move changes the number of right words by exactly those it mends, less those it spoils.
-- There's a hint whenever a word is wrong, and it puts one more letter where the known division
-  has it.
-- Recording a play's letters or stars never lowers the stars of any play.
+- **Tapping.** A tap joins the open run, and an undo removes the last tap, or between words the last
+  word. Neither changes the script or the division. A finished performance can't be changed, and an
+  ad lib cuts a run off only when it's longer than every word. Changing mode discards either one.
+- **Blame.** A wrong word is a mix-up if its taps were right, and a slip if they weren't. With no
+  slips, a performance says just what the rehearsal worked out, and gets the same score.
+- **Stars.** Each star is earned exactly when the rule below says. Par and the letters moved count
+  the letters that differ from the opening. In any play, taking every hint from the opening and
+  then tapping without a slip comes to an end, and earns three stars.
+- **Plays.** No play can exist without a wrong word to mend, which is checked as each is made.
+  Making one up always ends, and its par is from one to four. That it ends with a play is only
+  tested: about one draft in four works, and there are 200 tries.
+- **Advice.** The words that a move is said to mend and spoil are just those that it does, and the
+  score changes by that much. There's a hint whenever a word is wrong, and it puts one more letter
+  where the known division has it. Two words get different taps exactly when one of their listed
+  pairs is split. Which letter a hint chooses is only tested.
+- **Progress.** Recording a play keeps the letters that it's given, never lowers its stars, and
+  changes no other play. The playbill lists each written or recorded play once, with its best stars.
 
-Everything else is only tested, including that the page draws what those rules work out, the
-counting of stars and par, dragging, the keyboard, ad libs and saving. The tests check which notes
-and words go to the loudspeaker, but nobody has listened to it.
+That letters move only in a rehearsal is checked on every move, as the page runs.
+
+The proofs stop at site/src/rules, and most say nothing of a call that panics. Everything else is
+only tested: which rule a gesture or a mode calls, that the page draws what the rules work out,
+dragging, the keyboard, reading the written plays' divisions, and saving in the browser.
+site/src/model.tests plays the page beside a plain model that shares no code with it. The tests
+check which notes and words go to the loudspeaker, but nobody has listened to it.
 
 ## Where the brief was silent
 
@@ -53,14 +74,16 @@ and words go to the loudspeaker, but nobody has listened to it.
   from where they began than the known division has. Any division that works is accepted.
 - Hints and "Tap it for me" cost no stars.
 - A puppet may hold any number of letters, even none. Letters move only in a rehearsal, and leaving
-  a performance or an ad lib discards it.
+  a performance or an ad lib discards it. Leaving a rehearsal ends any drag.
 - A made-up play depends on its number and on the word list, so changing the list may change those
-  plays. It may also spoil a written play's known division, which the tests would report.
+  plays. It may also spoil a written play's known division, which `stet prove` would report.
+- If 200 drafts of a made-up play all fail, a written play is put on in its place.
 
 ## The code
 
 site/src/rules has the rules and their claims, with no vars or views. site/src/state has what the
-page remembers and what each gesture does, and site/src/views draws it.
+page remembers and what each gesture does, and site/src/views draws it. The play, its letters and
+whatever is being tapped are kept in one `Production`, so that no gesture can put them out of step.
 
 The page uses Stet's look, icons, dialog, tabs, tooltips, shortcuts and extra/undo. From
 extra/sortable it takes only `dragging`, and leaves the board: a puppet's letters have no order to
