@@ -53,8 +53,9 @@ These are proved too:
   score changes by that much. There's a hint whenever a word is wrong, and it puts one more letter
   where the known division has it. Two words get different taps exactly when one of their listed
   pairs is split. Which letter a hint chooses is only tested.
-- **Progress.** Recording a play keeps the letters that it's given, never lowers its stars, and
-  changes no other play. The playbill lists each written or recorded play once, with its best stars.
+- **Progress.** A save records the letters that were just moved, and leaves the rest as any tab last
+  saved them. It never lowers a play's stars, and changes no other play. The playbill lists each
+  written or recorded play once, with its best stars.
 
 That letters move only in a rehearsal is checked on every move, as the page runs.
 
@@ -75,6 +76,8 @@ check which notes and words go to the loudspeaker, but nobody has listened to it
 - Hints and "Tap it for me" cost no stars.
 - A puppet may hold any number of letters, even none. Letters move only in a rehearsal, and leaving
   a performance or an ad lib discards it. Leaving a rehearsal ends any drag.
+- Tabs share each play's letters. A rehearsal follows another tab's moves, and then has nothing to
+  undo. A performance or an ad lib keeps the letters that it began with.
 - A made-up play depends on its number and on the word list, so changing the list may change those
   plays. It may also spoil a written play's known division, which `stet prove` would report.
 - If 200 drafts of a made-up play all fail, a written play is put on in its place.

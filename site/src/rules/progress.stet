@@ -1,5 +1,6 @@
 // What's remembered from one visit to the next.
 import json { Json }
+import ./alphabet { Letter, letter_count }
 import ./division { Division }
 import ./repertoire { PlayNumber, written_titles }
 import ./stars { Stars }
@@ -21,21 +22,38 @@ pub fn Progress.best(self, number: PlayNumber) -> Stars {
   @plays.get(number)?.best else 0
 }
 
-pub fn Progress.record(edit self, number: PlayNumber, entry: Entry) {
+// `before` is how the tab's letters stood before its move. Another tab may have saved others since.
+pub fn Progress.record(edit self, number: PlayNumber, entry: Entry, before: Division) {
+  spec earlier = ((old @plays).get(number) else entry).division
+
   claim @best(number) == max(old @best(number), entry.best)
   claim every other: PlayNumber { other == number or @best(other) == (old self).best(other) }
 
-  // This play keeps the letters that it's given, and no other play is touched, added or dropped.
+  // A letter that moved is saved where it went, and every other stays as it was saved.
+  claim @plays.get(number) is some(kept) and kept.title == entry.title and every letter: Letter {
+    kept.division.owner(letter)
+      == if entry.division.owner(letter) == before.owner(letter) {
+        earlier.owner(letter)
+      } else {
+        entry.division.owner(letter)
+      }
+  }
+
+  // No other play is touched, added or dropped.
   claim @current == number
-  claim @plays.get(number) is some(kept)
-    and kept.division == entry.division
-    and kept.title == entry.title
   claim every other: PlayNumber {
     other == number or @plays.get(other) == (old @plays).get(other)
   }
 
+  var division = @plays.get(number)?.division else entry.division
+  for at in 0..letter_count {
+    if entry.division.owners[at] != before.owners[at] {
+      division.owners[at] = entry.division.owners[at]
+    }
+  }
+
   @current = number
-  @plays[number] = Entry { ..entry, best: max(@best(number), entry.best) }
+  @plays[number] = Entry { title: entry.title, division, best: max(@best(number), entry.best) }
 }
 
 pub spec fn times_listed(listings: [Listing], number: PlayNumber) -> Int {

@@ -2,9 +2,9 @@ import ./helpers { bewitched, in_order }
 
 test "new letters replace the old ones, even when they earn fewer stars" {
   var progress = Progress {}
-  progress.record(9, Entry { title: "Nine", division: in_order(), best: 3 })
-  progress.record(2, Entry { title: "Two", division: in_order(), best: 1 })
-  progress.record(9, Entry { title: "Nine", division: bewitched() })
+  progress.record(9, Entry { title: "Nine", division: in_order(), best: 3 }, in_order())
+  progress.record(2, Entry { title: "Two", division: in_order(), best: 1 }, in_order())
+  progress.record(9, Entry { title: "Nine", division: bewitched() }, in_order())
   expect progress.plays.get(9) == some(Entry { title: "Nine", division: bewitched(), best: 3 })
   expect progress.playbill().map(listing => "{listing.number}:{listing.best}").join(" ")
     == "1:0 2:1 3:0 4:0 5:0 6:0 7:0 9:3"
@@ -17,7 +17,7 @@ test "any progress reads back as it was saved" (progress: Progress) {
 
 test "a save is refused if a letter has no puppet, or a play has too many stars" {
   var progress = Progress {}
-  progress.record(1, Entry { title: "One", division: bewitched(), best: 3 })
+  progress.record(1, Entry { title: "One", division: bewitched(), best: 3 }, bewitched())
   (sound, damaged) = each(
     (`"frog",`, ""),
     (`"frog",`, `"frog","frog",`),

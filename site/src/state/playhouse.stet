@@ -20,6 +20,9 @@ pub live score = @play.script.score(@division)
 pub live is_word_perfect = @score == @play.script.cues.size
 pub live letters_moved = @play.letters_moved(@division)
 
+// Whether another tab has moved this play's letters.
+pub live is_behind = @career.plays.get(@number) is some(entry) and entry.division != @division
+
 fn production_as_left() -> Production {
   chosen = play_numbered(@number)
   Production(chosen, @career.plays.get(@number)?.division else chosen.opening)
@@ -27,13 +30,16 @@ fn production_as_left() -> Production {
 
 pub fn open(chosen: PlayNumber) {
   @number = chosen
-  @production = production_as_left()
-  save()
+  catch_up()
+  save(@division)
 }
 
+pub fn catch_up() { @production = production_as_left() }
+
 pub fn deal(dealt: Division) {
+  before = copy @division
   @production.deal(dealt)
-  save()
+  save(before)
 }
 
 pub fn begin(mode: Mode) { @production.begin(mode) }
@@ -41,7 +47,7 @@ pub fn begin(mode: Mode) { @production.begin(mode) }
 pub fn tap(puppet: Puppet) -> Utterance? {
   utterance = try @production.tap(puppet)
   if @production.performance.is_over() {
-    save(earned: @play.tally(@production.performance).stars())
+    save(@division, earned: @play.tally(@production.performance).stars())
   }
 
   utterance
@@ -51,7 +57,7 @@ pub fn end_word() -> Utterance? { @production.end_word() }
 
 pub fn take_back() { @production.take_back() }
 
-fn save(earned: Stars = 0) {
+fn save(before: Division, earned: Stars = 0) {
   (playing, entry) = (@number, Entry { title: @play.title, division: @division, best: earned })
-  @saved.change(it => it.record(playing, entry))
+  @saved.change(it => it.record(playing, entry, before))
 }

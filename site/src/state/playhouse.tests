@@ -23,6 +23,42 @@ test "a move in an older tab moves only that letter" {
   expect trays(newer) == "EKMQT FGIRVZ JPSY AHNOUWX BCDL"
 }
 
+test "a show outlasts another tab's move, and its stars are saved without its letters" {
+  (showing, other) = (open_tab("/"), open_tab("/"))
+  mend_first_play(showing)
+  showing.click("Curtain up")
+  other.click("Start over")
+  showing.click("Tap it for me")
+  wait(1m)
+  showing.click("Back to rehearsal")
+  expect trays(showing) == first_opening and showing.is_disabled("Undo")
+  other.click("Playbill")
+  expect other.texts(css(".listing .stars"))[0] == "★★★"
+}
+
+test "a tab that slept through another's moves keeps them when it makes its own" {
+  elsewhere = open_tab("/", browser: "phone")
+  mend_first_play(elsewhere)
+  tab = open_tab("/")
+  tab.hide()
+  tab.store(:local, "progress", elsewhere.stored(:local, "progress"), is_heard: false)
+  tab.show()
+  give(tab, "Q", 1)
+  if each(false, true) { tab.reload() }
+  expect trays(tab) == "EKMQT FGIRVZ JPSY AHNOUWX BCDL"
+}
+
+test "a move that can't be saved isn't replaced by the last one that was" {
+  tab = open_tab("/")
+  give(tab, "F", 2)
+  tab.set_storage_full(true)
+  give(tab, "G", 1)
+  wait(1s)
+  expect trays(tab) == "EGKMT FIRVZ HJPSY ANOUWX BCDLQ" and tab.is_enabled("Undo")
+  tab.reload()
+  expect trays(tab) == "EKMT FGIRVZ HJPSY ANOUWX BCDLQ"
+}
+
 type Step = move(letter: Text, key: Int) | undo | perform | rehearse | choose(play: Int) | reload
 
 // What one tab should be showing. Its letters are written as `trays` reads them.

@@ -83,6 +83,14 @@ pub fn forget() {
   @history.clear()
 }
 
+// Undo would erase the other tab's moves, so it's forgotten. A show keeps its letters to the end.
+task follow_other_tabs {
+  run while playhouse.is_behind and playhouse.production.mode == :rehearse
+
+  forget()
+  playhouse.catch_up()
+}
+
 // The prompter only picks the letter up, and leaves the move to the player.
 pub fn ask_for_hint() {
   move = prompter.hint(playhouse.play.script, playhouse.division) else return
