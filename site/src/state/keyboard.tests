@@ -30,3 +30,14 @@ test "only the five keys perform, and one that's held down taps once" {
   for key in ["2", "backspace", "3", "1"] { tab.press(key) }
   expect bubble(tab) == ["THE"]
 }
+
+test "a Space that's held down ends the word, and doesn't press the button that has the focus" {
+  tab = open_tab("/")
+  tab.click("Ad lib")
+  for key in ["4", "space", "1", "3", "1"] { tab.press(key) }
+  tab.focus("Clear")
+  tab.key_down("space")
+  tab.key_repeat("space")
+  tab.key_up("space")
+  expect tab.texts(css(".transcript")) == ["A THE"]
+}
