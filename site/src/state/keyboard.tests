@@ -41,3 +41,22 @@ test "a Space that's held down ends the word, and doesn't press the button that 
   tab.key_up("space")
   expect tab.texts(css(".transcript")) == ["A THE"]
 }
+
+test "holding any key does just what one press does, in any mode and wherever the focus is" {
+  set_time_limit(120s)
+  mode = each("Rehearse", "Perform", "Ad lib")
+  key = each("space", "enter", "backspace", "escape", "2", "k")
+  focused = each("Undo", "Owl, key 4")
+  seen = [0, 1].map(repeats => {
+    tab = open_tab("/", browser: "with {repeats} repeats")
+    tab.click(mode)
+    for earlier in ["f", "2", "h", "4"] { tab.press(earlier) }
+    tab.focus(focused)
+    tab.key_down(key)
+    for _ in 0..repeats { tab.key_repeat(key) }
+    tab.key_up(key)
+    (tab.texts(css(".leaf, .ledge, .tile")), tab.count(css(".tapped")))
+  })
+
+  expect seen[1] == seen[0]
+}
