@@ -23,10 +23,14 @@ fn tap_command(puppet: Puppet) -> Command<Shortcut> {
 var listener = Listener()
 
 pub fn press(event: KeyEvent) {
+  // This keeps the browser from acting on the key, so it has to hear the repeats too.
+  shortcut =
+    @listener.press(event, if director.mode == :ad_lib { ad_lib_commands } else { commands })
+
   // A finger that rests on a key has tapped it once.
   if event.repeat { return }
 
-  match @listener.press(event, if director.mode == :ad_lib { ad_lib_commands } else { commands }) {
+  match shortcut {
     some(:tap(puppet)) => director.tap(puppet)
     some(:undo) => director.take_back()
     some(:put_back) => rehearsal.put_back()
