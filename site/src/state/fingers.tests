@@ -1,3 +1,4 @@
+import random
 import test_tabs { BrowserTab, css, open_blank_tab }
 import ../driver { Silence }
 import ../loudspeaker { Loudspeaker }
@@ -20,4 +21,41 @@ test "a finger may land on the next key before the last one has lifted" {
   tab.finger_up()
   tab.finger_up(finger: 2)
   expect tab.texts(css(".tapped:not(.slipped)")) == ["T1", "H3"]
+}
+
+// Touches a puppet's key, one of its letters or its figure on the stage.
+fn touch(tab: BrowserTab, key: Int, place: Int, finger: Int) {
+  tray = ".tray:nth-child({key})"
+  (x, y) = [(222.0, 323.0), (305.0, 277.0), (400.0, 262.0), (495.0, 277.0), (595.0, 348.0)][key - 1]
+  match place {
+    0 => tab.finger_down(css("{tray} .key"), 20.0, 20.0, finger)
+    1 => tab.finger_down(css("{tray} .tile:first-child"), 20.0, 20.0, finger)
+    else => tab.finger_down(css(".stage"), x, y, finger)
+  }
+}
+
+test "each finger on a puppet taps it once, in the order that they landed, however they overlap" {
+  set_time_limit(180s)
+  var rng = random.new(each(0..4))
+  tab = touch_screen("Ad lib")
+  for _ in 0..3 {
+    var down = List<Int>(), landed = List<Text>()
+    for finger in 1..=6 {
+      if rng.chance(0.2) {
+        tab.finger_down(css("h1"), 20.0 * F64(finger), 10.0, finger)
+      } else {
+        key = rng.between(1, 5)
+        touch(tab, key, rng.below(3), finger)
+        landed.push("{key}")
+      }
+
+      down.push(finger)
+      while not down.is_empty() and (finger == 6 or rng.chance(0.6)) {
+        tab.finger_up(down.remove(rng.below(down.size)))
+      }
+    }
+
+    expect tab.texts(css(".ledge .tap")) == landed
+    tab.press("space")
+  }
 }
