@@ -71,6 +71,7 @@ check which notes and words go to the loudspeaker, but nobody has listened to it
   counted from a corpus. FROG is just above KING on purpose.
 - Five keys leave none for a space, so in a performance a run ends when it's as long as the script's
   word. Wrong taps are spoken as they were tapped, and can be undone until the play ends.
+- On a touch screen, fingers may overlap. Each taps once, in the order that they landed.
 - Nine words in ten earn one star, and all of them two. Three also needs par: no more letters away
   from where they began than the known division has. Any division that works is accepted.
 - Hints and "Tap it for me" cost no stars.

@@ -1,6 +1,7 @@
 import icons { Icon }
 import widgets/tooltips
 import ./loudspeaker { BrowserLoudspeaker, Loudspeaker }
+import ./state/fingers
 import ./state/keyboard
 import ./state/sound
 import ./views/book { Book }
@@ -13,7 +14,13 @@ import ./views/trays { Trays }
 with Loudspeaker = BrowserLoudspeaker {}
 
 view Page() {
-  <div class="playhouse light" on.keydown={keyboard.press(event)}>
+  <div
+    class="playhouse light"
+    on.keydown={keyboard.press(event)}
+    on.pointerdown={fingers.land(event)}
+    on.pointerup={fingers.lift(event)}
+    on.pointercancel={fingers.cancel()}
+  >
     <Marquee/>
     <main>
       <Stage/>

@@ -23,6 +23,18 @@ test "a finger may land on the next key before the last one has lifted" {
   expect tab.texts(css(".tapped:not(.slipped)")) == ["T1", "H3"]
 }
 
+test "a pinch that begins on two puppets taps neither" {
+  set_time_limit(120s)
+  tab = touch_screen("Ad lib")
+  tab.finger_down("Fox, key 2", 20.0, 20.0)
+  tab.finger_down("King, key 3", 20.0, 20.0, finger: 2)
+  tab.finger_move("Frog, key 5", 20.0, 20.0, finger: 2)
+  tab.finger_up(finger: 2)
+  tab.finger_up()
+  tab.tap("Owl, key 4")
+  expect tab.texts(css(".ledge .tap")) == ["4"]
+}
+
 // Touches a puppet's key, one of its letters or its figure on the stage.
 fn touch(tab: BrowserTab, key: Int, place: Int, finger: Int) {
   tray = ".tray:nth-child({key})"
