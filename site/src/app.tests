@@ -45,6 +45,15 @@ test "on a phone, the page scrolls to the stage for a show, and then to the revi
   expect 0.0 <= review.y and review.y + review.height <= tab.bounding_box(css(".keys")).y
 }
 
+test "in a narrow window, Tab doesn't leave the focus behind the keys" with test_tabs {
+  set_time_limit(120s)
+  tab = open_tab("/")
+  tab.resize(900, 900)
+  tab.press_in("Rehearse", "tab")
+  while not tab.is_focused("Curtain up") { tab.press("tab") }
+  expect not tab.bounding_box("Curtain up").overlaps(tab.bounding_box(css(".keys")))
+}
+
 test "random play leaves each letter on show exactly once"
     with test_tabs, Loudspeaker = Silence {} {
   set_time_limit(180s)
