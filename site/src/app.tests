@@ -1,4 +1,4 @@
-import test_tabs { css, open_tab, wait }
+import test_tabs { BoundingBox, css, open_tab, wait }
 import ./driver { Silence, bubble, choose_play, first_opening, give, tap_out, trays }
 
 test "five numbered puppets stand on the stage" with test_tabs {
@@ -52,6 +52,26 @@ test "in a narrow window, Tab doesn't leave the focus behind the keys" with test
   tab.press_in("Rehearse", "tab")
   while not tab.is_focused("Curtain up") { tab.press("tab") }
   expect not tab.bounding_box("Curtain up").overlaps(tab.bounding_box(css(".keys")))
+}
+
+test "whatever Tab reaches is in sight, in any window and however tall the trays are"
+    with test_tabs, Loudspeaker = Silence {} {
+  set_time_limit(180s)
+  (width, height) = each((360, 640), (900, 700), (740, 360))
+  tab = open_tab("/")
+  tab.resize(width, height)
+  for letter in each("", "GIRHJPANO").chars { give(tab, "{letter}", 1) }
+  tab.focus("Playbill")
+  while not tab.is_focused("Fox, key 2") {
+    tab.press("tab")
+    focused = tab.bounding_box(css(":focus"))
+    middle = focused.y + focused.height / 2.0
+    expect 0.0 < middle < F64(height)
+
+    keys = tab.bounding_box(css(".keys"))
+    is_covered = BoundingBox { ..focused, y: middle, height: 1.0 }.overlaps(keys)
+    expect is_covered == (tab.count(css(".keys :focus")) == 1)
+  }
 }
 
 test "random play leaves each letter on show exactly once"
