@@ -25,6 +25,8 @@ main {
   column-gap: 1.5rem;
 }
 
+.show { display: contents }
+
 .keys {
   grid-area: keys;
   padding: 0 0.6rem 0.6rem;
@@ -51,7 +53,11 @@ main {
   .keys { padding: 0 0.2rem 0.3rem; border-radius: 0 }
 }
 
-/* On a phone the keys stay under the thumb, while the script scrolls behind them. */
+/* On a phone the keys stay under the thumb, while the script scrolls above them. They mustn't
+   lie over it, or the browser would take what they cover to be in view. */
 @media (max-width: 58rem) and (min-height: 36rem) {
-  .keys { position: sticky; bottom: 0; box-shadow: 0 -10px 16px -4px #0006 }
+  .playhouse { display: flex; flex-direction: column; max-height: 100dvh }
+  main { min-height: 0 }
+  .show { display: block; min-height: 12rem; overflow-y: auto }
+  .keys { position: relative; box-shadow: 0 -10px 16px -4px #0006 }
 }

@@ -23,10 +23,12 @@ view Page() {
   >
     <Marquee/>
     <main>
-      <Stage/>
-      <section class="book" aria-labelledby="play-title">
-        <Book/>
-      </section>
+      <div class="show">
+        <Stage/>
+        <section class="book" aria-labelledby="play-title">
+          <Book/>
+        </section>
+      </div>
       <section class="keys" aria-label="The puppets and their letters">
         <Ledge/>
         <Trays/>

@@ -27,7 +27,7 @@ test "the longest play fits a small phone, with the keys in view" with test_tabs
   tab = open_tab("/")
   tab.resize(360, 640)
   choose_play(tab, 7)
-  expect not tab.overflows_horizontally(css("html"))
+  expect not tab.overflows_horizontally(css("html, .show"))
   keys = tab.bounding_box(css(".trays"))
   expect keys.y + keys.height <= 640.0
 }
@@ -39,7 +39,7 @@ test "on a phone, the page scrolls to the stage for a show, and then to the revi
   tab.click("Curtain up")
   tab.click("Tap it for me")
   wait(1s)
-  expect tab.bounding_box(css(".stage")).y >= 0.0
+  expect tab.bounding_box(css(".stage")).y >= tab.bounding_box(css(".show")).y
   wait(30s)
   review = tab.bounding_box(css(".review"))
   expect 0.0 <= review.y and review.y + review.height <= tab.bounding_box(css(".keys")).y
@@ -65,7 +65,9 @@ test "whatever Tab reaches is in sight, in any window and however tall the trays
   while not tab.is_focused("Fox, key 2") {
     tab.press("tab")
     focused = tab.bounding_box(css(":focus"))
-    middle = focused.y + focused.height / 2.0
+
+    // A whole page of the book may be taller than the room for it, so its first lines will do.
+    middle = focused.y + min(focused.height, 120.0) / 2.0
     expect 0.0 < middle < F64(height)
 
     keys = tab.bounding_box(css(".keys"))

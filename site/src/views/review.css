@@ -1,10 +1,5 @@
-.review { margin-top: 0.9rem; padding: 0.7rem 0.8rem 0.9rem; rotate: -0.6deg; background: white; box-shadow: 0 2px 8px #0003; text-align: center }
+.review { margin-top: 0.9rem; scroll-margin: 0.5rem; padding: 0.7rem 0.8rem 0.9rem; rotate: -0.6deg; background: white; box-shadow: 0 2px 8px #0003; text-align: center }
 small { display: block; border-bottom: 3px double; font-family: var(--font-heading); letter-spacing: 0.2em; text-transform: uppercase }
 h3 { margin: 0.4rem 0 0.2rem; font-size: 1.6rem }
 p { margin: 0; font: 1.05rem/1.3 var(--font-heading) }
 .stars { color: #c98a12; white-space: nowrap }
-
-/* This clears the keys, which cover the foot of a phone's screen. */
-@media (max-width: 58rem) and (min-height: 36rem) {
-  .review { scroll-margin-bottom: 18rem }
-}
