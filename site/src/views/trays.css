@@ -27,12 +27,12 @@
   top: -0.95rem;
   left: 50%;
   translate: -50%;
-  padding: 0 0.55rem;
+  padding: 0 min(0.55rem, 3cqw);
   border: 2px solid var(--ink);
   border-radius: 1rem;
   background: white;
   color: var(--faded-ink);
-  font-size: 0.9rem;
+  font-size: min(0.9rem, 23cqw);
   font-weight: 400;
   line-height: 1.25rem;
   white-space: nowrap;
