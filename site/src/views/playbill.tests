@@ -105,6 +105,15 @@ test "the game can be played when its save is damaged, and there's no room for a
   expect tally(tab)[0] == "13 of 13 words right"
 }
 
+test "Next play goes back to the first after the last that a save can name" {
+  tab = open_blank_tab()
+  tab.store(:local, "progress", `{"current":9223372036854775807}`)
+  tab.visit("/")
+  watch_performance(tab)
+  tab.click("Next play")
+  expect title(tab) == "The King and the Frog"
+}
+
 test "a play has its own backdrop, and choosing it again disturbs nothing" {
   tab = open_tab("/")
   choose_play(tab, 4)
