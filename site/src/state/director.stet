@@ -51,6 +51,8 @@ pub fn put_on(number: PlayNumber) {
   playhouse.open(number)
 }
 
+pub fn put_on_next() { put_on(playhouse.number.checked_add(1) else 1) }
+
 pub fn switch_to(next: Mode) {
   if next == @mode { return }
   rehearsal.put_back()

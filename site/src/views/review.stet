@@ -2,7 +2,6 @@
 import ../rules/performance { Performance }
 import ../rules/stars { Stars, Tally, max_stars }
 import ../state/director
-import ../state/playhouse
 import ../state/show
 import ./script_page { wording }
 
@@ -29,7 +28,7 @@ pub view Review() {
     <div class="buttons">
       <button on.click={director.switch_to(:rehearse)}>"Back to rehearsal"</button>
       <button on.click={director.from_the_top()}>"Encore"</button>
-      <button class.primary={earned > 0} on.click={director.put_on(playhouse.number + 1)}>
+      <button class.primary={earned > 0} on.click={director.put_on_next()}>
         "Next play"
       </button>
     </div>
