@@ -60,8 +60,8 @@ These are proved too:
 That letters move only in a rehearsal is checked on every move, as the page runs.
 
 The proofs stop at site/src/rules, and most say nothing of a call that panics. Everything else is
-only tested: which rule a gesture or a mode calls, that the page draws what the rules work out,
-dragging, the keyboard, reading the written plays' divisions, and saving in the browser.
+only tested: which rule a gesture calls, that the page draws what the rules work out, dragging,
+touch, the keyboard, reading the written plays' divisions, saving, and following another tab.
 site/src/model.tests plays the page beside a plain model that shares no code with it. The tests
 check which notes and words go to the loudspeaker, but nobody has listened to it.
 

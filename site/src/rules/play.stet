@@ -42,6 +42,8 @@ pub fn Play.tally(self, performance: Performance) -> Tally {
   spec is_word_perfect = performance.is_over()
     and every at, said in performance.spoken { said.word == some(performance.script.cues[at].word) }
   claim result.right == performance.score() and result.words == performance.script.cues.size
+  claim result.letters_moved == distance(@opening, performance.division)
+  claim result.par == distance(@opening, @script.known)
   claim (result.stars() >= 2) == is_word_perfect
   claim (result.stars() == 3)
     == (is_word_perfect

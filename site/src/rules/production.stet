@@ -1,7 +1,7 @@
 // The play that's on, with its letters as they're dealt and whatever is being tapped.
 import ./division { Division, Puppet }
-import ./improvisation { Improvisation }
-import ./performance { Performance, Utterance }
+import ./improvisation { Improvisation, longest_word }
+import ./performance { Performance, Utterance, without_last }
 import ./play { Play }
 import ./troupe
 
@@ -64,10 +64,27 @@ pub fn Production.deal(edit self, division: Division) {
   @ad_lib = Improvisation(division)
 }
 
+// What has been tapped in the mode that's on. The other mode has nothing.
+pub spec fn Production.spoken(self) -> [Utterance] { @performance.spoken + @ad_lib.spoken }
+pub spec fn Production.run(self) -> [Puppet] { @performance.run + @ad_lib.run }
+
 // Returns what was said, if this tap ended a run.
 pub fn Production.tap(edit self, puppet: Puppet) -> Utterance? {
   claim is_same_setting(self, old self)
   claim if result is some(said) { said.word == troupe.say(@division, said.taps) }
+  claim if @mode == :ad_lib {
+    (result is not none) == ((old self).run().size >= longest_word)
+  }
+
+  claim if @mode == :rehearse or (old @performance).is_over() {
+    result is none and identical(self, old self)
+  } else if result is some(said) {
+    said.taps == (old self).run() + [puppet]
+      and @spoken() == (old self).spoken() + [said]
+      and @run().is_empty()
+  } else {
+    @spoken() == (old self).spoken() and @run() == (old self).run() + [puppet]
+  }
 
   match @mode {
     :rehearse => none
@@ -79,6 +96,15 @@ pub fn Production.tap(edit self, puppet: Puppet) -> Utterance? {
 pub fn Production.end_word(edit self) -> Utterance? {
   claim is_same_setting(self, old self)
   claim if result is some(said) { said.word == troupe.say(@division, said.taps) }
+  claim @performance == old @performance
+  claim match result {
+    some(said) => said.taps == (old self).run()
+      and @spoken() == (old self).spoken() + [said]
+      and @run().is_empty()
+    none => @ad_lib == old @ad_lib
+  }
+
+  claim (result is none) == (old @ad_lib).run.is_empty()
 
   @ad_lib.end_word()
 }
@@ -88,6 +114,15 @@ pub fn Production.take_back(edit self) {
 
   // A play that has been reviewed can't be reopened.
   claim if (old @performance).is_over() { identical(self, old self) }
+  claim if not (old @performance).is_over() {
+    @run() == without_last((old self).run())
+      and @spoken()
+        == if (old self).run().is_empty() {
+          without_last((old self).spoken())
+        } else {
+          (old self).spoken()
+        }
+  }
 
   match @mode {
     :rehearse => {}
