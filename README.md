@@ -20,6 +20,18 @@ It's written in Stet, whose pages are experimental, and it has been tried only i
     stet test           # runs the tests, some of them in Chromium
     stet release        # writes the site to site/dist
 
+## Questions for the owner
+
+- Should an ad lib be kept? Clear, a reload, or a change of mode or play discards it, with no Undo.
+- Should hints go on to par? They stop once every word is right, so a player who also made moves of
+  their own may be left with two stars and no hint.
+- Should the list be counted from a corpus? The page says "most common", but it's ranked by hand.
+- Should a made-up play keep its script? Only its number and title are saved, so after a change to
+  the word list, its stars and letters may belong to a different play.
+- Should part of a damaged save be rescued? One bad entry starts every play afresh, with no message.
+  The old text is kept in the browser under "progress.unread".
+- Should the five keys go by position? They go by digit, so a French keyboard's top row needs Shift.
+
 ## The rules, and what's proved
 
 1. **Every letter belongs to exactly one puppet.** It's proved that each letter is in exactly one
