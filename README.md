@@ -20,18 +20,6 @@ It's written in Stet, whose pages are experimental, and it has been tried only i
     stet test           # runs the tests, some of them in Chromium
     stet release        # writes the site to site/dist
 
-## Questions for the owner
-
-- Should an ad lib be kept? Clear, a reload, or a change of mode or play discards it, with no Undo.
-- Should hints go on to par? They stop once every word is right, so a player who also made moves of
-  their own may be left with two stars and no hint.
-- Should the list be counted from a corpus? The page says "most common", but it's ranked by hand.
-- Should a made-up play keep its script? Only its number and title are saved, so after a change to
-  the word list, its stars and letters may belong to a different play.
-- Should part of a damaged save be rescued? One bad entry starts every play afresh, with no message.
-  The old text is kept in the browser under "progress.unread".
-- Should the five keys go by position? They go by digit, so a French keyboard's top row needs Shift.
-
 ## The rules, and what's proved
 
 1. **Every letter belongs to exactly one puppet.** It's proved that each letter is in exactly one
@@ -83,16 +71,24 @@ check which notes and words go to the loudspeaker, but nobody has listened to it
   counted from a corpus. FROG is just above KING on purpose.
 - Five keys leave none for a space, so in a performance a run ends when it's as long as the script's
   word. Wrong taps are spoken as they were tapped, and can be undone until the play ends.
+- Without Shift, the top row's first five number keys tap by position, whatever they type. Any other
+  press that types 1 to 5 taps by its digit. One press is one tap, or none with Ctrl, Alt or Meta.
 - On a touch screen, fingers may overlap. Each taps once, in the order that they landed.
 - Nine words in ten earn one star, and all of them two. Three also needs par: no more letters away
   from where they began than the known division has. Any division that works is accepted.
-- Hints and "Tap it for me" cost no stars.
+- Hints go on to par: Hint is disabled exactly when every word is right and the letters moved are
+  within par. A hint may spoil a word on the way. The board says when every word is right but the
+  player is over par. Hints and "Tap it for me" cost no stars.
 - A puppet may hold any number of letters, even none. Letters move only in a rehearsal, and leaving
   a performance or an ad lib discards it. Leaving a rehearsal ends any drag.
+- An ad lib isn't kept. Clear, a reload, or a change of mode or play discards it, with no Undo.
+- A damaged save isn't rescued: one bad entry starts every play afresh. A page that opens on one
+  says so, until that's dismissed. The next save keeps the old text under "progress.unread".
 - Tabs share each play's letters. A rehearsal follows another tab's moves, and then has nothing to
   undo. A performance or an ad lib keeps the letters that it began with.
-- A made-up play depends on its number and on the word list, so changing the list may change those
-  plays. It may also spoil a written play's known division, which `stet prove` would report.
+- A made-up play's script isn't saved. It depends on its number and on the word list, so after a
+  change to the list, its stars and letters may belong to a different play. Such a change may also
+  spoil a written play's known division, which `stet prove` would report.
 - If 200 drafts of a made-up play all fail, a written play is put on in its place.
 
 ## The code
