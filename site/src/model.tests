@@ -198,6 +198,7 @@ fn read_back(tab: BrowserTab, model: Model) {
         "{words.size - wrong.size} of {words.size} words right",
         "{model.moved().with_noun("letter", "letters")} moved, par {model.piece.par}",
       ]
+      expect tab.is_disabled("Hint") == (wrong.is_empty() and model.moved() <= model.piece.par)
       expect shown_run
         == digits(model.deal(), tab.texts(css(`.word[aria-pressed="true"] .letter`)).join(""))
     }

@@ -37,6 +37,11 @@ pub fn Play.par(self) -> Int {
   @letters_moved(@script.known)
 }
 
+// Whether a rehearsal has nothing left to gain: every word is right, within par.
+pub fn Play.is_solved_by(self, division: Division) -> Bool {
+  @script.score(division) == @script.cues.size and @letters_moved(division) <= @par()
+}
+
 // What the critics go by.
 pub fn Play.tally(self, performance: Performance) -> Tally {
   spec is_word_perfect = performance.is_over()

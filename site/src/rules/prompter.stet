@@ -1,6 +1,7 @@
 // Advice for a rehearsal: what a move would do, and which move to try.
 import ./alphabet { Letter, Word }
-import ./division { Division, Move }
+import ./division { Division, Move, distance }
+import ./play { Play }
 import ./script { Cue, Script }
 import ./troupe { can_say }
 
@@ -36,15 +37,17 @@ pub fn compare(script: Script, before: Division, after: Division) -> Effect {
 }
 
 // Of the moves that lead toward the known division, the one that leaves the most words right.
-pub fn hint(script: Script, division: Division) -> Move? {
-  // The prompter is never at a loss while a word is wrong.
-  claim (result is none) == every cue in script.cues { can_say(division, cue.word) }
+pub fn hint(play: Play, division: Division) -> Move? {
+  // The prompter is never at a loss while a word is wrong, or the player is over par.
+  claim (result is none)
+    == (distance(play.opening, division) <= distance(play.opening, play.script.known)
+      and every cue in play.script.cues { can_say(division, cue.word) })
   claim if result is some(move) {
-    move.to == script.known.owner(move.letter) and move.to != division.owner(move.letter)
+    move.to == play.script.known.owner(move.letter) and move.to != division.owner(move.letter)
   }
 
-  if script.score(division) == script.cues.size { return none }
-  division.moves_to(script.known).max_by(move => script.score(division.after(move)))
+  if play.is_solved_by(division) { return none }
+  division.moves_to(play.script.known).max_by(move => play.script.score(division.after(move)))
 }
 
 // Two rivals are told apart as soon as any one of these pairs of letters is on two puppets.

@@ -10,10 +10,10 @@ test "following the hints mends each written play at par" {
   for play in written_plays() {
     var division = play.opening
     for _ in 0..play.par() {
-      division = division.after(hint(play.script, division) else panic("no hint"))
+      division = division.after(hint(play, division) else panic("no hint"))
     }
 
-    expect hint(play.script, division) is none
+    expect hint(play, division) is none
   }
 }
 

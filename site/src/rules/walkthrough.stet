@@ -8,37 +8,35 @@ import ./prompter
 import ./stars { Stars }
 import ./troupe
 
-pub fn win(play: Play) -> Stars {
+// `dealt` is however the player has dealt the letters before the first hint.
+pub fn win(play: Play, dealt: Division) -> Stars {
   claim terminates
   claim result == 3
 
-  play.tally(tap_through(play.script, follow_hints(play))).stars()
+  play.tally(tap_through(play.script, follow_hints(play, dealt))).stars()
 }
 
-fn follow_hints(play: Play) -> Division {
+fn follow_hints(play: Play, dealt: Division) -> Division {
   claim every cue in play.script.cues { troupe.can_say(result, cue.word) }
   claim distance(play.opening, result) <= distance(play.opening, play.script.known)
 
-  var division = play.opening
-  while prompter.hint(play.script, division) is some(move) {
-    invariant distance(play.opening, division) + distance(division, play.script.known)
-      <= distance(play.opening, play.script.known)
+  var division = dealt
+  while prompter.hint(play, division) is some(move) {
     decreases distance(division, play.script.known)
 
-    proof a_hint_is_one_step(play.opening, division, play.script.known, move)
+    proof a_hint_is_one_step(division, play.script.known, move)
     division = division.after(move)
   }
 
   division
 }
 
-proof fn a_hint_is_one_step(start: Division, division: Division, goal: Division, move: Move) {
+proof fn a_hint_is_one_step(division: Division, goal: Division, move: Move) {
   spec next = division.after(move)
 
   require move.to == goal.owner(move.letter) and move.to != division.owner(move.letter)
 
   claim distance(next, goal) == distance(division, goal) - 1
-  claim distance(start, next) <= distance(start, division) + 1
 
   (places, moved) = (range_list(0, letter_count), move.letter - 'A')
   count_differs_at(

@@ -19,6 +19,7 @@ pub live division = @production.division
 pub live score = @play.script.score(@division)
 pub live is_word_perfect = @score == @play.script.cues.size
 pub live letters_moved = @play.letters_moved(@division)
+pub live is_solved = @play.is_solved_by(@division)
 
 // Whether another tab has moved this play's letters.
 pub live is_behind = @career.plays.get(@number) is some(entry) and entry.division != @division

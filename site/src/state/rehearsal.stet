@@ -93,7 +93,7 @@ task follow_other_tabs {
 
 // The prompter only picks the letter up, and leaves the move to the player.
 pub fn ask_for_hint() {
-  move = prompter.hint(playhouse.play.script, playhouse.division) else return
+  move = prompter.hint(playhouse.play, playhouse.division) else return
   pick_up(move.letter)
   @news = :hinted(move)
 }

@@ -52,6 +52,8 @@ view Applause() {
   <strong>{headline(show.tally.stars())} " " <StarRow earned={show.tally.stars()}/></strong>
 }
 
+const over_par = "Every word is right, but you’re over par. Perform for two stars, or try for three."
+
 fn rehearsal_message() -> Text {
   match rehearsal.news {
     :hinted(move) => "Psst! In the prompter’s answer, {move.to.title} has the {Char(move.letter)}."
@@ -59,13 +61,15 @@ fn rehearsal_message() -> Text {
     :moved(move, effect) => "{move.to.title} takes {Char(move.letter)}. {describe(effect)}"
     :quiet if rehearsal.held is some(letter) =>
       "Who gets the {Char(letter)}? The tags count words mended (+) and spoiled (−)."
-    :quiet if playhouse.is_word_perfect => "Every word comes out right. It’s time to perform!"
+    :quiet if playhouse.is_solved => "Every word comes out right. It’s time to perform!"
+    :quiet if playhouse.is_word_perfect => over_par
     :quiet => "Words with the same taps get mixed up. Drag a letter to another puppet."
   }
 }
 
 fn describe(effect: Effect) -> Text {
-  if playhouse.is_word_perfect { return "Now every word is right. It’s time to perform!" }
+  if playhouse.is_solved { return "Now every word is right. It’s time to perform!" }
+  if playhouse.is_word_perfect { return over_par }
 
   match (effect.mended.is_empty(), effect.spoiled.is_empty()) {
     (true, true) => "That mends nothing, and spoils nothing."

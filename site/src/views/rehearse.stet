@@ -38,7 +38,7 @@ pub view Rehearse() {
     <button class="ghost" disabled={playhouse.letters_moved == 0} on.click={rehearsal.start_over()}>
       <Icon name={icons.rotate_ccw}/>"Start over"
     </button>
-    <button class="ghost" disabled={playhouse.is_word_perfect} on.click={rehearsal.ask_for_hint()}>
+    <button class="ghost" disabled={playhouse.is_solved} on.click={rehearsal.ask_for_hint()}>
       <Icon name={icons.lightbulb}/>"Hint"
     </button>
     <button class.primary={playhouse.is_word_perfect} on.click={director.switch_to(:perform)}>

@@ -1,5 +1,8 @@
 import test_tabs { css, open_tab }
-import ../driver { Silence, first_opening, give, ledge, mix_ups, tally, trays }
+import ../driver {
+  Silence, choose_play, first_opening, give, ledge, mend_first_play, mix_ups, review, tally, trays,
+  watch_performance,
+}
 import ../loudspeaker { Loudspeaker }
 
 with test_tabs, Loudspeaker = Silence {}
@@ -87,4 +90,60 @@ test "a hint that's asked for twice is still in hand, with forecasts from the le
   expect tab.texts(css(".key.hinted .forecast")) == ["+1 −0"]
   tab.click("Owl, key 4")
   expect tally(tab)[0] == "13 of 13 words right"
+}
+
+test "with every word right but over par, a hint leads back to par" {
+  tab = open_tab("/")
+  give(tab, "Q", 1)
+  mend_first_play(tab)
+  expect tally(tab) == ["13 of 13 words right", "3 letters moved, par 2"]
+  expect ledge(tab)
+    == "Owl takes H. Every word is right, but you’re over par. Perform for two stars, or try for three."
+  tab.click("Hint")
+  expect ledge(tab) == "Psst! In the prompter’s answer, Frog has the Q."
+  tab.click("Frog, key 5")
+  expect tally(tab) == ["13 of 13 words right", "2 letters moved, par 2"]
+  expect ledge(tab) == "Frog takes Q. Now every word is right. It’s time to perform!"
+  expect tab.is_disabled("Hint")
+}
+
+test "with no news, the board says whether a mended play is over par" {
+  tab = open_tab("/")
+  mend_first_play(tab)
+  give(tab, "Q", 1)
+  tab.press("z")
+  expect ledge(tab).starts_with("Who gets the Z?")
+  tab.press("escape")
+  expect ledge(tab)
+    == "Every word is right, but you’re over par. Perform for two stars, or try for three."
+  tab.click("Undo")
+  expect ledge(tab) == "Every word comes out right. It’s time to perform!"
+}
+
+test "hints may spoil words on the way to par" {
+  tab = open_tab("/")
+  choose_play(tab, 3)
+  for (letter, key) in [("E", 2), ("C", 1), ("N", 3), ("B", 2)] { give(tab, letter, key) }
+  expect tally(tab) == ["22 of 22 words right", "4 letters moved, par 3"]
+  hints = [
+    ("B", "Mouse", 21), ("N", "Owl", 20), ("C", "Owl", 18), ("T", "King", 19), ("E", "Owl", 22),
+  ]
+  for (letter, puppet, right) in hints {
+    tab.click("Hint")
+    expect ledge(tab) == "Psst! In the prompter’s answer, {puppet} has the {letter}."
+    tab.click(css(".key.hinted"))
+    expect tally(tab)[0] == "{right} of 22 words right"
+  }
+
+  expect tally(tab)[1] == "3 letters moved, par 3" and tab.is_disabled("Hint")
+  watch_performance(tab)
+  expect review(tab)[0] == "A triumph! ★★★"
+}
+
+test "there's no hint for an answer of the player's own that's within par" {
+  tab = open_tab("/")
+  give(tab, "K", 3)
+  give(tab, "S", 4)
+  expect tally(tab) == ["13 of 13 words right", "2 letters moved, par 2"]
+  expect tab.is_disabled("Hint")
 }
