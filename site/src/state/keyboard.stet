@@ -1,4 +1,5 @@
 // What the keys of a real keyboard do.
+import browser
 import widgets/shortcuts { Command, Listener }
 import ../rules/alphabet { parse_letter }
 import ../rules/division { Puppet }
@@ -24,8 +25,10 @@ var listener = Listener()
 
 pub fn press(event: KeyEvent) {
   // This keeps the browser from acting on the key, so it has to hear the repeats too.
-  shortcut =
-    @listener.press(event, if director.mode == :ad_lib { ad_lib_commands } else { commands })
+  shortcut = @listener.press(
+    by_position(event),
+    if director.mode == :ad_lib { ad_lib_commands } else { commands },
+  )
 
   // A finger that rests on a key has tapped it once.
   if event.repeat { return }
@@ -37,6 +40,22 @@ pub fn press(event: KeyEvent) {
     some(:end_word) => director.end_word()
     none => press_letter(event)
   }
+}
+
+// Without Shift, the top row's first five keys count as their digits, whatever they type.
+fn by_position(event: KeyEvent) -> KeyEvent {
+  puppet = Puppet.all.first_where(it => event.code == "Digit{it.number}") else return event
+  digit = "{puppet.number}"
+  if event.key == digit or event.shift or has_alt_graph(event) { return event }
+
+  KeyEvent { ..event, key: digit }
+}
+
+// AltGr is the right Alt of many layouts, but `event.alt` may leave it out.
+fn has_alt_graph(event: KeyEvent) -> Bool {
+  pressed =
+    browser.event_of(event.handle)?.as<browser.KeyboardEvent>() else panic("the event is over")
+  pressed.get_modifier_state("AltGraph")
 }
 
 fn press_letter(event: KeyEvent) {
