@@ -1,6 +1,8 @@
 // What a small screen shows without scrolling.
-import test_tabs { BoundingBox, BrowserTab, css, open_tab }
-import ./driver { Silence }
+import test_tabs { BoundingBox, BrowserTab, css, open_blank_tab, open_tab, wait }
+import ./driver {
+  Silence, choose_play, give, mend_first_play, mended_taps, review, tap_out, watch_performance,
+}
 import ./loudspeaker { Loudspeaker }
 
 with test_tabs, Loudspeaker = Silence {}
@@ -45,5 +47,80 @@ test "held upright, a phone opens on the script's first line" {
 
 test "a tall phone opens on Curtain up" {
   set_time_limit(120s)
-  expect Phone(open_tab("/"), 390, 800).shows(".book", ".buttons > *")
+  tab = open_blank_tab()
+  if each(false, true) { tab.add_touch_screen() }
+  tab.visit("/")
+  expect Phone(tab, 390, 800).shows(".book", ".buttons > *")
+}
+
+fn Phone.expect_the_whole_game(self) {
+  expect @shows(".stage", ".puppet, .bubble")
+  expect @shows(".book", ".script p:first-child, .script p:first-child .instead")
+  expect @shows(".ledge", ".ledge")
+  expect @shows(".trays", ".key, .tray .tile")
+  expect not @tab.overflows_horizontally(css("html, .show, .book"))
+
+  buttons = @tab.bounding_boxes(css(".key, .tray .tile"))
+  expect buttons.size == 5 + 26
+  for at, button in buttons {
+    expect button.width >= 24.0 and button.height >= 24.0
+    expect not buttons[..at].any(other => button.overlaps(other))
+  }
+}
+
+test "every play opens on the whole game, on any phone and either way up" {
+  set_time_limit(180s)
+  (width, height) =
+    each((844, 390), (375, 600), (390, 800), (667, 375), (932, 430), (360, 640), (375, 553))
+  tab = open_blank_tab()
+  if each(false, true) { tab.add_touch_screen() }
+
+  // This made-up play opens with ten letters in one tray, which is the most that any can.
+  tab.store(:local, "progress", `{"current":41}`)
+  tab.visit("/")
+  phone = Phone(tab, width, height)
+  phone.expect_the_whole_game()
+  for number in 1..=7 {
+    choose_play(tab, number)
+    phone.expect_the_whole_game()
+  }
+}
+
+test "a play opens on the whole game, however far the last one was scrolled" {
+  set_time_limit(180s)
+  (width, height) = each((844, 390), (375, 600))
+  tab = open_tab("/")
+  phone = Phone(tab, width, height)
+  choose_play(tab, 7)
+  tab.focus(css(".pair:last-child .tile:last-child"))
+  choose_play(tab, 6)
+  phone.expect_the_whole_game()
+  watch_performance(tab)
+  tab.click("Next play")
+  phone.expect_the_whole_game()
+}
+
+test "the whole game stays in sight while the board has long news" {
+  set_time_limit(120s)
+  (width, height) = each((844, 390), (375, 600), (390, 800))
+  phone = Phone(open_tab("/"), width, height)
+  give(phone.tab, "Q", 1)
+  mend_first_play(phone.tab)
+  phone.expect_the_whole_game()
+}
+
+test "held sideways, the keys and the word to tap stay in sight through a performance" {
+  set_time_limit(120s)
+  tab = open_tab("/")
+  phone = Phone(tab, 844, 390)
+  mend_first_play(tab)
+  tab.click("Curtain up")
+  for digit in mended_taps.replace(" ", "").chars {
+    expect phone.shows(".trays", ".key") and phone.shows(".ledge", ".cue-letter")
+    tap_out(tab, "{digit}")
+  }
+
+  wait(5s)
+  expect review(tab)[0] == "A triumph! ★★★"
+  expect phone.shows(".book", ".review") and phone.shows(".trays", ".key")
 }
