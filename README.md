@@ -73,6 +73,9 @@ check which notes and words go to the loudspeaker, but nobody has listened to it
   word. Wrong taps are spoken as they were tapped, and can be undone until the play ends.
 - Without Shift, the top row's first five number keys tap by position, whatever they type. Any other
   press that types 1 to 5 taps by its digit. One press is one tap, or none with Ctrl, Alt or Meta.
+- On a phone, either way up, a play opens with the puppets and their bubble, the script's first
+  line, the board, the keys and all the letters in sight. The stage gives way, and a letter is never
+  under 24 pixels. Opening a play scrolls back to the top.
 - On a touch screen, fingers may overlap. Each taps once, in the order that they landed.
 - Nine words in ten earn one star, and all of them two. Three also needs par: no more letters away
   from where they began than the known division has. Any division that works is accepted.

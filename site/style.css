@@ -44,6 +44,11 @@ h2, h3 { font-family: var(--font-heading) }
 
 .buttons { display: flex; flex-wrap: wrap; justify-content: center; gap: 0.4rem; margin-top: 0.9rem }
 .buttons > button:not(.ghost, .primary) { background: var(--paper-edge) }
+@media (max-width: 38rem), (height < 36rem) {
+  .buttons { gap: 0.25rem }
+  .buttons > button { padding-inline: 0.45rem; font-size: 0.875rem }
+}
+
 .aside { margin: 1.2rem 1rem 0; color: var(--faded-ink); font: italic 1.1rem/1.35 var(--font-heading); text-align: center }
 
 dialog { background: var(--paper); color: var(--ink); border: 4px solid var(--gold) }

@@ -55,9 +55,28 @@ main {
 
 /* On a phone the keys stay under the thumb, while the script scrolls above them. They mustn't
    lie over it, or the browser would take what they cover to be in view. */
-@media (max-width: 58rem) and (min-height: 36rem) {
-  .playhouse { display: flex; flex-direction: column; max-height: 100dvh }
-  main { min-height: 0 }
-  .show { display: block; min-height: 12rem; overflow-y: auto }
+@media (max-width: 38rem) and (min-height: 30rem), (max-width: 58rem) and (min-height: 36rem) {
+  .playhouse { display: flex; flex-direction: column; height: 100dvh }
+  main { flex: 1; min-height: 0 }
+  .show { display: flex; flex: 1; flex-direction: column; container-type: size; min-height: 12rem; overflow-y: auto }
+  /* The stage leaves room for the book's heading and the start of its script. */
+  .show > :global(.stage) { flex: none; max-height: max(7rem, 100cqh - 11.5rem) }
+  .book { flex: 1 }
   .keys { position: relative; box-shadow: 0 -10px 16px -4px #0006 }
+}
+
+/* On a phone the headings shrink. The keys and the letters do so only on a shorter one. */
+@media (height < 36rem), (max-width: 58rem) and (max-height: 54rem) {
+  header { min-height: 2.5rem }
+  h1 { font-size: 1rem }
+  .book { padding: 0.3rem 0.7rem 0.7rem }
+  .keys { padding: 0 0.2rem 0.2rem }
+}
+
+/* Held sideways, the stage takes the height that the keys leave, and the book scrolls beside them. */
+@media (width > 38rem) and (height < 36rem) {
+  .playhouse { display: flex; flex-direction: column; height: 100dvh; padding: 0 0.4rem 0.3rem }
+  main { flex: 1; grid-template-columns: 55% minmax(0, 1fr); grid-template-rows: minmax(6rem, 1fr) auto; column-gap: 0.4rem; min-height: 0 }
+  .show > :global(.stage) { height: 100% }
+  .book { overflow-y: auto; box-shadow: none }
 }

@@ -25,7 +25,7 @@ view Page() {
     <main>
       <div class="show">
         <Stage/>
-        <section class="book" aria-labelledby="play-title">
+        <section id="book" class="book" aria-labelledby="play-title">
           <Book/>
         </section>
       </div>

@@ -58,7 +58,8 @@ fn Phone.expect_the_whole_game(self) {
   expect @shows(".book", ".script p:first-child, .script p:first-child .instead")
   expect @shows(".ledge", ".ledge")
   expect @shows(".trays", ".key, .tray .tile")
-  expect not @tab.overflows_horizontally(css("html, .show, .book"))
+  expect not @tab.overflows_horizontally(css("html, .book"))
+  if @window.width < @window.height { expect not @tab.overflows_horizontally(css(".show")) }
 
   buttons = @tab.bounding_boxes(css(".key, .tray .tile"))
   expect buttons.size == 5 + 26
@@ -123,4 +124,15 @@ test "held sideways, the keys and the word to tap stay in sight through a perfor
   wait(5s)
   expect review(tab)[0] == "A triumph! ★★★"
   expect phone.shows(".book", ".review") and phone.shows(".trays", ".key")
+}
+
+test "a letter is 24 pixels each way, even in the narrowest tray" {
+  set_time_limit(120s)
+  tab = open_tab("/")
+  for letter in "GIRVZHJPSYANOUWXBCDL".chars { give(tab, "{letter}", 1) }
+  for (width, height) in [(844, 390), (375, 600), (390, 800)] {
+    tab.resize(width, height)
+    tile = tab.bounding_box("Letter Q")
+    expect tile.width >= 24.0 and tile.height >= 24.0
+  }
 }

@@ -46,7 +46,7 @@ fn latest_speech() -> Speech? {
 
 pub fn put_on(number: PlayNumber) {
   if number == playhouse.number { return }
-  switch_to(:rehearse)
+  begin(:rehearse)
   rehearsal.forget()
   playhouse.open(number)
 }
@@ -67,8 +67,11 @@ fn begin(mode: Mode) {
   look_at_stage()
 }
 
-// On a phone, the player has scrolled away from the stage to reach the book's buttons.
-fn look_at_stage() { Window.scroll_into_view("stage") }
+// On a phone, the player has scrolled past the stage or the script to reach the book's buttons.
+fn look_at_stage() {
+  Window.scroll_into_view("stage")
+  Window.scroll("book", 0, 0)
+}
 
 pub fn tap(puppet: Puppet) {
   // The player can't know which letter the troupe has reached, so this tap only stops it.

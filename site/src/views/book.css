@@ -5,3 +5,9 @@ h2 { margin: 0; font-size: 1.7rem; text-align: center }
 @media (max-width: 58rem), (max-height: 46rem) {
   h2 { font-size: 1.3rem }
 }
+
+@media (height < 36rem), (max-width: 58rem) and (max-height: 54rem) {
+  h2 { font-size: 1.1rem }
+  .modes :global([role="tab"]) { min-height: 2rem }
+  .leaf { padding-top: 0.3rem }
+}

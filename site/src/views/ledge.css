@@ -23,3 +23,8 @@ strong { font-size: 1.6rem }
 @media (max-width: 58rem) {
   .ledge { min-height: 3.6rem; font-size: 1rem }
 }
+
+@media (height < 36rem), (max-width: 58rem) and (max-height: 46rem) {
+  .ledge { min-height: 3.3rem; padding: 0.1rem 0.2rem 0.8rem; font-size: 0.95rem }
+  .cue-letter { line-height: 1.7rem }
+}

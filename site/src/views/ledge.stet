@@ -52,7 +52,8 @@ view Applause() {
   <strong>{headline(show.tally.stars())} " " <StarRow earned={show.tally.stars()}/></strong>
 }
 
-const over_par = "Every word is right, but you’re over par. Perform for two stars, or try for three."
+const over_par =
+  "Every word is right, but you’re over par. Perform for two stars, or try for three."
 
 fn rehearsal_message() -> Text {
   match rehearsal.news {

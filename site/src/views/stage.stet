@@ -15,6 +15,7 @@ pub view Stage() {
     id="stage"
     class="stage"
     viewBox="0 0 800 440"
+    preserveAspectRatio="xMidYMax"
     role="img"
     aria-label="Five finger puppets on a stage"
   >
@@ -27,7 +28,7 @@ pub view Stage() {
     }
     <Curtain/>
     <g transform="translate(800 0) scale(-1 1)"><Curtain/></g>
-    <path class="valance" d="M-5-5V20H0{"q50 36 100 0".repeat(8)}h5V-5Z"/>
+    <path class="valance" d="M-800-800V20{"q50 36 100 0".repeat(24)}V-800Z"/>
     if director.is_curtain_call { <Tributes/> }
   </svg>
 }
@@ -95,8 +96,10 @@ view Tributes() {
   }
 }
 
+// It runs on into the wings, which show when a short screen has no room for a stage of full height.
 view Curtain() {
-  <path class="curtain" d="M0 0H122Q112 190 40 292Q66 360 68 440H0Z"/>
+  <path class="curtain" d="M-800 0H122Q112 190 40 292Q66 360 68 440H-800Z"/>
+  <path class="folds" d="M10 440{"m-34-420v420".repeat(23)}"/>
   <path
     class="folds"
     d="M90 20Q84 180 28 288M56 20Q54 170 18 288M22 20Q24 170 8 288M26 304Q44 370 44 440M12 304Q20 370 18 440"

@@ -55,9 +55,15 @@
 
 @container (max-width: 7.2rem) {
   .name { display: none }
-  .tiles { --tile-size: min(2rem, 47cqw); gap: 4px 2px }
+  .tiles { --tile-size: clamp(1.5rem, 47cqw, 2rem); gap: 4px 2px }
 }
 
 @media (max-width: 58rem) {
   .trays { gap: 0.2rem }
+}
+
+@media (height < 36rem), (max-width: 58rem) and (max-height: 46rem) {
+  .trays { gap: 0.2rem }
+  .key { height: 2.4rem }
+  .tiles { --tile-size: clamp(1.5rem, 47cqw, 1.6rem); gap: 2px; min-height: 0; padding: 0.45rem 0 0.25rem }
 }
