@@ -103,4 +103,5 @@ whatever is being tapped are kept in one `Production`, so that no gesture can pu
 The page uses Stet's look, icons, dialog, tabs, tooltips, shortcuts and extra/undo. From
 extra/sortable it takes only `dragging`, and leaves the board: a puppet's letters have no order to
 choose, and a letter can also be dropped on a puppet in the SVG. It leaves toasts too, since the
-news of a move belongs beside the letters until the next one.
+news of a move belongs beside the letters until the next one, and on a phone a toast about a damaged
+save would cover the keys or the header.

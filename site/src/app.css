@@ -16,6 +16,10 @@ header button:hover { background: #ffffff30 }
 h1 { margin: 0 auto 0 0; color: var(--gold); font-size: 1.9rem; line-height: 1.05 }
 h1 span { color: var(--paper); font-style: italic; font-weight: 400 }
 
+.lost-save { display: flex; align-items: center; gap: 0.5rem; margin-bottom: 0.3rem; padding: 0.25rem 0.25rem 0.25rem 0.8rem; border-radius: 10px; background: var(--paper) }
+.lost-save p { flex: 1; margin: 0; font-size: 0.875rem; line-height: 1.2 }
+.lost-save button { width: 2rem; min-width: 0; height: 2rem; min-height: 0 }
+
 main {
   display: grid;
   grid-template:
@@ -59,8 +63,9 @@ main {
   .playhouse { display: flex; flex-direction: column; height: 100dvh }
   main { flex: 1; min-height: 0 }
   .show { display: flex; flex: 1; flex-direction: column; container-type: size; min-height: 12rem; overflow-y: auto }
-  /* The stage leaves room for the book's heading and the start of its script. */
-  .show > :global(.stage) { flex: none; max-height: max(7rem, 100cqh - 11.5rem) }
+  /* The stage leaves room for the book's heading and the start of its script. It leaves room for
+     a short play's buttons too, if that costs it little. */
+  .show > :global(.stage) { flex: none; max-height: clamp(7rem, 100cqh - 11.5rem, max(48cqw, 100cqh - 21rem)) }
   .book { flex: 1 }
   .keys { position: relative; box-shadow: 0 -10px 16px -4px #0006 }
 }

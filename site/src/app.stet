@@ -3,6 +3,7 @@ import widgets/tooltips
 import ./loudspeaker { BrowserLoudspeaker, Loudspeaker }
 import ./state/fingers
 import ./state/keyboard
+import ./state/playhouse
 import ./state/sound
 import ./views/book { Book }
 import ./views/help { Help }
@@ -22,6 +23,7 @@ view Page() {
     on.pointercancel={fingers.cancel()}
   >
     <Marquee/>
+    if playhouse.tells_of_lost_save { <LostSave/> }
     <main>
       <div class="show">
         <Stage/>
@@ -65,4 +67,13 @@ view Marquee() {
   <tooltips.Tooltips/>
   if @shows_help { <Help on.close={@shows_help = false}/> }
   if @shows_playbill { <Playbill on.close={@shows_playbill = false}/> }
+}
+
+view LostSave() {
+  <div class="lost-save">
+    <p role="alert">"Your saved letters and stars couldn’t be read, so every play starts afresh."</p>
+    <button class="ghost icon" aria-label="Dismiss" on.click={playhouse.dismiss_lost_save()}>
+      <Icon name={icons.x}/>
+    </button>
+  </div>
 }

@@ -136,3 +136,16 @@ test "a letter is 24 pixels each way, even in the narrowest tray" {
     expect tile.width >= 24.0 and tile.height >= 24.0
   }
 }
+
+test "the news of a damaged save hides none of the game" {
+  set_time_limit(120s)
+  (width, height) = each((844, 390), (375, 600), (390, 800))
+  tab = open_blank_tab()
+  tab.add_touch_screen()
+  tab.store(:local, "progress", "nonsense")
+  tab.visit("/")
+  phone = Phone(tab, width, height)
+  expect phone.shows(".lost-save", ".lost-save > *")
+  if height == 800 { expect phone.shows(".book", ".buttons > *") }
+  phone.expect_the_whole_game()
+}

@@ -10,6 +10,9 @@ import ../rules/stars { Stars }
 live saved = storage.slot("progress", Progress {})
 pub live career = @saved.value
 
+// Whether the page opened on a save that it couldn't read, and the player has yet to dismiss that.
+pub var tells_of_lost_save = @saved.is_unreadable
+
 // These are the tab's own, so that another tab can't change the play in the middle of a show.
 pub var number: PlayNumber = @career.current
 pub var production = production_as_left()
@@ -34,6 +37,8 @@ pub fn open(chosen: PlayNumber) {
   catch_up()
   save(@division)
 }
+
+pub fn dismiss_lost_save() { @tells_of_lost_save = false }
 
 pub fn catch_up() { @production = production_as_left() }
 

@@ -105,6 +105,53 @@ test "the game can be played when its save is damaged, and there's no room for a
   expect tally(tab)[0] == "13 of 13 words right"
 }
 
+const lost_save = "Your saved letters and stars couldn’t be read, so every play starts afresh."
+
+test "the player is told of a damaged save, until there's a new one" {
+  tab = open_tab("/")
+  expect not tab.is_visible(lost_save)
+  mend_first_play(tab)
+  watch_performance(tab)
+  choose_play(tab, 2)
+  damaged = tab.stored(:local, "progress").map(it => it.replace(`"best":0`, `"best":9`))
+  tab.store(:local, "progress", damaged)
+  for _ in 0..2 {
+    tab.reload()
+    expect tab.is_visible(lost_save) and trays(tab) == first_opening
+  }
+
+  expect listings(tab).all(listing => listing.ends_with("☆☆☆"))
+  give(tab, "F", 2)
+  tab.reload()
+  expect trays(tab) == "EKMT FGIRVZ HJPSY ANOUWX BCDLQ" and not tab.is_visible(lost_save)
+  expect tab.stored(:local, "progress.unread") == damaged
+}
+
+test "the news of a damaged save can be dismissed, which leaves the save and the keys alone" {
+  damaged = each("nonsense", "", "null", `{"current":0}`)
+  tab = open_blank_tab()
+  tab.store(:local, "progress", damaged)
+  tab.visit("/")
+  expect tab.is_visible(lost_save)
+  tab.click("Dismiss")
+  expect not tab.is_visible(lost_save) and tab.stored(:local, "progress") == some(damaged)
+  mend_first_play(tab)
+  expect tally(tab)[0] == "13 of 13 words right" and not tab.is_visible(lost_save)
+}
+
+const first_version_save = `{"current":1,"plays":[[1,{"title":"The King and the Frog",`
+  + `"division":{"owners":["owl","frog","frog","frog","mouse","fox","fox","owl","fox",`
+  + `"king","mouse","frog","mouse","owl","owl","king","mouse","fox","king","mouse","owl",`
+  + `"fox","owl","owl","king","fox"]},"best":3}]]}`
+
+test "the first version's letters and stars open as they were" {
+  tab = open_blank_tab()
+  tab.store(:local, "progress", first_version_save)
+  tab.visit("/")
+  expect trays(tab) == "EKMQT FGIRVZ JPSY AHNOUWX BCDL" and not tab.is_visible(lost_save)
+  expect listings(tab)[0] == "1. The King and the Frog ★★★"
+}
+
 test "Next play goes back to the first after the last that a save can name" {
   tab = open_blank_tab()
   tab.store(:local, "progress", `{"current":9223372036854775807}`)
