@@ -5,13 +5,17 @@ import { shift, withTab } from "./helpers/chromium.mjs";
 
 const noText = "* { color: transparent !important; text-decoration: none !important }";
 
-// Takes a picture of part of the window. A tooltip is no part of a mark, so it's left out.
+// Neither a tooltip nor a dialog that's fading in is part of a mark.
+const still = `
+  [role=tooltip] { opacity: 0 !important }
+  *, ::backdrop { transition: none !important; animation: none !important }`;
+
 async function photograph(tab, clip, styles = "") {
   await tab.run((styles) => {
     const sheet = new CSSStyleSheet();
-    sheet.replaceSync(`[role=tooltip] { opacity: 0 !important } * { transition: none !important } ${styles}`);
+    sheet.replaceSync(styles);
     document.adoptedStyleSheets = [sheet];
-  }, styles);
+  }, still + styles);
   return (await tab.send("Page.captureScreenshot", { clip, optimizeForSpeed: true })).data;
 }
 
@@ -73,6 +77,36 @@ await withTab(async (tab) => {
   await tab.press("Tab", "Tab", shift);
   assert.deepEqual(await tab.texts(":focus"), ["Perform"]);
   await expectClearMark("back on the tabs");
+
+  // These leave the focus on a whole part of the book, and a key then makes its mark show.
+  for (const selector of [".tally", ".rivals li"]) {
+    await tab.open();
+    await tab.click(selector);
+    await tab.press("1", "Digit1");
+    await expectNoBox(`tapping after a click on ${selector}`);
+  }
+
+  async function tabAsFarAs(last, when) {
+    for (let stops = 0; (await tab.texts(`${last}:focus`)).length === 0; stops++) {
+      assert(stops < 100, `${when}: Tab never reaches ${last}`);
+      await tab.press("Tab");
+      await expectClearMark(when);
+    }
+  }
+
+  for (const size of [[1280, 800], [844, 390], [375, 600]]) {
+    await tab.open(...size);
+    await tabAsFarAs(".tray.of-fox .key", `a rehearsal at ${size}`);
+    for (const mode of ["Perform", "Ad lib"]) {
+      await tab.click("[role=tab]", mode);
+      for (const digit of "131") await tab.press(digit, `Digit${digit}`);
+      await expectClearMark(`${mode} at ${size}`);
+      await tabAsFarAs(".key", `${mode} at ${size}`);
+    }
+
+    await tab.click("button", "Playbill");
+    await tabAsFarAs("dialog .ghost", `the playbill at ${size}`);
+  }
 
   assert.deepEqual(faults, []);
 });
