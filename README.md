@@ -76,6 +76,8 @@ check which notes and words go to the loudspeaker, but nobody has listened to it
 - On a phone, either way up, a play opens with the puppets and their bubble, the script's first
   line, the board, the keys and all the letters in sight. The stage gives way, and a letter is never
   under 24 pixels. Opening a play scrolls back to the top.
+- The focus is never marked in red. A page of the book, or its list of rivals, gets a line in the
+  margin and not a box.
 - On a touch screen, fingers may overlap. Each taps once, in the order that they landed.
 - Nine words in ten earn one star, and all of them two. Three also needs par: no more letters away
   from where they began than the known division has. Any division that works is accepted.

@@ -18,6 +18,15 @@ html { background: radial-gradient(ellipse at 35% 25%, #46213f, #1c1022 75%) fix
 body { background: none }
 h2, h3 { font-family: var(--font-heading) }
 
+/* Red is for mistakes, so the focus is marked in ink. */
+:focus-visible { outline-color: var(--ink) }
+
+/* A whole part of the book is marked in the margin. It can get the focus from a click, or from a
+   button that has gone, and the next tap on the keyboard would then draw a box round it. */
+.leaf, .rivals { position: relative }
+.leaf:focus-visible, .rivals > :focus-visible { outline: none }
+.leaf:focus-visible::before, .rivals:has(:focus-visible)::before { content: ""; position: absolute; inset: 0.7rem auto 0 -0.5rem; border-left: 3px solid var(--faded-ink) }
+
 /* Whatever belongs to a puppet is the color of its felt. */
 .of-mouse { --felt: #f5a3c0 }
 .of-fox { --felt: #f7a04b }

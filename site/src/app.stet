@@ -71,7 +71,9 @@ view Marquee() {
 
 view LostSave() {
   <div class="lost-save">
-    <p role="alert">"Your saved letters and stars couldn’t be read, so every play starts afresh."</p>
+    <p role="alert">
+      "Your saved letters and stars couldn’t be read, so every play starts afresh."
+    </p>
     <button class="ghost icon" aria-label="Dismiss" on.click={playhouse.dismiss_lost_save()}>
       <Icon name={icons.x}/>
     </button>
