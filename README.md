@@ -15,10 +15,11 @@ kept in the browser.
 
 It's written in Stet, whose pages are experimental, and it has been tried only in Chromium.
 
-    stet run --watch    # serves the page, and needs Node 22.15 or later
-    stet prove          # proves the claims
-    stet test           # runs the tests, some of them in Chromium
-    stet release        # writes the site to site/dist
+    stet run --watch     # serves the page, and needs Node 22.15 or later
+    stet prove           # proves the claims
+    stet test            # runs the tests, some of them in Chromium
+    stet test --scripts  # also runs those in test/, which need `chromium` on the PATH
+    stet release         # writes the site to site/dist
 
 ## The rules, and what's proved
 
@@ -44,15 +45,15 @@ These are proved too:
 - **Blame.** A wrong word is a mix-up if its taps were right, and a slip if they weren't. With no
   slips, a performance says just what the rehearsal worked out, and gets the same score.
 - **Stars.** Each star is earned exactly when the rule below says. Par and the letters moved count
-  the letters that differ from the opening. In any play, taking every hint from the opening and
-  then tapping without a slip comes to an end, and earns three stars.
+  the letters that differ from the opening. In any play, however the letters have been dealt, taking
+  every hint and then tapping without a slip comes to an end, and earns three stars.
 - **Plays.** No play can exist without a wrong word to mend, which is checked as each is made.
   Making one up always ends, and its par is from one to four. That it ends with a play is only
   tested: about one draft in four works, and there are 200 tries.
 - **Advice.** The words that a move is said to mend and spoil are just those that it does, and the
-  score changes by that much. There's a hint whenever a word is wrong, and it puts one more letter
-  where the known division has it. Two words get different taps exactly when one of their listed
-  pairs is split. Which letter a hint chooses is only tested.
+  score changes by that much. There's a hint exactly when a word is wrong or the player is over par,
+  and it puts one more letter where the known division has it. Two words get different taps exactly
+  when one of their listed pairs is split. Which letter a hint chooses is only tested.
 - **Progress.** A save records the letters that were just moved, and leaves the rest as any tab last
   saved them. It never lowers a play's stars, and changes no other play. The playbill lists each
   written or recorded play once, with its best stars.
@@ -61,9 +62,11 @@ That letters move only in a rehearsal is checked on every move, as the page runs
 
 The proofs stop at site/src/rules, and most say nothing of a call that panics. Everything else is
 only tested: which rule a gesture calls, that the page draws what the rules work out, dragging,
-touch, the keyboard, reading the written plays' divisions, saving, and following another tab.
-site/src/model.tests plays the page beside a plain model that shares no code with it. The tests
-check which notes and words go to the loudspeaker, but nobody has listened to it.
+touch, the keyboard, what fits a phone, the focus marks, reading the written plays' divisions,
+saving, telling of a damaged save, and following another tab. site/src/model.tests plays the page
+beside a plain model that shares no code with it. The scripts in test/ send other keyboards' keys to
+the built site, and check its focus marks pixel by pixel. Phones are only emulated. The tests check
+which notes and words go to the loudspeaker, but nobody has listened to it.
 
 ## Where the brief was silent
 

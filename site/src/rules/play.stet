@@ -39,6 +39,10 @@ pub fn Play.par(self) -> Int {
 
 // Whether a rehearsal has nothing left to gain: every word is right, within par.
 pub fn Play.is_solved_by(self, division: Division) -> Bool {
+  claim result
+    == (distance(@opening, division) <= distance(@opening, @script.known)
+      and every cue in @script.cues { troupe.can_say(division, cue.word) })
+
   @script.score(division) == @script.cues.size and @letters_moved(division) <= @par()
 }
 
