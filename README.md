@@ -99,6 +99,33 @@ which notes and words go to the loudspeaker, but nobody has listened to it.
   spoil a written play's known division, which `stet prove` would report.
 - If 200 drafts of a made-up play all fail, a written play is put on in its place.
 
+## Your own plays
+
+- **Writing.** Surplus spaces and blank lines are dropped. A title then has 1 to 40 characters, and
+  a script 1 to 60 words, in at most 8 lines and 500 characters. A character is a Unicode code
+  point, and a line break is one. A word is 1 to 12 of the letters A to Z, with only punctuation
+  before or after. Punctuation is what Unicode calls so, which leaves out emoji, `$` and `+`, and a
+  dash that stands alone is refused. The form names each broken limit and refused word as you type.
+- **The draft** is shared by all tabs, and survives a refusal, closing the form and a reload. It's
+  cleared once its play is staged and saved. "Rewrite" asks before it replaces a draft, unless
+  that's blank or is one of your plays already.
+- **Guests** are the words that the list lacks, and a play may have six. They rank below the whole
+  list, in order of first appearance, and are words only in their own play, ad libs included.
+- **Staging** finds a division that performs the script, and an opening that doesn't, with par from
+  one to four. It aims for an opening that no single move mends. The play then follows every other
+  rule here, except that "Next play" opens the Playbill. A script has "nothing to mix up" only if no
+  division gets it wrong.
+- **Keeping.** The same title, scene and script, ignoring the script's case, are the same play.
+  Staging it again opens it as it was left, and keeps its place in "Your plays", which has the
+  newest first. Deleting it removes its letters and stars, and every tab that has it on goes to
+  play 1.
+- **Damage.** Each script is saved by itself, apart from all letters and stars. One that can't be
+  read isn't listed, and its link or staging it again restores it. A play that can't be saved lasts
+  until its tab is reloaded, and the page says to keep its link.
+- **A link** holds the title, the scene and the script after its `#`. Opening it stages that play,
+  leaves any draft alone, and takes the play out of the address. Anything else after a `#` gets
+  "That link doesn’t hold a play", and changes nothing.
+
 ## The code
 
 site/src/rules has the rules and their claims, with no vars or views. site/src/state has what the
