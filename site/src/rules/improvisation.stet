@@ -1,47 +1,39 @@
 // Tapping with no script, where the player says when each word ends.
 import ./division { Division, Puppet }
 import ./performance { Utterance, without_last }
-import ./troupe { vocabulary }
-
-pub const longest_word = vocabulary.map(word => word.size).max() else 0
-
-const is_long_enough: Bool = vocabulary.all(word => word.size <= longest_word)
-
-proof fn no_word_is_longer() {
-  claim every word in vocabulary { word.size <= longest_word }
-
-  prove is_long_enough
-}
+import ./troupe { Troupe }
 
 pub type Improvisation {
+  pub readonly troupe: Troupe,
   pub readonly division: Division,
   pub readonly spoken: List<Utterance> = [],
   pub readonly run: List<Puppet> = [],
 }
-  claim every utterance in @spoken { utterance.word == troupe.say(@division, utterance.taps) }
+  claim every utterance in @spoken { utterance.word == @troupe.say(@division, utterance.taps) }
 
-pub fn Improvisation.new(division: Division) -> Improvisation {
-  claim result.division == division and result.spoken.is_empty() and result.run.is_empty()
+pub fn Improvisation.new(troupe: Troupe, division: Division) -> Improvisation {
+  claim result.troupe == troupe and result.division == division
+  claim result.spoken.is_empty() and result.run.is_empty()
 
-  Improvisation { division }
+  Improvisation { troupe, division }
 }
 
 // What the troupe makes of the taps so far, or between words, what it said last.
 pub fn Improvisation.latest(self) -> Utterance? {
-  claim if result is some(heard) { heard.word == troupe.say(@division, heard.taps) }
+  claim if result is some(heard) { heard.word == @troupe.say(@division, heard.taps) }
   claim if @run.is_empty() { result == @spoken.last() } else { result?.taps == some(@run) }
 
   if @run.is_empty() { @spoken.last() } else { @read_run() }
 }
 
 fn Improvisation.read_run(self) -> Utterance {
-  Utterance { taps: @run, word: troupe.say(@division, @run) }
+  Utterance { taps: @run, word: @troupe.say(@division, @run) }
 }
 
 // A run ends by itself once it's too long to be any word.
 pub fn Improvisation.tap(edit self, puppet: Puppet) -> Utterance? {
-  claim @division == old @division
-  claim (result is not none) == ((old @run).size >= longest_word)
+  claim @troupe == old @troupe and @division == old @division
+  claim (result is not none) == ((old @run).size >= @troupe.longest_word())
   claim match result {
     some(utterance) => utterance.taps == old @run + [puppet]
       and @spoken == old @spoken + [utterance]
@@ -51,16 +43,15 @@ pub fn Improvisation.tap(edit self, puppet: Puppet) -> Utterance? {
 
   // The player is never cut off in the middle of a word.
   claim if result is some(utterance) {
-    every word in vocabulary { word.size < utterance.taps.size }
+    every word in @troupe.words() { word.size < utterance.taps.size }
   }
 
-  proof no_word_is_longer()
   @run.push(puppet)
-  if @run.size > longest_word { @end_word() } else { none }
+  if @run.size > @troupe.longest_word() { @end_word() } else { none }
 }
 
 pub fn Improvisation.end_word(edit self) -> Utterance? {
-  claim @division == old @division and @run.is_empty()
+  claim @troupe == old @troupe and @division == old @division and @run.is_empty()
   claim (result is none) == (old @run).is_empty()
   claim match result {
     some(utterance) => utterance.taps == old @run and @spoken == old @spoken + [utterance]
@@ -77,7 +68,7 @@ pub fn Improvisation.end_word(edit self) -> Utterance? {
 
 // Takes back the last tap, or between words, the whole of the last word.
 pub fn Improvisation.take_back(edit self) {
-  claim @division == old @division
+  claim @troupe == old @troupe and @division == old @division
   claim @run == without_last(old @run)
   claim @spoken == if (old @run).is_empty() { without_last(old @spoken) } else { old @spoken }
 

@@ -2,7 +2,6 @@
 import ./alphabet { Word }
 import ./division { Division, Puppet }
 import ./script { Cue, Script }
-import ./troupe
 
 // A finished run of taps, and what the troupe made of it. A mumble has no word.
 pub data Utterance { taps: List<Puppet>, word: Word? }
@@ -13,7 +12,9 @@ pub type Performance {
   pub readonly spoken: List<Utterance> = [],
   pub readonly run: List<Puppet> = [],
 }
-  claim every utterance in @spoken { utterance.word == troupe.say(@division, utterance.taps) }
+  claim every utterance in @spoken {
+    utterance.word == @script.troupe.say(@division, utterance.taps)
+  }
   claim @spoken.size <= @script.cues.size
   // Each word took one tap for each of its letters, and the open run is still short of that.
   claim every at in 0..@spoken.size { @spoken[at].taps.size == @script.cues[at].word.size }
@@ -57,7 +58,7 @@ pub fn Performance.tap(edit self, puppet: Puppet) -> Utterance? {
   @run.push(puppet)
   if @run.size < cue.word.size { return none }
 
-  utterance = Utterance { taps: @run, word: troupe.say(@division, @run) }
+  utterance = Utterance { taps: @run, word: @script.troupe.say(@division, @run) }
   @spoken.push(utterance)
   @run.clear()
   utterance
@@ -103,7 +104,7 @@ pub fn Performance.outcomes(self) -> List<Outcome> {
   // passed can't be mixed up.
   claim every at in 0..result.size {
     if result[at] != :slipped {
-      (result[at] == :right) == troupe.can_say(@division, @script.cues[at].word)
+      (result[at] == :right) == @script.troupe.can_say(@division, @script.cues[at].word)
     }
   }
 
@@ -132,7 +133,7 @@ pub fn tap_through(script: Script, division: Division) -> Performance {
   claim never panics
   claim result.script == script and result.division == division and result.is_over()
   claim every at, cue in script.cues {
-    result.spoken[at].word == troupe.say_word(division, cue.word)
+    result.spoken[at].word == script.troupe.say_word(division, cue.word)
   }
 
   claim result.score() == script.score(division)
@@ -159,11 +160,12 @@ pub fn tap_through(script: Script, division: Division) -> Performance {
   }
 
   prove every at, cue in script.cues {
-    (performance.spoken[at].word == some(cue.word)) == troupe.can_say(division, cue.word)
+    (performance.spoken[at].word == some(cue.word)) == script.troupe.can_say(division, cue.word)
   }
 
   proof scores_agree(performance, script.cues.size)
-  prove script.score(division) == script.cues.count(cue => troupe.can_say(division, cue.word))
+  prove script.score(division)
+    == script.cues.count(cue => script.troupe.can_say(division, cue.word))
   performance
 }
 
@@ -173,11 +175,12 @@ proof fn scores_agree(performance: Performance, words: Int) {
 
   require 0 <= words <= spoken.size
   require every at in 0..words {
-    (spoken[at].word == some(cues[at].word)) == troupe.can_say(performance.division, cues[at].word)
+    (spoken[at].word == some(cues[at].word))
+      == performance.script.troupe.can_say(performance.division, cues[at].word)
   }
 
   claim range_list(0, words).count(at => spoken[at].word == some(cues[at].word))
-    == cues[..words].count(cue => troupe.can_say(performance.division, cue.word))
+    == cues[..words].count(cue => performance.script.troupe.can_say(performance.division, cue.word))
 
   if words > 0 { scores_agree(performance, words - 1) }
 }

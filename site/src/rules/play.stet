@@ -2,7 +2,6 @@ import ./division { Division, distance }
 import ./performance { Performance }
 import ./script { Script }
 import ./stars { Tally }
-import ./troupe
 
 pub type Scene = pond | night | forest | sea | hills | hall | farm
 
@@ -14,10 +13,10 @@ pub type Play {
   pub readonly opening: Division,
 }
   // There's always something to mend.
-  claim any cue in @script.cues { not troupe.can_say(@opening, cue.word) }
+  claim any cue in @script.cues { not @script.troupe.can_say(@opening, cue.word) }
 
 pub fn Play.new(title: Str, scene: Scene, take script: Script, opening: Division) -> Play {
-  proved require any cue in script.cues { not troupe.can_say(opening, cue.word) }
+  proved require any cue in script.cues { not script.troupe.can_say(opening, cue.word) }
 
   Play { title, scene, script, opening }
 }
@@ -41,7 +40,7 @@ pub fn Play.par(self) -> Int {
 pub fn Play.is_solved_by(self, division: Division) -> Bool {
   claim result
     == (distance(@opening, division) <= distance(@opening, @script.known)
-      and every cue in @script.cues { troupe.can_say(division, cue.word) })
+      and every cue in @script.cues { @script.troupe.can_say(division, cue.word) })
 
   @script.score(division) == @script.cues.size and @letters_moved(division) <= @par()
 }

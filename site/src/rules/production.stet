@@ -1,9 +1,8 @@
 // The play that's on, with its letters as they're dealt and whatever is being tapped.
 import ./division { Division, Puppet }
-import ./improvisation { Improvisation, longest_word }
+import ./improvisation { Improvisation }
 import ./performance { Performance, Utterance, without_last }
 import ./play { Play }
-import ./troupe
 
 pub table Mode | label: Str {
   rehearse     | "Rehearse"
@@ -21,13 +20,15 @@ pub type Production {
   // The troupe speaks by the division that the trays and the rivals are drawn from.
   claim @performance.division == @division and @ad_lib.division == @division
   claim @performance.script == @play.script
+  // An ad lib has the guests of the play that's on, and no others.
+  claim @ad_lib.troupe == @play.script.troupe
   // Leaving a performance or an ad lib discards it.
   claim @mode == :perform or (@performance.spoken.is_empty() and @performance.run.is_empty())
   claim @mode == :ad_lib or (@ad_lib.spoken.is_empty() and @ad_lib.run.is_empty())
 
 pub proof fn each_word_spoken_heads_its_rivals(production: Production) {
   claim every said in production.performance.spoken + production.ad_lib.spoken {
-    said.word == troupe.rivals(production.division, said.taps).first()
+    said.word == production.play.script.troupe.rivals(production.division, said.taps).first()
   }
 }
 
@@ -39,7 +40,7 @@ pub fn Production.new(play: Play, division: Division) -> Production {
     division,
     mode: :rehearse,
     performance: Performance(play.script, division),
-    ad_lib: Improvisation(division),
+    ad_lib: Improvisation(play.script.troupe, division),
   }
 }
 
@@ -51,7 +52,7 @@ pub fn Production.begin(edit self, mode: Mode) {
 
   @mode = mode
   @performance = Performance(@play.script, @division)
-  @ad_lib = Improvisation(@division)
+  @ad_lib = Improvisation(@play.script.troupe, @division)
 }
 
 // Letters move only in a rehearsal.
@@ -61,7 +62,7 @@ pub fn Production.deal(edit self, division: Division) {
 
   @division = division
   @performance = Performance(@play.script, division)
-  @ad_lib = Improvisation(division)
+  @ad_lib = Improvisation(@play.script.troupe, division)
 }
 
 // What has been tapped in the mode that's on. The other mode has nothing.
@@ -71,9 +72,9 @@ pub spec fn Production.run(self) -> [Puppet] { @performance.run + @ad_lib.run }
 // Returns what was said, if this tap ended a run.
 pub fn Production.tap(edit self, puppet: Puppet) -> Utterance? {
   claim is_same_setting(self, old self)
-  claim if result is some(said) { said.word == troupe.say(@division, said.taps) }
+  claim if result is some(said) { said.word == @play.script.troupe.say(@division, said.taps) }
   claim if @mode == :ad_lib {
-    (result is not none) == ((old self).run().size >= longest_word)
+    (result is not none) == ((old self).run().size >= @play.script.troupe.longest_word())
   }
 
   claim if @mode == :rehearse or (old @performance).is_over() {
@@ -95,7 +96,7 @@ pub fn Production.tap(edit self, puppet: Puppet) -> Utterance? {
 
 pub fn Production.end_word(edit self) -> Utterance? {
   claim is_same_setting(self, old self)
-  claim if result is some(said) { said.word == troupe.say(@division, said.taps) }
+  claim if result is some(said) { said.word == @play.script.troupe.say(@division, said.taps) }
   claim @performance == old @performance
   claim match result {
     some(said) => said.taps == (old self).run()

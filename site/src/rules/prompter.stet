@@ -3,36 +3,41 @@ import ./alphabet { Letter, Word }
 import ./division { Division, Move, distance }
 import ./play { Play }
 import ./script { Cue, Script }
-import ./troupe { can_say }
+import ./troupe { Troupe }
 
 // A word is listed each time that the script uses it.
 pub data Effect { mended: List<Word>, spoiled: List<Word> }
 
 // The words that are wrong with one division, and right with the other.
-pub spec fn gained(cues: [Cue], from: Division, to: Division) -> [Word] {
-  cues.filter(cue => not can_say(from, cue.word) and can_say(to, cue.word)).map(cue => cue.word)
+pub spec fn gained(troupe: Troupe, cues: [Cue], from: Division, to: Division) -> [Word] {
+  cues
+    .filter(cue => not troupe.can_say(from, cue.word) and troupe.can_say(to, cue.word))
+    .map(cue => cue.word)
 }
 
 pub fn compare(script: Script, before: Division, after: Division) -> Effect {
   claim script.score(after) == script.score(before) + result.mended.size - result.spoiled.size
-  claim result.mended == gained(script.cues, before, after)
-  claim result.spoiled == gained(script.cues, after, before)
+  claim result.mended == gained(script.troupe, script.cues, before, after)
+  claim result.spoiled == gained(script.troupe, script.cues, after, before)
 
   var mended = List<Word>(), spoiled = List<Word>()
   for at, cue in script.cues {
-    invariant script.cues[..at].count(done => can_say(after, done.word))
-      == script.cues[..at].count(done => can_say(before, done.word)) + mended.size - spoiled.size
-    invariant mended == gained(script.cues[..at], before, after)
-    invariant spoiled == gained(script.cues[..at], after, before)
+    invariant script.cues[..at].count(done => script.troupe.can_say(after, done.word))
+      == script.cues[..at].count(done => script.troupe.can_say(before, done.word))
+        + mended.size
+        - spoiled.size
+    invariant mended == gained(script.troupe, script.cues[..at], before, after)
+    invariant spoiled == gained(script.troupe, script.cues[..at], after, before)
 
-    (was_right, is_right) = (can_say(before, cue.word), can_say(after, cue.word))
+    (was_right, is_right) =
+      (script.troupe.can_say(before, cue.word), script.troupe.can_say(after, cue.word))
     if is_right and not was_right { mended.push(cue.word) }
     if was_right and not is_right { spoiled.push(cue.word) }
   }
 
   // These two only make the proof quicker.
-  prove script.score(after) == script.cues.count(done => can_say(after, done.word))
-  prove script.score(before) == script.cues.count(done => can_say(before, done.word))
+  prove script.score(after) == script.cues.count(done => script.troupe.can_say(after, done.word))
+  prove script.score(before) == script.cues.count(done => script.troupe.can_say(before, done.word))
   Effect { mended, spoiled }
 }
 
@@ -41,7 +46,7 @@ pub fn hint(play: Play, division: Division) -> Move? {
   // The prompter is never at a loss while a word is wrong, or the player is over par.
   claim (result is none)
     == (distance(play.opening, division) <= distance(play.opening, play.script.known)
-      and every cue in play.script.cues { can_say(division, cue.word) })
+      and every cue in play.script.cues { play.script.troupe.can_say(division, cue.word) })
   claim if result is some(move) {
     move.to == play.script.known.owner(move.letter) and move.to != division.owner(move.letter)
   }

@@ -1,5 +1,5 @@
 import ./helpers { written_plays }
-import ./troupe
+import ./troupe { Troupe }
 
 test "every play opens with something to mend, and par never falls" {
   for play in written_plays() {
@@ -10,7 +10,7 @@ test "every play opens with something to mend, and par never falls" {
 }
 
 test "the first play opens with the king turned into a frog" {
-  expect troupe.say_word(written_plays()[0].opening, "KING") == some("FROG")
+  expect Troupe().say_word(written_plays()[0].opening, "KING") == some("FROG")
 }
 
 test "the made-up plays begin after the last written one" {

@@ -1,23 +1,29 @@
 // The words of a play, and the division that is known to perform them.
 import ./alphabet { Word, parse_word }
 import ./division { Division }
-import ./troupe
+import ./troupe { Troupe }
 
 // One word of a script. The punctuation around it is printed, but never tapped.
 pub data Cue { word: Word, line: Int, before: Text = "", after: Text = "" }
 
-pub type Script { pub readonly cues: List<Cue>, pub readonly known: Division }
+pub type Script {
+  pub readonly cues: List<Cue>,
+  pub readonly known: Division,
+  pub readonly troupe: Troupe,
+}
   claim @cues.size > 0
-  claim every cue in @cues { troupe.can_say(@known, cue.word) }
+  claim every cue in @cues { @troupe.can_say(@known, cue.word) }
 
 // This is the only way to make a script, and it refuses one that `known` would get wrong.
-pub fn Script.assemble(cues: [Cue], known: Division) -> Script? {
+pub fn Script.assemble(cues: [Cue], known: Division, troupe: Troupe) -> Script? {
   claim (result is none)
     == (cues.is_empty() or any cue in cues { not troupe.can_say(known, cue.word) })
-  claim if result is some(script) { script.cues == cues and script.known == known }
+  claim if result is some(script) {
+    script.cues == cues and script.known == known and script.troupe == troupe
+  }
 
   if cues.is_empty() or cues.any(cue => not troupe.can_say(known, cue.word)) { return none }
-  Script { cues, known }
+  Script { cues, known, troupe }
 }
 
 pub spec fn is_letter(byte: u8) -> Bool { byte is 'a'..='z' | 'A'..='Z' }
@@ -42,7 +48,7 @@ pub spec fn spelling(piece: [u8]) -> [u8] {
 
 pub spec fn is_sayable(piece: [u8], known: Division) -> Bool {
   is_one_word(piece) and every word: Word {
-    if word.bytes == spelling(piece) { troupe.can_say(known, word) }
+    if word.bytes == spelling(piece) { Troupe().can_say(known, word) }
   }
 }
 
@@ -54,6 +60,7 @@ pub spec fn pieces(lines: [Str]) -> [(Int, [u8])] {
   pieces(lines[..lines.size - 1]) + last.word_list().map(piece => (lines.size - 1, piece))
 }
 
+// Reads a script that has no guests.
 pub fn Script.parse(text: Str, known: Division) -> Script? {
   spec written = pieces(text.lines())
 
@@ -87,7 +94,7 @@ pub fn Script.parse(text: Str, known: Division) -> Script? {
     for piece in line_text.words() { cues.push(try parse_cue(piece, line)) }
   }
 
-  Script.assemble(cues, known)
+  Script.assemble(cues, known, Troupe())
 }
 
 const letters = ascii_set_where(c => c is 'a'..='z' | 'A'..='Z')
@@ -129,7 +136,7 @@ pub fn Script.line_count(self) -> Int { @cues[@cues.size - 1].line + 1 }
 // How many of the words come out right. A word counts each time that it's used.
 pub fn Script.score(self, division: Division) -> Int {
   claim if division == @known { result == @cues.size }
-  claim (result == @cues.size) == every cue in @cues { troupe.can_say(division, cue.word) }
+  claim (result == @cues.size) == every cue in @cues { @troupe.can_say(division, cue.word) }
 
-  @cues.count(cue => troupe.can_say(division, cue.word))
+  @cues.count(cue => @troupe.can_say(division, cue.word))
 }

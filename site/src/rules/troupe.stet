@@ -4,12 +4,51 @@ import ./division { Division, Puppet }
 
 const word_list: Str = embed "words.txt"
 
-// Every word that the troupe knows, from the most common to the least.
+// The words that the troupe knows in every play, from the most common to the least.
 pub const vocabulary: List<Word> = parse_words(word_list)
 
 fn parse_words(text: Str) -> List<Word> {
   text.words().list().map(word => parse_word(word) else panic("words.txt may hold only letters"))
 }
+
+// The troupe as it's cast for one play. Its guests are the words of that play that the list lacks.
+pub type Troupe { pub readonly guests: List<Word> }
+  claim every guest in @guests { not vocabulary.has(guest) }
+
+pub fn Troupe.new() -> Troupe {
+  claim result.guests.is_empty()
+
+  Troupe { guests: [] }
+}
+
+// The words that the list lacks, in order of first appearance.
+pub spec fn strangers(words: [Word]) -> [Word] {
+  claim every word: Word {
+    result.has(word) == (words.has(word) and not vocabulary.has(word))
+  }
+
+  last = words.last() else return []
+  earlier = words[..words.size - 1]
+  if vocabulary.has(last) or earlier.has(last) {
+    strangers(earlier)
+  } else {
+    strangers(earlier) + [last]
+  }
+}
+
+pub fn Troupe.cast_for(words: [Word]) -> Troupe {
+  claim result.guests == strangers(words)
+
+  var guests = List<Word>()
+  for word in words {
+    if not vocabulary.has(word) and not guests.has(word) { guests.push(word) }
+  }
+
+  Troupe { guests }
+}
+
+// Every word that this troupe knows, in order of rank.
+pub spec fn Troupe.words(self) -> [Word] { vocabulary + @guests }
 
 // This is asked of thousands of words at a time, so it doesn't build their fingerings.
 fn is_match(word: Word, division: Division, taps: [Puppet]) -> Bool {
@@ -24,25 +63,31 @@ fn is_match(word: Word, division: Division, taps: [Puppet]) -> Bool {
 }
 
 // The highest-ranked word that has exactly these taps. If there's none, the troupe only mumbles.
-pub fn say(division: Division, taps: [Puppet]) -> Word? {
-  claim (result is none) == every word in vocabulary { division.fingering(word) != taps }
+pub fn Troupe.say(self, division: Division, taps: [Puppet]) -> Word? {
+  claim (result is none) == every word in @words() { division.fingering(word) != taps }
   claim if result is some(spoken) {
-    division.fingering(spoken) == taps and any rank in 0..vocabulary.size {
-      vocabulary[rank] == spoken
-        and every higher in 0..rank { division.fingering(vocabulary[higher]) != taps }
+    division.fingering(spoken) == taps and any rank in 0..@words().size {
+      @words()[rank] == spoken
+        and every higher in 0..rank { division.fingering(@words()[higher]) != taps }
     }
   }
 
-  vocabulary.first_where(word => is_match(word, division, taps))
+  if vocabulary.first_where(word => is_match(word, division, taps)) is some(listed) {
+    return listed
+  }
+
+  @guests.first_where(word => is_match(word, division, taps))
 }
 
 // All the words that have exactly these taps, in order of rank.
-pub fn rivals(division: Division, taps: [Puppet]) -> List<Word> {
-  claim result == vocabulary.filter(word => division.fingering(word) == taps)
-  claim result.first() == say(division, taps)
+pub fn Troupe.rivals(self, division: Division, taps: [Puppet]) -> List<Word> {
+  claim result == @words().filter(word => division.fingering(word) == taps)
+  claim result.first() == @say(division, taps)
 
   proof first_of_filter(vocabulary, word => is_match(word, division, taps))
+  proof first_of_filter(@guests, word => is_match(word, division, taps))
   vocabulary.filter(word => is_match(word, division, taps))
+    + @guests.filter(word => is_match(word, division, taps))
 }
 
 proof fn first_of_filter(words: [Word], is_wanted: fn(Word) -> Bool) {
@@ -52,18 +97,39 @@ proof fn first_of_filter(words: [Word], is_wanted: fn(Word) -> Bool) {
 }
 
 // What comes out when a word is tapped without a slip.
-pub fn say_word(division: Division, word: Word) -> Word? { say(division, division.fingering(word)) }
-
-pub fn can_say(division: Division, word: Word) -> Bool {
-  claim result == (say(division, division.fingering(word)) == some(word))
-
-  say_word(division, word) == some(word)
+pub fn Troupe.say_word(self, division: Division, word: Word) -> Word? {
+  @say(division, division.fingering(word))
 }
 
-// A word's place in the list, where the most common is 1.
+pub fn Troupe.can_say(self, division: Division, word: Word) -> Bool {
+  claim result == (@say(division, division.fingering(word)) == some(word))
+
+  @say_word(division, word) == some(word)
+}
+
+// A word's place in the list, where the most common is 1. A guest has none.
 pub fn rank_of(word: Word) -> Int? {
   claim (result is none) == not vocabulary.has(word)
   claim if result is some(rank) { vocabulary.get(rank - 1) == some(word) }
 
   vocabulary.find(word).map(at => at + 1)
+}
+
+const longest_listed = vocabulary.map(word => word.size).max() else 0
+
+const is_long_enough: Bool = vocabulary.all(word => word.size <= longest_listed)
+
+proof fn no_word_is_longer() {
+  claim every word in vocabulary { word.size <= longest_listed }
+
+  prove is_long_enough
+}
+
+pub fn Troupe.longest_word(self) -> Int {
+  claim every word in @words() { word.size <= result }
+
+  proof no_word_is_longer()
+  var longest = longest_listed
+  for guest in @guests { longest = max(longest, guest.size) }
+  longest
 }

@@ -9,24 +9,32 @@ test "ranks count from one" {
 }
 
 test "the king is a frog until any one of his letters is parted from the frog's" {
-  expect rivals(bewitched(), bewitched().fingering("KING")) == ["FROG", "KING"]
-  expect say_word(bewitched(), "KING") == some("FROG")
+  expect Troupe().rivals(bewitched(), bewitched().fingering("KING")) == ["FROG", "KING"]
+  expect Troupe().say_word(bewitched(), "KING") == some("FROG")
   for letter in "KINFRO".bytes {
-    expect can_say(bewitched().after(Move { letter, to: :frog }), "KING")
+    expect Troupe().can_say(bewitched().after(Move { letter, to: :frog }), "KING")
   }
 
-  expect not can_say(bewitched().after(Move { letter: 'G', to: :fox }), "KING")
+  expect not Troupe().can_say(bewitched().after(Move { letter: 'G', to: :fox }), "KING")
 }
 
 test "a run of taps has to match a whole word" {
-  expect say(in_order(), [:owl, :fox, :mouse]) == some("THE")
-  expect say(in_order(), [:owl, :fox]) is none
-  expect say(in_order(), []) is none
+  expect Troupe().say(in_order(), [:owl, :fox, :mouse]) == some("THE")
+  expect Troupe().say(in_order(), [:owl, :fox]) is none
+  expect Troupe().say(in_order(), []) is none
 }
 
 test "one puppet alone says the most common word of each length" {
   division = deal("ABCDEFGHIJKLMNOPQRSTUVWXYZ    ")
-  expect say_word(division, "I") == some("A")
-  expect say_word(division, "OWL") == some("THE")
-  expect say_word(division, "KING") == some("THAT")
+  expect Troupe().say_word(division, "I") == some("A")
+  expect Troupe().say_word(division, "OWL") == some("THE")
+  expect Troupe().say_word(division, "KING") == some("THAT")
+}
+
+test "guests rank below the whole list, in order of first appearance" {
+  troupe = Troupe.cast_for(["MOLLY", "AND", "LOLLY", "MAYA", "MOLLY"])
+  expect troupe.guests == ["MOLLY", "LOLLY", "MAYA"]
+  expect troupe.rivals(in_order(), in_order().fingering("MAYA")) == ["MAZE", "LAVA", "MAYA"]
+  expect troupe.say_word(in_order(), "LOLLY") == some("MOLLY")
+  expect Troupe().say_word(in_order(), "LOLLY") is none
 }

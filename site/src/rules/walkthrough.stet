@@ -6,7 +6,6 @@ import ./performance { tap_through }
 import ./play { Play }
 import ./prompter
 import ./stars { Stars }
-import ./troupe
 
 // `dealt` is however the player has dealt the letters before the first hint.
 pub fn win(play: Play, dealt: Division) -> Stars {
@@ -17,7 +16,7 @@ pub fn win(play: Play, dealt: Division) -> Stars {
 }
 
 fn follow_hints(play: Play, dealt: Division) -> Division {
-  claim every cue in play.script.cues { troupe.can_say(result, cue.word) }
+  claim every cue in play.script.cues { play.script.troupe.can_say(result, cue.word) }
   claim distance(play.opening, result) <= distance(play.opening, play.script.known)
 
   var division = dealt

@@ -3,7 +3,6 @@ import ../rules/alphabet { Letter, Word }
 import ../rules/division { Puppet }
 import ../rules/production { Mode }
 import ../rules/repertoire { PlayNumber }
-import ../rules/troupe
 import ./ad_lib
 import ./playhouse
 import ./rehearsal
@@ -32,7 +31,7 @@ fn latest_speech() -> Speech? {
   match @mode {
     :rehearse => {
       taps = playhouse.division.fingering(rehearsal.studied_word)
-      Speech { taps, spoken: troupe.say(playhouse.division, taps), wanted: rehearsal.studied_word }
+      Speech { taps, spoken: playhouse.troupe.say(playhouse.division, taps), wanted: rehearsal.studied_word }
     }
     :perform => {
       utterance = try show.current.spoken.last()

@@ -18,6 +18,7 @@ pub var number: PlayNumber = @career.current
 pub var production = production_as_left()
 
 pub live play = @production.play
+pub live troupe = @play.script.troupe
 pub live division = @production.division
 pub live score = @play.script.score(@division)
 pub live is_word_perfect = @score == @play.script.cues.size

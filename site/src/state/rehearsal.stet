@@ -3,7 +3,6 @@ import extra/undo { History }
 import ../rules/alphabet { Letter }
 import ../rules/division { Division, Move, Puppet }
 import ../rules/prompter { Effect }
-import ../rules/troupe
 import ./playhouse
 
 // The latest thing that the player should be told.
@@ -15,7 +14,7 @@ var history = History<Division>.new()
 var chosen: Int? = none
 
 live first_mix_up =
-  playhouse.play.script.cues.find_where(cue => not troupe.can_say(playhouse.division, cue.word))
+  playhouse.play.script.cues.find_where(cue => not playhouse.troupe.can_say(playhouse.division, cue.word))
 
 // The position in the script of the word whose rivals are on show.
 pub live studied = @chosen else @first_mix_up else 0
@@ -26,7 +25,7 @@ pub fn study(at: Int) { @chosen = at }
 
 pub fn pick_up(letter: Letter) {
   // A word that's already right is no help with the next move.
-  if troupe.can_say(playhouse.division, @studied_word) and @first_mix_up is some(at) { study(at) }
+  if playhouse.troupe.can_say(playhouse.division, @studied_word) and @first_mix_up is some(at) { study(at) }
 
   @held = letter
   @news = :quiet

@@ -2,7 +2,6 @@
 import icons { Icon }
 import ../rules/alphabet { Letter, Word }
 import ../rules/prompter
-import ../rules/troupe
 import ../state/director
 import ../state/playhouse
 import ../state/rehearsal
@@ -27,7 +26,7 @@ pub view Rehearse() {
         aria-pressed={at == rehearsal.studied}
         on.click={rehearsal.study(at)}
       >
-        <PrintedCue cue={cue} spoken={troupe.say_word(playhouse.division, cue.word)}/>
+        <PrintedCue cue={cue} spoken={playhouse.troupe.say_word(playhouse.division, cue.word)}/>
       </button>
     }
   </ScriptPage>
@@ -50,7 +49,7 @@ pub view Rehearse() {
 
 view Study(word: Word) {
   <Rivals taps={playhouse.division.fingering(word)} wanted={word}/>
-  if troupe.say_word(playhouse.division, word) is some(rival) and rival != word {
+  if playhouse.troupe.say_word(playhouse.division, word) is some(rival) and rival != word {
     <p class="advice">
       <span>"To tell {word} from {rival}, split up one pair:"</span>
       for at, pair in prompter.pairs_to_part(word, rival) key at {

@@ -1,11 +1,11 @@
 // The words that compete for one run of taps.
 import ../rules/alphabet { Word }
 import ../rules/division { Puppet }
-import ../rules/troupe
+import ../rules/troupe { rank_of }
 import ../state/playhouse
 
 pub view Rivals(taps: [Puppet], wanted: Word?) {
-  words = troupe.rivals(playhouse.division, taps)
+  words = playhouse.troupe.rivals(playhouse.division, taps)
 
   <div class="rivals">
     <h3>"Rivals for " <Taps taps={taps}/></h3>
@@ -17,7 +17,9 @@ pub view Rivals(taps: [Puppet], wanted: Word?) {
         for at, word in words key word {
           <li class.spoken={at == 0} class.wanted={wanted == some(word)}>
             {word}
-            if troupe.rank_of(word) is some(rank) { <small>" #{rank}"</small> }
+            <small>
+              if rank_of(word) is some(rank) { " #{rank}" } else { " guest" }
+            </small>
           </li>
         }
       </ol>

@@ -1,7 +1,6 @@
 // The toy theater.
 import ../rules/alphabet { Word }
 import ../rules/division { Puppet }
-import ../rules/troupe
 import ../state/director { Speech }
 import ../state/playhouse
 import ../state/show
@@ -54,7 +53,7 @@ const runners_up_named = 3
 
 // This is for screens so small that the book's full list of rivals may be out of sight.
 view RunnersUp(taps: [Puppet]) {
-  rivals = troupe.rivals(playhouse.division, taps)
+  rivals = playhouse.troupe.rivals(playhouse.division, taps)
 
   if rivals.size < 2 { return }
 
