@@ -1,4 +1,5 @@
 import ./division { Division }
+import ./draft { Draft }
 import ./play { Play }
 import ./repertoire { play_numbered, written_titles }
 
@@ -11,4 +12,33 @@ pub fn bewitched() -> Division { deal("ABCDEHJLMPQSTUVWXYZ FK IR NO G") }
 
 pub fn written_plays() -> List<Play> {
   List.filled_by(written_titles.size, at => play_numbered(at + 1))
+}
+
+pub fn titled(script: Str) -> Draft { Draft { title: "A Trifle", scene: :pond, script } }
+
+pub const maya = Draft {
+  title: "For Maya",
+  scene: :hall,
+  script: """
+    Happy birthday, Maya!
+    The cat ate your cake.
+    We are very sorry.
+    Love from Dad and Oscar.
+    """,
+}
+
+// This is at the limits of its title, its words and its lines.
+pub const bears = Draft {
+  title: "Goldilocks and the Three Very Sad Bears!",
+  scene: :forest,
+  script: """
+    Three bears went out for a long walk.
+    A girl came in and ate the soup.
+    She sat on a chair and it broke.
+    She went up to bed and fell asleep.
+    Then the bears came home.
+    “Who is that in my bed?”
+    Goldilocks woke up and ran far, far away,
+    and she did not come back for her hat.
+    """,
 }

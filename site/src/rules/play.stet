@@ -1,9 +1,11 @@
+import json { Json }
 import ./division { Division, distance }
 import ./performance { Performance }
 import ./script { Script }
 import ./stars { Tally }
 
 pub type Scene = pond | night | forest | sea | hills | hall | farm
+pub Scene is Json
 
 // A script, with its backdrop and the division that the player starts from.
 pub type Play {

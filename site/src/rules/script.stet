@@ -99,7 +99,7 @@ pub fn Script.parse(text: Str, known: Division) -> Script? {
 
 const letters = ascii_set_where(c => c is 'a'..='z' | 'A'..='Z')
 
-fn parse_cue(piece: Str, line: Int) -> Cue? {
+pub fn parse_cue(piece: Str, line: Int) -> Cue? {
   claim (result is not none) == is_one_word(piece)
   claim if result is some(cue) { cue.line == line and cue.word.bytes == spelling(piece) }
 

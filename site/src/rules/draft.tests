@@ -1,0 +1,60 @@
+import ./helpers { bears, maya, titled }
+
+fn faults(script: Str) -> List<Fault> { titled(script).read().faults() }
+
+test "a draft's words are counted, and its guests listed in order" {
+  reading = maya.read()
+  expect reading.word_count() == 17 and reading.faults().is_empty()
+  expect reading.troupe.guests == ["BIRTHDAY", "MAYA", "OSCAR"]
+  expect reading.cues[2] == Cue { word: "MAYA", line: 0, after: "!" }
+}
+
+test "surplus spaces and blank lines are dropped" {
+  draft = Draft { title: " For\t Maya\n", scene: :sea, script: "\n “Oh,\u{a0} no!”  \r\n \n\nNo. " }
+  expect draft.read().draft == Draft { title: "For Maya", scene: :sea, script: "“Oh, no!”\nNo." }
+  expect draft.read().cues.map(cue => cue.line) == [0, 0, 1]
+}
+
+test "a tidied draft reads just as it did" (draft: Draft) {
+  expect draft.tidied().read() == draft.read()
+}
+
+test "each refused word is named once, without its punctuation" {
+  expect faults("Zoë, don't eat 42 hippopotamuses (42)")
+    == [:refused_words(["Zoë", "don't", "42", "hippopotamuses"])]
+}
+
+test "only punctuation may stand before or after a word" {
+  expect faults("¿Hippopotamus? «oh»… (no) —yes— #one 'tis").is_empty()
+  piece = each("cake🎂", "4ever", "Zoe\u{308}", "Éva", "$ten", "ice-cream", "—", "&", "a\u{200b}")
+  expect faults("the {piece}") == [:refused_words([piece])]
+}
+
+test "a title has 1 to 40 characters" {
+  expect Draft { ..maya, title: " " }.read().faults() == [:no_title]
+  expect Draft { ..maya, title: " {"é".repeat(40)} " }.read().faults().is_empty()
+  expect Draft { ..maya, title: "é".repeat(41) }.read().faults() == [:long_title(41)]
+}
+
+test "a script has 1 to 60 words, in at most 8 lines and 500 characters" {
+  expect faults(" \n") == [:no_words]
+  expect bears.read().faults().is_empty() and bears.read().troupe.guests == ["BEARS", "GOLDILOCKS"]
+  expect faults(bears.script + " Oh!") == [:too_many_words(61)]
+  expect faults("a\n\n".repeat(8)).is_empty() and faults("a\n".repeat(9)) == [:too_many_lines(9)]
+  expect faults("a  \n\n a{"…".repeat(497)}").is_empty()
+  expect faults("a\na{"…".repeat(498)}") == [:too_many_characters(501)]
+}
+
+test "a play may have six different guests" {
+  expect faults("Maya Oscar Molly Lolly Tessa Petra Sam") == [:too_many_guests(7)]
+  expect faults("Maya Oscar Molly Lolly Tessa Petra MAYA").is_empty()
+}
+
+test "every broken limit is named at once" {
+  expect Draft { title: "", scene: :sea, script: "b c d e f g h 1234567890\n".repeat(21) }.read()
+      .faults()
+    == [
+      :no_title, :too_many_words(168), :too_many_lines(21), :too_many_characters(524),
+      :too_many_guests(7), :refused_words(["1234567890"]),
+    ]
+}
