@@ -46,6 +46,20 @@ pub fn Division.after(self, move: Move) -> Division {
   Division { owners }
 }
 
+// Every way to give one letter to another puppet.
+pub fn Division.single_moves(self) -> List<Move> {
+  claim every move: Move { result.has(move) == (move.to != @owner(move.letter)) }
+
+  var moves = List<Move>()
+  for letter in u8('A')..=u8('Z') {
+    for to in Puppet.all {
+      if to != @owner(letter) { moves.push(Move { letter, to }) }
+    }
+  }
+
+  moves
+}
+
 // The taps that spell a word.
 pub fn Division.fingering(self, word: Word) -> List<Puppet> {
   claim result.size == word.size

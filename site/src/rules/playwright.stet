@@ -86,7 +86,7 @@ fn draft(edit rng: Rng) -> Play? {
   Play(title, try rng.choice(Scene.all), script, opening)
 }
 
-fn shuffle_alphabet(edit rng: Rng) -> Division {
+pub fn shuffle_alphabet(edit rng: Rng) -> Division {
   var owners = [Puppet.mouse; letter_count]
   for at in 0..letter_count { owners[at] = Puppet.all[at % Puppet.all.size] }
   rng.shuffle(edit owners)
