@@ -1,0 +1,85 @@
+// Turns a draft into a play. The searches only propose, and the troupe's own rule decides.
+import random
+import sha256
+import ./alphabet { Word, letter_count }
+import ./clash { clashes_of }
+import ./division { Division, Puppet, distance }
+import ./draft { Reading }
+import ./opening { Puzzle, max_par, propose }
+import ./play { Play }
+import ./script { Script }
+import ./search { best_try }
+
+// `unsayable` has the words that the best try got wrong.
+pub type Refusal = faulty | unsayable(List<Word>) | nothing_to_mix_up
+pub type Staging = staged(Play) | refused(Refusal)
+
+pub spec fn performs(division: Division, reading: Reading) -> Bool {
+  every cue in reading.cues { reading.troupe.can_say(division, cue.word) }
+}
+
+pub spec fn is_staging_of(play: Play, reading: Reading) -> Bool {
+  play.title == reading.draft.title
+    and play.scene == reading.draft.scene
+    and play.script.cues == reading.cues
+    and play.script.troupe == reading.troupe
+    and 1 <= play.par() <= 4
+}
+
+// The opening and par depend on nothing but the script's words.
+pub fn stage(reading: Reading) -> Staging {
+  claim (result is :refused(:faulty)) == not reading.is_within_limits()
+  claim if result is :staged(play) { is_staging_of(play, reading) }
+  claim if result is :refused(:unsayable(missed)) {
+    not missed.is_empty() and every word in missed {
+      any cue in reading.cues { cue.word == word }
+    }
+  }
+
+  claim if reading.is_within_limits() {
+    (result is :refused(:nothing_to_mix_up))
+      == every division: Division { performs(division, reading) }
+  }
+
+  if not reading.faults().is_empty() { return :refused(:faulty) }
+
+  words = reading.cues.map(cue => cue.word)
+  clashes = clashes_of(words, reading.troupe)
+  var rng = random.new(sha256.sha256(words.join(" ")).load_le64(0))
+  tried = best_try(clashes, edit rng)
+  script = Script.assemble(reading.cues, tried, reading.troupe)
+    else return :refused(:unsayable(words.filter(word => not reading.troupe.can_say(tried, word))))
+
+  if script.score(huddle) == script.cues.size { return :refused(:nothing_to_mix_up) }
+  if propose(clashes, tried, edit rng) is some(puzzle) and mount(reading, puzzle) is some(play) {
+    return :staged(play)
+  }
+
+  :staged(mount(reading, first_slip(script)) else panic("the first slip spoils nothing"))
+}
+
+// Returns none unless the answer gets every word right, and the opening is within par and doesn't.
+fn mount(reading: Reading, puzzle: Puzzle) -> Play? {
+  claim if result is some(play) { is_staging_of(play, reading) }
+
+  script = try Script.assemble(reading.cues, puzzle.known, reading.troupe)
+  if script.score(puzzle.opening) == script.cues.size { return none }
+
+  play = Play(reading.draft.title, reading.draft.scene, script, puzzle.opening)
+  if play.par() <= max_par { play } else { none }
+}
+
+// With every letter on one puppet, whatever can be mixed up is.
+const huddle = Division { owners: [Puppet.mouse; letter_count] }
+
+// The last resort, which moves letters into the huddle until one of them spoils a word.
+fn first_slip(script: Script) -> Puzzle {
+  var known = script.known
+  for move in script.known.moves_to(huddle) {
+    opening = known.after(move)
+    if script.score(opening) < script.cues.size { return Puzzle { opening, known } }
+    known = opening
+  }
+
+  panic("the huddle spoils nothing")
+}

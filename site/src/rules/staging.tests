@@ -1,0 +1,77 @@
+import ./draft { Draft }
+import ./helpers { bears, maya, titled }
+import ./troupe { vocabulary }
+import ./walkthrough { win }
+
+fn staged(draft: Draft) -> Play {
+  :staged(play) = stage(draft.read()) else panic("the draft was refused")
+  play
+}
+
+fn is_mended_by_one_move(play: Play) -> Bool {
+  play.opening.single_moves()
+    .any(move => play.script.score(play.opening.after(move)) == play.script.cues.size)
+}
+
+fn fullest_tray(play: Play) -> Int {
+  Puppet.all.map(puppet => play.opening.letters_of(puppet).size).max() else 0
+}
+
+test "no single move mends an opening, which fits a phone, and the hints win it" {
+  play = staged(
+    each(
+      maya,
+      bears,
+      titled("Molly and Lolly met a hippopotamus."),
+      titled("No? So do go!"),
+      titled("I love you"),
+    )
+  )
+  expect not is_mended_by_one_move(play) and 2 <= play.par() <= 4
+  expect fullest_tray(play) <= 10 and win(play, play.opening) == 3
+}
+
+test "one wrong word will do, however far it is from most answers" {
+  (script, word, rival) = each(
+    ("Treasure!", "TREASURE", "PRINCESS"),
+    ("I", "I", "A"),
+    ("Goldilocks Cinderella", "CINDERELLA", "GOLDILOCKS"),
+    ("abcdefghijkl mnopqrstuvwx", "MNOPQRSTUVWX", "ABCDEFGHIJKL"),
+    ("abcdefghijkl bcdefghijklm", "BCDEFGHIJKLM", "ABCDEFGHIJKL"),
+  )
+  play = staged(titled(script))
+  expect play.script.troupe.say_word(play.opening, word) == some(rival) and play.par() == 1
+
+  // The last two words are alike only with A to M on one puppet.
+  expect fullest_tray(play) <= if word == "BCDEFGHIJKLM" { 13 } else { 10 }
+}
+
+test "the last resort is a play with par one" {
+  draft = each(maya, titled("Treasure!"))
+  expect mount(draft.read(), first_slip(staged(draft).script))?.par() == some(1)
+}
+
+test "a script that needs six puppets is refused, with the word that the best try missed" {
+  script = each("No? So do go, ho!", "A b c d e f")
+  expect stage(titled(script).read()) is :refused(:unsayable([missed]))
+    and script.upper_ascii().contains(missed)
+}
+
+test "a script that no division gets wrong has nothing to mix up" {
+  script = each("Something!", "To a princess: the hippopotamus.")
+  expect stage(titled(script).read()) == :refused(:nothing_to_mix_up)
+}
+
+test "a draft with a fault isn't staged" {
+  expect stage(each(Draft { ..maya, title: "" }, titled("I don't")).read()) == :refused(:faulty)
+}
+
+test "the script's case doesn't change the play" {
+  expect staged(Draft { ..maya, script: maya.script.upper_ascii() }) == staged(maya)
+}
+
+test "a few words of the list are staged, and fit a phone" (ranks: [u16; 3]) {
+  words = ranks.map(rank => vocabulary[Int(rank) % vocabulary.size])
+  play = staged(titled("I {words.join(" ")}"))
+  expect fullest_tray(play) <= 10 and win(play, play.opening) == 3
+}
