@@ -1,5 +1,7 @@
 // A play as the player writes it, and what the form finds wrong with it.
+import codec
 import json { Json }
+import sha256
 import unicode
 import ./play { Scene }
 import ./script { Cue, parse_cue }
@@ -21,6 +23,12 @@ pub fn Draft.tidied(self) -> Draft {
 
   lines = lines_of(@script).map(line => tidy_line(line)).filter(line => not line.is_empty())
   Draft { title: tidy_line(@title), scene: @scene, script: lines.join("\n") }
+}
+
+// Two drafts are the same play if they differ only in spacing, and in the script's case.
+pub fn Draft.fingerprint(self) -> Text {
+  tidy = @tidied()
+  codec.hex(sha256.sha256("{tidy.title}\n{tidy.scene.name}\n{tidy.script.upper_ascii()}"))
 }
 
 fn lines_of(script: Str) -> List<Str> { script.split('\n').list() }

@@ -58,3 +58,16 @@ test "every broken limit is named at once" {
       :too_many_guests(7), :refused_words(["1234567890"]),
     ]
 }
+
+test "any change makes another play, except to the spacing or the script's case" {
+  same = Draft { ..maya, title: "For  Maya ", script: "\n" + maya.script.lower_ascii() }
+  expect same.fingerprint() == maya.fingerprint()
+
+  other = each(
+    Draft { ..maya, title: "For maya" },
+    Draft { ..maya, scene: :sea },
+    Draft { ..maya, script: maya.script.replace("!", ".") },
+    Draft { ..maya, script: maya.script.replace("!\n", "! ") },
+  )
+  expect other.fingerprint() != maya.fingerprint()
+}

@@ -8,29 +8,50 @@ import ./stars { Stars }
 // The title is kept so that a made-up play can be listed without being made up again.
 pub data Entry { title: Text, division: Division, best: Stars = 0 }
 
-pub data Progress { current: PlayNumber = 1, plays: Map<PlayNumber, Entry> = Map() }
+// A play that the player wrote goes by its draft's fingerprint.
+pub type PlayId = numbered(PlayNumber) | own(fingerprint: Text)
+
+pub data Progress {
+  current: PlayNumber = 1,
+  plays: Map<PlayNumber, Entry> = Map(),
+  // If this is set, it was on more lately than `current`.
+  current_own: Text? = none,
+  own_plays: Map<Text, Entry> = Map(),
+}
+
 pub Progress is Json
 
 pub data Listing { key number: PlayNumber, title: Text, best: Stars }
 
-pub fn Progress.best(self, number: PlayNumber) -> Stars {
-  claim match @plays.get(number) {
+pub fn Progress.last_on(self) -> PlayId {
+  if @current_own is some(fingerprint) { :own(fingerprint) } else { :numbered(@current) }
+}
+
+pub fn Progress.entry(self, id: PlayId) -> Entry? {
+  match id {
+    :numbered(number) => @plays.get(number)
+    :own(fingerprint) => @own_plays.get(fingerprint)
+  }
+}
+
+pub fn Progress.best(self, id: PlayId) -> Stars {
+  claim match @entry(id) {
     some(entry) => result == entry.best
     none => result == 0
   }
 
-  @plays.get(number)?.best else 0
+  @entry(id)?.best else 0
 }
 
 // `before` is how the tab's letters stood before its move. Another tab may have saved others since.
-pub fn Progress.record(edit self, number: PlayNumber, entry: Entry, before: Division) {
-  spec earlier = ((old @plays).get(number) else entry).division
+pub fn Progress.record(edit self, id: PlayId, entry: Entry, before: Division) {
+  spec earlier = ((old self).entry(id) else entry).division
 
-  claim @best(number) == max(old @best(number), entry.best)
-  claim every other: PlayNumber { other == number or @best(other) == (old self).best(other) }
+  claim @best(id) == max(old @best(id), entry.best)
+  claim every other: PlayId { other == id or @best(other) == (old self).best(other) }
 
   // A letter that moved is saved where it went, and every other stays as it was saved.
-  claim @plays.get(number) is some(kept) and kept.title == entry.title and every letter: Letter {
+  claim @entry(id) is some(kept) and kept.title == entry.title and every letter: Letter {
     kept.division.owner(letter)
       == if entry.division.owner(letter) == before.owner(letter) {
         earlier.owner(letter)
@@ -40,20 +61,28 @@ pub fn Progress.record(edit self, number: PlayNumber, entry: Entry, before: Divi
   }
 
   // No other play is touched, added or dropped.
-  claim @current == number
-  claim every other: PlayNumber {
-    other == number or @plays.get(other) == (old @plays).get(other)
-  }
+  claim @last_on() == id
+  claim every other: PlayId { other == id or @entry(other) == (old self).entry(other) }
 
-  var division = @plays.get(number)?.division else entry.division
+  var division = @entry(id)?.division else entry.division
   for at in 0..letter_count {
     if entry.division.owners[at] != before.owners[at] {
       division.owners[at] = entry.division.owners[at]
     }
   }
 
-  @current = number
-  @plays[number] = Entry { title: entry.title, division, best: max(@best(number), entry.best) }
+  merged = Entry { title: entry.title, division, best: max(@best(id), entry.best) }
+  match id {
+    :numbered(number) => {
+      @current = number
+      @current_own = none
+      @plays[number] = merged
+    }
+    :own(fingerprint) => {
+      @current_own = fingerprint
+      @own_plays[fingerprint] = merged
+    }
+  }
 }
 
 pub spec fn times_listed(listings: [Listing], number: PlayNumber) -> Int {
@@ -66,13 +95,13 @@ pub fn Progress.playbill(self) -> List<Listing> {
     times_listed(result, number) == Int(number <= written_titles.size or @plays.has(number))
   }
 
-  claim every listing in result { listing.best == @best(listing.number) }
+  claim every listing in result { listing.best == @best(:numbered(listing.number)) }
 
   var listings = List<Listing>()
   for at, title in written_titles {
     invariant every number: PlayNumber { times_listed(listings, number) == Int(number <= at) }
 
-    listings.push(Listing { number: at + 1, title, best: @best(at + 1) })
+    listings.push(Listing { number: at + 1, title, best: @best(:numbered(at + 1)) })
   }
 
   for number, entry in @plays {

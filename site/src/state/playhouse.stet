@@ -66,5 +66,5 @@ pub fn take_back() { @production.take_back() }
 
 fn save(before: Division, earned: Stars = 0) {
   (playing, entry) = (@number, Entry { title: @play.title, division: @division, best: earned })
-  @saved.change(it => it.record(playing, entry, before))
+  @saved.change(it => it.record(:numbered(playing), entry, before))
 }
