@@ -2,6 +2,7 @@ import icons { Icon }
 import widgets/tooltips
 import ./loudspeaker { BrowserLoudspeaker, Loudspeaker }
 import ./state/fingers
+import ./state/foyer
 import ./state/keyboard
 import ./state/playhouse
 import ./state/sound
@@ -11,6 +12,7 @@ import ./views/ledge { Ledge }
 import ./views/playbill { Playbill }
 import ./views/stage { Stage }
 import ./views/trays { Trays }
+import ./views/writing_desk { WritingDesk }
 
 with Loudspeaker = BrowserLoudspeaker {}
 
@@ -40,12 +42,9 @@ view Page() {
 }
 
 view Marquee() {
-  var shows_playbill = false
-  var shows_help = false
-
   <header>
     <h1>"Five Puppets " <span>"Share the Alphabet"</span></h1>
-    <button on.click={@shows_playbill = true}><Icon name={icons.drama}/>"Playbill"</button>
+    <button on.click={foyer.open(:playbill)}><Icon name={icons.drama}/>"Playbill"</button>
     <button
       class="icon"
       aria-label="Sound"
@@ -59,14 +58,18 @@ view Marquee() {
       class="icon"
       aria-label="How to play"
       data-tip="How to play"
-      on.click={@shows_help = true}
+      on.click={foyer.open(:help)}
     >
       <Icon name={icons.circle_question_mark}/>
     </button>
   </header>
   <tooltips.Tooltips/>
-  if @shows_help { <Help on.close={@shows_help = false}/> }
-  if @shows_playbill { <Playbill on.close={@shows_playbill = false}/> }
+  match foyer.dialog {
+    some(:help) => <Help on.close={foyer.close()}/>
+    some(:playbill) => <Playbill on.close={foyer.close()}/>
+    some(:writing_desk) => <WritingDesk on.close={foyer.close()}/>
+    none => {}
+  }
 }
 
 view LostSave() {

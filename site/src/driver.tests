@@ -1,6 +1,7 @@
 // Steps and readings that the page's tests share.
 import test_tabs { BrowserTab, css, wait }
 import ./loudspeaker { Loudspeaker }
+import ./rules/draft { Draft }
 
 pub data Silence {}
 
@@ -56,4 +57,13 @@ pub fn review(tab: BrowserTab) -> List<Text> { tab.texts(css(".review h3, .revie
 pub fn choose_play(tab: BrowserTab, number: Int) {
   tab.click("Playbill")
   tab.click(css("li:nth-child({number}) .listing"))
+}
+
+// Opens the form, and fills it in.
+pub fn write(tab: BrowserTab, draft: Draft) {
+  tab.click("Playbill")
+  tab.click("Write a play")
+  tab.type("Title", draft.title)
+  tab.click(draft.scene.name)
+  tab.type("Script", draft.script)
 }

@@ -3,6 +3,7 @@ import icons { Icon }
 import widgets/dialog
 import ../rules/repertoire { PlayNumber }
 import ../state/director
+import ../state/foyer
 import ../state/playhouse
 import ./review { StarRow }
 
@@ -34,6 +35,7 @@ pub view Playbill(on.close) {
       <button on.click={choose(playhouse.career.unseen_play())}>
         <Icon name={icons.dices}/>"Make up a new play"
       </button>
+      <button on.click={foyer.open(:writing_desk)}><Icon name={icons.feather}/>"Write a play"</button>
       <button class="ghost" on.click={on.close()}>"Close"</button>
     </div>
   </dialog.Dialog>
