@@ -16,10 +16,6 @@ header button:hover { background: #ffffff30 }
 h1 { margin: 0 auto 0 0; color: var(--gold); font-size: 1.9rem; line-height: 1.05 }
 h1 span { color: var(--paper); font-style: italic; font-weight: 400 }
 
-.lost-save { display: flex; align-items: center; gap: 0.5rem; margin-bottom: 0.3rem; padding: 0.25rem 0.25rem 0.25rem 0.8rem; border-radius: 10px; background: var(--paper) }
-.lost-save p { flex: 1; margin: 0; font-size: 0.875rem; line-height: 1.2 }
-.lost-save button { width: 2rem; min-width: 0; height: 2rem; min-height: 0 }
-
 main {
   display: grid;
   grid-template:

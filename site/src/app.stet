@@ -4,11 +4,11 @@ import ./loudspeaker { BrowserLoudspeaker, Loudspeaker }
 import ./state/fingers
 import ./state/foyer
 import ./state/keyboard
-import ./state/playhouse
 import ./state/sound
 import ./views/book { Book }
 import ./views/help { Help }
 import ./views/ledge { Ledge }
+import ./views/notices { Notices }
 import ./views/playbill { Playbill }
 import ./views/stage { Stage }
 import ./views/trays { Trays }
@@ -25,7 +25,7 @@ view Page() {
     on.pointercancel={fingers.cancel()}
   >
     <Marquee/>
-    if playhouse.tells_of_lost_save { <LostSave/> }
+    <Notices/>
     <main>
       <div class="show">
         <Stage/>
@@ -70,15 +70,4 @@ view Marquee() {
     some(:writing_desk) => <WritingDesk on.close={foyer.close()}/>
     none => {}
   }
-}
-
-view LostSave() {
-  <div class="lost-save">
-    <p role="alert">
-      "Your saved letters and stars couldn’t be read, so every play starts afresh."
-    </p>
-    <button class="ghost icon" aria-label="Dismiss" on.click={playhouse.dismiss_lost_save()}>
-      <Icon name={icons.x}/>
-    </button>
-  </div>
 }

@@ -56,7 +56,7 @@ pub fn review(tab: BrowserTab) -> List<Text> { tab.texts(css(".review h3, .revie
 
 pub fn choose_play(tab: BrowserTab, number: Int) {
   tab.click("Playbill")
-  tab.click(css("li:nth-child({number}) .listing"))
+  tab.click(css("ol > li:nth-child({number}) .listing"))
 }
 
 // Opens the form, and fills it in.
@@ -66,4 +66,46 @@ pub fn write(tab: BrowserTab, draft: Draft) {
   tab.type("Title", draft.title)
   tab.click(draft.scene.name)
   tab.type("Script", draft.script)
+}
+
+pub fn stage(tab: BrowserTab, draft: Draft) {
+  write(tab, draft)
+  tab.click("Stage it")
+}
+
+pub fn title(tab: BrowserTab) -> Text { tab.texts(css("#play-title")).join("") }
+
+pub fn notices(tab: BrowserTab) -> List<Text> { tab.texts(css(".banner > p")) }
+
+// What the playbill lists under "Your plays".
+pub fn own_plays(tab: BrowserTab) -> List<Text> {
+  tab.click("Playbill")
+  texts = tab.texts(css(".own-plays .listing"))
+  tab.click("Close")
+  texts
+}
+
+// Rows count from one, which is the newest play.
+pub fn choose_own_play(tab: BrowserTab, row: Int) {
+  tab.click("Playbill")
+  tab.click(css(".own-plays > li:nth-child({row}) .listing"))
+}
+
+pub const alphabetical = "ABCDE FGHIJ KLMNO PQRST UVWXYZ"
+
+pub fn deal_as(tab: BrowserTab, groups: Str) {
+  for at, group in groups.split(' ').list() {
+    for letter in group.chars { give(tab, "{letter}", at + 1) }
+  }
+}
+
+// Takes every hint, and lets the troupe tap, which takes over a minute for sixty words.
+pub fn win_by_hints(tab: BrowserTab) {
+  while tab.is_enabled("Hint") {
+    tab.click("Hint")
+    tab.click(css(".key.hinted"))
+  }
+
+  watch_performance(tab)
+  wait(30s)
 }

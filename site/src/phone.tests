@@ -145,7 +145,7 @@ test "the news of a damaged save hides none of the game" {
   tab.store(:local, "progress", "nonsense")
   tab.visit("/")
   phone = Phone(tab, width, height)
-  expect phone.shows(".lost-save", ".lost-save > *")
+  expect phone.shows(".banner", ".banner > *")
   if height == 800 { expect phone.shows(".book", ".buttons > *") }
   phone.expect_the_whole_game()
 }

@@ -27,6 +27,8 @@ pub const maya = Draft {
     """,
 }
 
+pub const molly = titled("Molly and Lolly met a hippopotamus.")
+
 // This is at the limits of its title, its words and its lines.
 pub const bears = Draft {
   title: "Goldilocks and the Three Very Sad Bears!",

@@ -1,5 +1,5 @@
 import ./draft { Draft }
-import ./helpers { bears, maya, titled }
+import ./helpers { bears, maya, molly, titled }
 import ./troupe { vocabulary }
 import ./walkthrough { win }
 
@@ -18,15 +18,7 @@ fn fullest_tray(play: Play) -> Int {
 }
 
 test "no single move mends an opening, which fits a phone, and the hints win it" {
-  play = staged(
-    each(
-      maya,
-      bears,
-      titled("Molly and Lolly met a hippopotamus."),
-      titled("No? So do go!"),
-      titled("I love you"),
-    )
-  )
+  play = staged(each(maya, bears, molly, titled("No? So do go!"), titled("I love you")))
   expect not is_mended_by_one_move(play) and 2 <= play.par() <= 4
   expect fullest_tray(play) <= 10 and win(play, play.opening) == 3
 }

@@ -2,6 +2,9 @@
 import storage
 import ../rules/draft { Draft }
 import ../rules/play { Scene }
+import ../rules/staging { Refusal }
+import ./director
+import ./shelf
 
 const blank = Draft { title: "", scene: :pond, script: "" }
 
@@ -9,10 +12,31 @@ live saved = storage.slot("draft", blank)
 pub live draft = @saved.value
 pub live reading = @draft.read()
 
+var last_refused: (Draft, Refusal)? = none
+
+// Why the draft wasn't staged, until it's changed.
+pub live refusal: Refusal? = if @last_refused is some((refused, why)) and refused == @draft {
+  why
+} else {
+  none
+}
+
 pub fn set_title(title: Str) { revise(Draft { ..@draft, title }) }
 
 pub fn set_scene(scene: Scene) { revise(Draft { ..@draft, scene }) }
 
 pub fn set_script(script: Str) { revise(Draft { ..@draft, script }) }
 
-fn revise(revised: Draft) { @saved.set(revised) }
+fn revise(revised: Draft) {
+  @last_refused = none
+  @saved.set(revised)
+}
+
+pub fn stage() {
+  if director.premiere(@draft) is some(why) {
+    @last_refused = (@draft, why)
+    Window.scroll_into_view("refusal")
+  } else if shelf.is_saved(@draft.fingerprint()) {
+    revise(blank)
+  }
+}

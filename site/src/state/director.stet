@@ -1,11 +1,15 @@
 // What is happening on the stage, and so what a tap on a puppet means.
 import ../rules/alphabet { Letter, Word }
 import ../rules/division { Puppet }
+import ../rules/draft { Draft }
 import ../rules/production { Mode }
-import ../rules/repertoire { PlayNumber }
+import ../rules/progress { PlayId }
+import ../rules/staging { Refusal }
 import ./ad_lib
-import ./playhouse
+import ./foyer
+import ./playhouse { Booking }
 import ./rehearsal
+import ./shelf
 import ./show
 import ./sound
 
@@ -31,7 +35,11 @@ fn latest_speech() -> Speech? {
   match @mode {
     :rehearse => {
       taps = playhouse.division.fingering(rehearsal.studied_word)
-      Speech { taps, spoken: playhouse.troupe.say(playhouse.division, taps), wanted: rehearsal.studied_word }
+      Speech {
+        taps,
+        spoken: playhouse.troupe.say(playhouse.division, taps),
+        wanted: rehearsal.studied_word,
+      }
     }
     :perform => {
       utterance = try show.current.spoken.last()
@@ -43,14 +51,38 @@ fn latest_speech() -> Speech? {
   }
 }
 
-pub fn put_on(number: PlayNumber) {
-  if number == playhouse.number { return }
-  begin(:rehearse)
-  rehearsal.forget()
-  playhouse.open(number)
+pub fn put_on(id: PlayId) {
+  if id == playhouse.id { return }
+  if playhouse.book(id) is some(booking) { open(booking) } else { foyer.tell(:unstageable) }
 }
 
-pub fn put_on_next() { put_on(playhouse.number.checked_add(1) else 1) }
+fn open(booking: Booking) {
+  begin(:rehearse)
+  rehearsal.forget()
+  foyer.dismiss()
+  playhouse.open(booking)
+}
+
+pub fn put_on_next() {
+  match playhouse.id {
+    :numbered(number) => put_on(:numbered(number.checked_add(1) else 1))
+    :own(_) => foyer.open(:playbill)
+  }
+}
+
+// Keeps a draft's play and puts it on. If it's refused, nothing changes.
+pub fn premiere(draft: Draft) -> Refusal? {
+  match staging.stage(draft.read()) {
+    :refused(refusal) => refusal
+    :staged(play) => {
+      fingerprint = draft.fingerprint()
+      shelf.keep(draft)
+      foyer.close()
+      open(Booking { id: :own(fingerprint), play })
+      none
+    }
+  }
+}
 
 pub fn switch_to(next: Mode) {
   if next == @mode { return }

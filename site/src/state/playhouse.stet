@@ -2,10 +2,15 @@
 import storage
 import ../rules/division { Division, Puppet }
 import ../rules/performance { Utterance }
+import ../rules/play { Play }
 import ../rules/production { Mode, Production }
-import ../rules/progress { Entry, Progress }
+import ../rules/progress { Entry, PlayId, Progress }
 import ../rules/repertoire { PlayNumber, play_numbered }
+import ../rules/staging { stage }
 import ../rules/stars { Stars }
+import ./shelf
+
+pub data Booking { id: PlayId, play: Play }
 
 live saved = storage.slot("progress", Progress {})
 pub live career = @saved.value
@@ -14,9 +19,10 @@ pub live career = @saved.value
 pub var tells_of_lost_save = @saved.is_unreadable
 
 // These are the tab's own, so that another tab can't change the play in the middle of a show.
-pub var number: PlayNumber = @career.current
+var booking: Booking = book(@career.last_on()) else book_numbered(1)
 pub var production = production_as_left()
 
+pub live id = @booking.id
 pub live play = @production.play
 pub live troupe = @play.script.troupe
 pub live division = @production.division
@@ -26,15 +32,30 @@ pub live letters_moved = @play.letters_moved(@division)
 pub live is_solved = @play.is_solved_by(@division)
 
 // Whether another tab has moved this play's letters.
-pub live is_behind = @career.plays.get(@number) is some(entry) and entry.division != @division
+pub live is_behind = @career.entry(@id) is some(entry) and entry.division != @division
 
-fn production_as_left() -> Production {
-  chosen = play_numbered(@number)
-  Production(chosen, @career.plays.get(@number)?.division else chosen.opening)
+pub fn book_numbered(number: PlayNumber) -> Booking {
+  Booking { id: :numbered(number), play: play_numbered(number) }
 }
 
-pub fn open(chosen: PlayNumber) {
-  @number = chosen
+// Only the script of a player's own play is saved, so it's staged again. That gives none if the
+// script has gone, or is now refused.
+pub fn book(id: PlayId) -> Booking? {
+  match id {
+    :numbered(number) => book_numbered(number)
+    :own(fingerprint) => {
+      :staged(staged) = stage((try shelf.find(fingerprint)).draft.read()) else return none
+      Booking { id, play: staged }
+    }
+  }
+}
+
+fn production_as_left() -> Production {
+  Production(@booking.play, @career.entry(@booking.id)?.division else @booking.play.opening)
+}
+
+pub fn open(chosen: Booking) {
+  @booking = chosen
   catch_up()
   save(@division)
 }
@@ -65,6 +86,6 @@ pub fn end_word() -> Utterance? { @production.end_word() }
 pub fn take_back() { @production.take_back() }
 
 fn save(before: Division, earned: Stars = 0) {
-  (playing, entry) = (@number, Entry { title: @play.title, division: @division, best: earned })
-  @saved.change(it => it.record(:numbered(playing), entry, before))
+  (playing, entry) = (@id, Entry { title: @play.title, division: @division, best: earned })
+  @saved.change(it => it.record(playing, entry, before))
 }

@@ -13,8 +13,9 @@ pub var news = News.quiet
 var history = History<Division>.new()
 var chosen: Int? = none
 
-live first_mix_up =
-  playhouse.play.script.cues.find_where(cue => not playhouse.troupe.can_say(playhouse.division, cue.word))
+live first_mix_up = playhouse.play.script.cues.find_where(
+  cue => not playhouse.troupe.can_say(playhouse.division, cue.word)
+)
 
 // The position in the script of the word whose rivals are on show.
 pub live studied = @chosen else @first_mix_up else 0
@@ -25,7 +26,9 @@ pub fn study(at: Int) { @chosen = at }
 
 pub fn pick_up(letter: Letter) {
   // A word that's already right is no help with the next move.
-  if playhouse.troupe.can_say(playhouse.division, @studied_word) and @first_mix_up is some(at) { study(at) }
+  if playhouse.troupe.can_say(playhouse.division, @studied_word) and @first_mix_up is some(at) {
+    study(at)
+  }
 
   @held = letter
   @news = :quiet

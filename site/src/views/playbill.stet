@@ -1,42 +1,68 @@
 // The list of plays to choose from.
 import icons { Icon }
 import widgets/dialog
-import ../rules/repertoire { PlayNumber }
+import ../rules/progress { PlayId }
+import ../rules/stars { Stars }
 import ../state/director
 import ../state/foyer
 import ../state/playhouse
+import ../state/shelf
 import ./review { StarRow }
 
 pub view Playbill(on.close) {
-  fn choose(number: PlayNumber) {
-    director.put_on(number)
-    on.close()
-  }
-
   <dialog.Dialog aria-label="The plays" on.close={on.close()}>
     <h2>"Playbill"</h2>
     <ol>
       for listing in playhouse.career.playbill() {
-        is_current = listing.number == playhouse.number
         <li>
-          <button
-            class="plain listing"
-            aria-current={is_current}
-            autofocus={is_current}
-            on.click={choose(listing.number)}
-          >
-            <span>"{listing.number}. {listing.title} "</span>
-            <StarRow earned={listing.best}/>
-          </button>
+          <Choice
+            id={:numbered(listing.number)}
+            title="{listing.number}. {listing.title}"
+            best={listing.best}
+          />
         </li>
       }
     </ol>
+    if not shelf.newest_first.is_empty() { <OwnPlays/> }
     <div class="buttons">
-      <button on.click={choose(playhouse.career.unseen_play())}>
+      <button on.click={choose(:numbered(playhouse.career.unseen_play()))}>
         <Icon name={icons.dices}/>"Make up a new play"
       </button>
-      <button on.click={foyer.open(:writing_desk)}><Icon name={icons.feather}/>"Write a play"</button>
+      <button on.click={foyer.open(:writing_desk)}>
+        <Icon name={icons.feather}/>"Write a play"
+      </button>
       <button class="ghost" on.click={on.close()}>"Close"</button>
     </div>
   </dialog.Dialog>
+}
+
+view OwnPlays() {
+  <h3>"Your plays"</h3>
+  <ul class="own-plays">
+    for (fingerprint, play) in shelf.newest_first key fingerprint {
+      id = PlayId.own(fingerprint)
+      <li>
+        <Choice id={id} title={play.draft.title} best={playhouse.career.best(id)}/>
+      </li>
+    }
+  </ul>
+}
+
+view Choice(id: PlayId, title: Str, best: Stars) {
+  is_current = id == playhouse.id
+
+  <button
+    class="plain listing"
+    aria-current={is_current}
+    autofocus={is_current}
+    on.click={choose(id)}
+  >
+    <span>"{title} "</span>
+    <StarRow earned={best}/>
+  </button>
+}
+
+fn choose(id: PlayId) {
+  director.put_on(id)
+  foyer.close()
 }

@@ -1,6 +1,6 @@
 import test_tabs { BrowserTab, css, open_blank_tab, open_tab, wait }
 import ../driver {
-  Silence, choose_play, first_opening, give, mend_first_play, review, tally, trays,
+  Silence, choose_play, first_opening, give, mend_first_play, review, tally, title, trays,
   watch_performance,
 }
 import ../loudspeaker { Loudspeaker }
@@ -13,8 +13,6 @@ fn listings(tab: BrowserTab) -> List<Text> {
   tab.click("Close")
   texts
 }
-
-fn title(tab: BrowserTab) -> Text { tab.texts(css("#play-title")).join("") }
 
 test "each play keeps its own letters, even after a reload" {
   tab = open_tab("/")

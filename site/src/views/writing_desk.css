@@ -15,6 +15,9 @@ small { color: var(--faded-ink) }
 .faults { margin: 0.3rem 0 0; padding: 0; color: var(--velvet); list-style: none }
 .faults li { margin: 0 }
 
+.refusal { margin-top: 0.5rem; scroll-margin-bottom: 4rem; padding: 0.4rem 0.7rem; border-left: 4px solid var(--velvet); background: white }
+.refusal p { margin: 0 }
+
 @media (max-width: 38rem), (height < 36rem) {
   .desk { padding: 0.6rem 0.8rem }
   h2 { margin-bottom: 0.2rem; font-size: 1.3rem }

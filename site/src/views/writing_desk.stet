@@ -2,13 +2,14 @@
 import widgets/dialog
 import ../rules/draft { Fault }
 import ../rules/play { Scene }
+import ../rules/staging { Refusal }
 import ../state/desk
 import ./scenery { Backdrop }
 
 pub view WritingDesk(on.close) {
   <dialog.Dialog class="desk" aria-labelledby="desk-title" on.close={on.close()}>
     <h2 id="desk-title">"A play of your own"</h2>
-    <form>
+    <form on.submit={desk.stage()}>
       <div>
         <label>
           "Title"
@@ -27,7 +28,9 @@ pub view WritingDesk(on.close) {
           ></textarea>
         </label>
         <Proofs/>
+        if desk.refusal is some(refusal) { <Refused refusal={refusal}/> }
         <div class="buttons">
+          <button class="primary">"Stage it"</button>
           <button type="button" class="ghost" on.click={on.close()}>"Close"</button>
         </div>
       </div>
@@ -67,6 +70,19 @@ view Proofs() {
     <ul class="faults">
       for at, fault in desk.reading.faults() key at { <li>{describe(fault)}</li> }
     </ul>
+  </div>
+}
+
+view Refused(refusal: Refusal) {
+  <div id="refusal" class="refusal" role="alert">
+    match refusal {
+      :faulty => <p>"That has to be put right before the play can be staged."</p>
+      :unsayable(words) => {
+        <p><b>"The troupe couldn’t find a way to say all of this"</b></p>
+        <p>"Its best try got {Set.of(words).keys().join(", ")} wrong."</p>
+      }
+      :nothing_to_mix_up => <p>"There’s nothing here to mix up. Add a few words."</p>
+    }
   </div>
 }
 

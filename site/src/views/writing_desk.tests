@@ -1,14 +1,19 @@
 import test_tabs { BrowserTab, css, open_tab }
-import ../driver { Silence, first_opening, tally, trays, write }
+import ../driver {
+  Silence, alphabetical, bubble, choose_play, deal_as, first_opening, mix_ups, own_plays, review,
+  rivals, stage, tally, tap_out, title, trays, win_by_hints, write,
+}
 import ../loudspeaker { Loudspeaker }
 import ../rules/draft { Draft }
-import ../rules/helpers { bears, maya, titled }
+import ../rules/helpers { bears, maya, molly, titled }
 
 with test_tabs, Loudspeaker = Silence {}
 
 fn counts(tab: BrowserTab) -> List<Text> { tab.texts(css(".count > *")) }
 
 fn faults(tab: BrowserTab) -> List<Text> { tab.texts(css(".faults li")) }
+
+fn refusal(tab: BrowserTab) -> List<Text> { tab.texts(css(".refusal p")) }
 
 test "the form counts the words and lists the guests, and keeps its draft" {
   tab = open_tab("/")
@@ -35,11 +40,16 @@ const broken: List<(Draft, Text)> = [
   (titled("Maya Oscar Molly Lolly Tessa Petra Sam"), "The play has 7 guests, and may have 6."),
 ]
 
-test "the form names each broken limit and refused word" {
+test "the form names each broken limit and refused word, and stages nothing" {
+  set_time_limit(120s)
   (written, fault) = broken[each(0..broken.size)]
   tab = open_tab("/")
   write(tab, written)
   expect faults(tab) == [fault]
+  tab.click("Stage it")
+  expect faults(tab) == [fault] and refusal(tab).size == 1 and tab.value("Script") == written.script
+  tab.click("Close")
+  expect own_plays(tab).is_empty() and trays(tab) == first_opening
 }
 
 test "typing in the form moves no letter and taps no puppet" {
@@ -56,4 +66,73 @@ test "typing in the form moves no letter and taps no puppet" {
   tab.click("Close")
   expect trays(tab) == first_opening and tally(tab) == before
   expect tab.count(css(".tapped, .ledge .tap, .transcript")) == 0
+}
+
+test "a staged play opens in rehearsal, its hints win it, and Next play opens the playbill" {
+  tab = open_tab("/")
+  tab.click("Curtain up")
+  stage(tab, maya)
+  expect title(tab) == "For Maya"
+    and tab.attribute(css("[data-scene]"), "data-scene") == some("hall")
+  expect not mix_ups(tab).is_empty() and tally(tab)[1].starts_with("0 letters moved")
+  win_by_hints(tab)
+  expect review(tab)[0] == "A triumph! ★★★"
+  tab.click("Next play")
+  expect tab.texts(css(".own-plays .listing")) == ["For Maya ★★★"] and title(tab) == "For Maya"
+  tab.click("Write a play")
+  expect tab.value("Title") == "" and tab.value("Script") == ""
+}
+
+test "guests are mixed up like any word, and their rivals call them guests" {
+  tab = open_tab("/")
+  stage(tab, maya)
+  deal_as(tab, alphabetical)
+  expect tally(tab)[0] == "12 of 17 words right"
+  expect mix_ups(tab) == ["MAZE", "ARE", "CAME", "BAD", "ORDER"]
+  tab.click("MAYA, said as MAZE")
+  expect rivals(tab) == ["MAZE #1555", "LAVA #1853", "MAYA guest"]
+  deal_as(tab, "EFILMOQS GPRUWY DNZ BJKTX ACHV")
+  expect tally(tab)[0] == "17 of 17 words right"
+}
+
+fn ad_lib(tab: BrowserTab, digits: Str) -> List<Text> {
+  tab.click("Ad lib")
+  tap_out(tab, digits)
+  tab.press("space")
+  bubble(tab)
+}
+
+test "guests can be ad-libbed in their own play, and in no other" {
+  tab = open_tab("/")
+  stage(tab, molly)
+  deal_as(tab, alphabetical)
+  expect tally(tab)[0] == "4 of 6 words right" and mix_ups(tab) == ["MOLLY", "LET"]
+  expect ad_lib(tab, "33335") == ["MOLLY"] and ad_lib(tab, "224434341354") == ["HIPPOPOTAMUS"]
+  expect tab.texts(css(".transcript")) == ["MOLLY HIPPOPOTAMUS"]
+
+  choose_play(tab, 1)
+  deal_as(tab, alphabetical)
+  expect ad_lib(tab, "33335") == ["mmf?"]
+  tap_out(tab, "224434341")
+  expect tab.count(css(".ledge .tap")) == 9
+  tap_out(tab, "3")
+  expect tab.texts(css(".transcript")) == ["mmf? mmf?"]
+}
+
+test "the form says why the troupe refuses a script, until it's changed" {
+  tab = open_tab("/")
+  stage(tab, titled("No? So do go, ho!"))
+  expect refusal(tab)
+    == ["The troupe couldn’t find a way to say all of this", "Its best try got SO wrong."]
+  tab.type("Script", "Something!")
+  expect refusal(tab).is_empty()
+  tab.click("Stage it")
+  expect refusal(tab) == ["There’s nothing here to mix up. Add a few words."]
+  tab.click("Close")
+  expect own_plays(tab).is_empty() and trays(tab) == first_opening
+
+  stage(tab, titled("No? So do go!"))
+  stage(tab, titled("Maya Oscar Molly Lolly Tessa Petra Maya"))
+  stage(tab, titled("Treasure!"))
+  expect own_plays(tab).size == 3 and mix_ups(tab) == ["PRINCESS"]
 }

@@ -1,0 +1,64 @@
+// The scripts of the player's own plays. Each is saved under its own key, away from the letters and
+// stars, so that damage to one thing loses nothing else.
+import json { Json }
+import storage
+import ../rules/draft { Draft }
+
+const prefix = "script/"
+
+// A newer play has a higher place.
+pub data OwnPlay { draft: Draft, place: u32 }
+OwnPlay is Json { is_saved = true }
+
+// These go by fingerprint. A saved play is none if it can't be read.
+var saved: Map<Text, OwnPlay?> = read_all()
+var unsaved = Map<Text, OwnPlay>()
+
+live other_tabs = storage.watch(prefix, on.outside_change: read_again())
+
+pub live newest_first = (@saved.keys() + @unsaved.keys().filter(it => not @saved.has(it)))
+  .filter_map(fingerprint => find(fingerprint).map(play => (fingerprint, play)))
+  .sorted_by(((_, play)) => -Int(play.place))
+
+pub fn find(fingerprint: Str) -> OwnPlay? {
+  if @saved.get(fingerprint) is some(some(play)) { play } else { @unsaved.get(fingerprint) }
+}
+
+pub fn is_saved(fingerprint: Str) -> Bool { @saved.get(fingerprint) is some(some(_)) }
+
+fn read_all() -> Map<Text, OwnPlay?> {
+  var found = Map<Text, OwnPlay?>()
+  for key in Storage.keys(:local) {
+    if key.strip_prefix(prefix) is some(fingerprint) { found[fingerprint] = read_one(fingerprint) }
+  }
+
+  found
+}
+
+fn read_one(fingerprint: Str) -> OwnPlay? {
+  play = try json.try_decode<OwnPlay>(try Storage.get(:local, prefix + fingerprint))
+
+  // Damage may leave a different script, which mustn't get this one's letters and stars.
+  if play.draft.fingerprint() == fingerprint { play } else { none }
+}
+
+fn read_again() {
+  found = read_all()
+  @unsaved.retain((fingerprint, _) => found.get(fingerprint) is not some(some(_)))
+  @saved = found
+}
+
+// A play that's already here keeps its place and its spelling.
+pub fn keep(draft: Draft) {
+  fingerprint = draft.fingerprint()
+  read_again()
+  if is_saved(fingerprint) { return }
+
+  place = @newest_first.first().map(((_, newest)) => newest.place.saturating_add(1)) else 0
+  play = find(fingerprint) else OwnPlay { draft: draft.tidied(), place }
+  if not Storage.set(:local, prefix + fingerprint, json.encode(play)) {
+    @unsaved[fingerprint] = play
+  }
+
+  read_again()
+}
