@@ -1,4 +1,5 @@
 import icons { Icon }
+import widgets/dialog
 import widgets/tooltips
 import ./loudspeaker { BrowserLoudspeaker, Loudspeaker }
 import ./state/fingers
@@ -70,4 +71,5 @@ view Marquee() {
     some(:writing_desk) => <WritingDesk on.close={foyer.close()}/>
     none => {}
   }
+  <dialog.ConfirmDialog/>
 }

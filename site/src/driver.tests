@@ -109,3 +109,9 @@ pub fn win_by_hints(tab: BrowserTab) {
   watch_performance(tab)
   wait(30s)
 }
+
+// Presses one of the buttons under a play of the player's own.
+pub fn act_on(tab: BrowserTab, row: Int, button: Str) {
+  tab.click("Playbill")
+  tab.click(css(".own-plays > li:nth-child({row}) button", text: button))
+}

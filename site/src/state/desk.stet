@@ -1,9 +1,11 @@
 // The play that's being written.
 import storage
+import widgets/dialog
 import ../rules/draft { Draft }
 import ../rules/play { Scene }
 import ../rules/staging { Refusal }
 import ./director
+import ./foyer
 import ./shelf
 
 const blank = Draft { title: "", scene: :pond, script: "" }
@@ -39,4 +41,23 @@ pub fn stage() {
   } else if shelf.is_saved(@draft.fingerprint()) {
     revise(blank)
   }
+}
+
+pub action rewrite(original: Draft) {
+  skip if running
+
+  is_blank = @reading.draft.title.is_empty() and @reading.draft.script.is_empty()
+  if not is_blank and shelf.find(@draft.fingerprint()) is none {
+    may_replace = await dialog.confirm(
+      "Replace your draft?",
+      detail: "The play that you were writing hasn’t been staged, and will be lost.",
+      accept: "Replace it",
+      decline: "Keep my draft",
+      is_destructive: true,
+    )
+    if not may_replace { return }
+  }
+
+  revise(original)
+  foyer.open(:writing_desk)
 }

@@ -5,3 +5,5 @@ h3 { margin: 0.6rem 0 0.3rem; padding-top: 0.6rem; border-top: 3px double var(--
 .listing { display: flex; justify-content: space-between; gap: 1rem; width: 100%; padding: 0.6rem; border-radius: 8px; font: 1.15rem var(--font-heading) }
 .listing:hover { background: #f3e6c6 }
 .listing[aria-current="true"] { background: white; font-weight: 700 }
+
+.errands { display: flex; flex-wrap: wrap; gap: 0.1rem; margin: 0.25rem 0 0.4rem }

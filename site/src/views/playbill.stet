@@ -3,6 +3,7 @@ import icons { Icon }
 import widgets/dialog
 import ../rules/progress { PlayId }
 import ../rules/stars { Stars }
+import ../state/desk
 import ../state/director
 import ../state/foyer
 import ../state/playhouse
@@ -43,6 +44,11 @@ view OwnPlays() {
       id = PlayId.own(fingerprint)
       <li>
         <Choice id={id} title={play.draft.title} best={playhouse.career.best(id)}/>
+        <div class="errands" role="group" aria-label={play.draft.title}>
+          <button class="ghost small" on.click={desk.rewrite(play.draft)}>
+            <Icon name={icons.feather}/>"Rewrite"
+          </button>
+        </div>
       </li>
     }
   </ul>

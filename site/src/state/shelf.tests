@@ -1,0 +1,107 @@
+import test_tabs { BrowserTab, css, open_tab, wait }
+import ../driver {
+  Silence, choose_own_play, choose_play, give, notices, own_plays, stage, title, trays,
+  win_by_hints, alphabetical, deal_as, mix_ups, write, act_on,
+}
+import ../loudspeaker { Loudspeaker }
+import ../rules/helpers { maya, molly, titled }
+
+with test_tabs, Loudspeaker = Silence {}
+
+const lolly = titled("Lolly and Molly met a hippopotamus.")
+
+fn key_of(draft: Draft) -> Text { "script/{draft.fingerprint()}" }
+
+test "staging a play again opens it as it was left, and lists it once" {
+  set_time_limit(120s)
+  tab = open_tab("/")
+  stage(tab, maya)
+  win_by_hints(tab)
+  left = trays(tab)
+  stage(tab, molly)
+  stage(tab, Draft { ..maya, script: " " + maya.script.upper_ascii() })
+  for _ in 0..2 {
+    expect title(tab) == "For Maya" and trays(tab) == left
+    expect own_plays(tab) == ["A Trifle ☆☆☆", "For Maya ★★★"]
+    tab.reload()
+  }
+}
+
+test "Rewrite makes another play, and the original stays" {
+  tab = open_tab("/")
+  stage(tab, molly)
+  deal_as(tab, alphabetical)
+  act_on(tab, 1, "Rewrite")
+  expect tab.value("Title") == molly.title and tab.value("Script") == molly.script
+  tab.type("Script", lolly.script)
+  tab.click("Stage it")
+  expect own_plays(tab).size == 2 and trays(tab) != alphabetical
+  deal_as(tab, alphabetical)
+  expect mix_ups(tab) == ["LOLLY", "LET"]
+  choose_own_play(tab, 2)
+  expect mix_ups(tab) == ["MOLLY", "LET"]
+}
+
+test "Rewrite asks before it replaces a draft, unless that has been staged" {
+  tab = open_tab("/")
+  stage(tab, maya)
+  write(tab, each(molly, Draft { ..molly, script: "" }, Draft { ..molly, title: "" }))
+  written = (tab.value("Title"), tab.value("Script"))
+  tab.click("Close")
+  act_on(tab, 1, "Rewrite")
+  tab.click("Keep my draft")
+  tab.click("Write a play")
+  expect (tab.value("Title"), tab.value("Script")) == written
+  tab.click("Close")
+  act_on(tab, 1, "Rewrite")
+  tab.click("Replace it")
+  tab.click("Close")
+  act_on(tab, 1, "Rewrite")
+  expect tab.value("Script") == maya.script and tab.is_checked("hall")
+}
+
+test "damaged letters and stars lose no script, and one unreadable script loses no other" {
+  set_time_limit(120s)
+  tab = open_tab("/")
+  choose_play(tab, 2)
+  nine_stars = tab.stored(:local, "progress").map(it => it.replace(`"best":0`, `"best":9`))
+  for written in [maya, molly, lolly] { stage(tab, written) }
+  tab.store(:local, "progress", nine_stars)
+  tab.reload()
+  expect notices(tab)
+    == ["Your saved letters and stars couldn’t be read, so every play starts afresh."]
+  expect first_words(tab) == ["LOLLY", "MOLLY", "HAPPY"]
+
+  win_by_hints(tab)
+  (sound, damaged) = each(("}", ""), ("hall", "mall"), ("cake", "c4ke"), ("cake", "hat"))
+  tab.store(
+    :local,
+    key_of(maya),
+    tab.stored(:local, key_of(maya)).map(it => it.replace(sound, damaged)),
+  )
+  tab.reload()
+  expect title(tab) == "The King and the Frog" and first_words(tab) == ["LOLLY", "MOLLY"]
+  stage(tab, maya)
+  expect own_plays(tab) == ["For Maya ★★★", "A Trifle ☆☆☆", "A Trifle ☆☆☆"]
+}
+
+// Opens each of the player's own plays.
+fn first_words(tab: BrowserTab) -> List<Text> {
+  List.filled_by(own_plays(tab).size, at => {
+    choose_own_play(tab, at + 1)
+    tab.texts(css(".script p:first-child .word:first-child .letter")).join("")
+  })
+}
+
+test "a saved script that would be refused doesn't open" {
+  draft = titled(each("No? So do go, ho!", "Something!", "42"))
+  tab = open_tab("/")
+  tab.store(:local, key_of(draft), json.encode(OwnPlay { draft, place: u32.max_value() }))
+  tab.store(:local, "progress", json.fill(`{"current_own":?}`, draft.fingerprint()))
+  tab.reload()
+  choose_own_play(tab, 1)
+  expect title(tab) == "The King and the Frog"
+  expect notices(tab) == ["The troupe can’t stage that play any more. Try rewriting it."]
+  stage(tab, molly)
+  expect own_plays(tab).size == 2 and notices(tab).is_empty()
+}
