@@ -5,6 +5,7 @@ import ./loudspeaker { BrowserLoudspeaker, Loudspeaker }
 import ./state/fingers
 import ./state/foyer
 import ./state/keyboard
+import ./state/shelf
 import ./state/sound
 import ./views/book { Book }
 import ./views/help { Help }
@@ -16,6 +17,9 @@ import ./views/trays { Trays }
 import ./views/writing_desk { WritingDesk }
 
 with Loudspeaker = BrowserLoudspeaker {}
+
+// No script is deleted without asking.
+claim before shelf.remove(_) { dialog.confirm returned true }
 
 view Page() {
   <div

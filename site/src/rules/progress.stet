@@ -85,6 +85,16 @@ pub fn Progress.record(edit self, id: PlayId, entry: Entry, before: Division) {
   }
 }
 
+pub fn Progress.forget(edit self, fingerprint: Str) {
+  claim every id: PlayId {
+    @entry(id) == if id == :own(fingerprint) { none } else { (old self).entry(id) }
+  }
+
+  claim @last_on() == (old self).last_on()
+
+  _ = @own_plays.swap_remove(fingerprint)
+}
+
 pub spec fn times_listed(listings: [Listing], number: PlayNumber) -> Int {
   listings.count(listing => listing.number == number)
 }

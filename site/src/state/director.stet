@@ -1,4 +1,5 @@
 // What is happening on the stage, and so what a tap on a puppet means.
+import widgets/dialog
 import ../rules/alphabet { Letter, Word }
 import ../rules/division { Puppet }
 import ../rules/draft { Draft }
@@ -82,6 +83,30 @@ pub fn premiere(draft: Draft) -> Refusal? {
       none
     }
   }
+}
+
+pub action delete(draft: Draft) {
+  skip if running
+
+  is_sure = await dialog.confirm(
+    "Delete “{draft.title}”?",
+    detail: "Its script, letters and stars will be gone.",
+    accept: "Delete it",
+    decline: "Keep it",
+    is_destructive: true,
+  )
+  if not is_sure { return }
+
+  playhouse.forget(draft.fingerprint())
+  shelf.remove(draft.fingerprint())
+}
+
+task leave_a_deleted_play {
+  run while playhouse.is_deleted
+
+  // This tab may have saved its letters just as another deleted it.
+  if playhouse.id is :own(fingerprint) { playhouse.forget(fingerprint) }
+  put_on(:numbered(1))
 }
 
 pub fn switch_to(next: Mode) {

@@ -34,6 +34,8 @@ pub live is_solved = @play.is_solved_by(@division)
 // Whether another tab has moved this play's letters.
 pub live is_behind = @career.entry(@id) is some(entry) and entry.division != @division
 
+pub live is_deleted = @id is :own(fingerprint) and shelf.is_deleted(fingerprint)
+
 pub fn book_numbered(number: PlayNumber) -> Booking {
   Booking { id: :numbered(number), play: play_numbered(number) }
 }
@@ -59,6 +61,8 @@ pub fn open(chosen: Booking) {
   catch_up()
   save(@division)
 }
+
+pub fn forget(fingerprint: Str) { @saved.change(it => it.forget(fingerprint)) }
 
 pub fn dismiss_lost_save() { @tells_of_lost_save = false }
 
@@ -86,6 +90,9 @@ pub fn end_word() -> Utterance? { @production.end_word() }
 pub fn take_back() { @production.take_back() }
 
 fn save(before: Division, earned: Stars = 0) {
+  if @id is :own(fingerprint) { shelf.check_on(fingerprint) }
+  if @is_deleted { return }
+
   (playing, entry) = (@id, Entry { title: @play.title, division: @division, best: earned })
   @saved.change(it => it.record(playing, entry, before))
 }

@@ -26,6 +26,16 @@ pub fn find(fingerprint: Str) -> OwnPlay? {
 
 pub fn is_saved(fingerprint: Str) -> Bool { @saved.get(fingerprint) is some(some(_)) }
 
+// A script that's only damaged hasn't been deleted.
+pub fn is_deleted(fingerprint: Str) -> Bool {
+  not @saved.has(fingerprint) and not @unsaved.has(fingerprint)
+}
+
+// A tab that's frozen doesn't hear what the others do.
+pub fn check_on(fingerprint: Str) {
+  if @saved.has(fingerprint) and Storage.get(:local, prefix + fingerprint) is none { read_again() }
+}
+
 fn read_all() -> Map<Text, OwnPlay?> {
   var found = Map<Text, OwnPlay?>()
   for key in Storage.keys(:local) {
@@ -60,5 +70,12 @@ pub fn keep(draft: Draft) {
     @unsaved[fingerprint] = play
   }
 
+  read_again()
+}
+
+pub fn remove(fingerprint: Str) {
+  // This fails only in a browser that allows no storage, where nothing was saved.
+  _ = Storage.set(:local, prefix + fingerprint, none)
+  _ = @unsaved.swap_remove(fingerprint)
   read_again()
 }

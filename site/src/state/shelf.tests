@@ -1,7 +1,8 @@
 import test_tabs { BrowserTab, css, open_tab, wait }
 import ../driver {
-  Silence, choose_own_play, choose_play, give, notices, own_plays, stage, title, trays,
-  win_by_hints, alphabetical, deal_as, mix_ups, write, act_on,
+  Silence, mend_first_play, tally, tap_out, watch_performance, first_opening, choose_own_play,
+  choose_play, give, notices, own_plays, stage, title, trays, win_by_hints, alphabetical, deal_as,
+  mix_ups, write, act_on,
 }
 import ../loudspeaker { Loudspeaker }
 import ../rules/helpers { maya, molly, titled }
@@ -104,4 +105,77 @@ test "a saved script that would be refused doesn't open" {
   expect notices(tab) == ["The troupe can’t stage that play any more. Try rewriting it."]
   stage(tab, molly)
   expect own_plays(tab).size == 2 and notices(tab).is_empty()
+}
+
+fn delete(tab: BrowserTab, row: Int) {
+  act_on(tab, row, "Delete")
+  tab.click("Delete it")
+  tab.click("Close")
+}
+
+test "Delete asks first, and leaves the other plays alone" {
+  tab = open_tab("/")
+  stage(tab, lolly)
+  stage(tab, molly)
+  win_by_hints(tab)
+  left = trays(tab)
+  act_on(tab, 1, "Delete")
+  tab.click("Keep it")
+  tab.click("Close")
+  delete(tab, 2)
+  expect tab.is_visible("Encore")
+  tab.reload()
+  expect trays(tab) == left and own_plays(tab) == ["A Trifle ★★★"]
+}
+
+test "keys do nothing behind the playbill, once the button that had the focus is deleted" {
+  tab = open_tab("/")
+  stage(tab, molly)
+  act_on(tab, 1, "Delete")
+  tab.click("Delete it")
+  give(tab, "F", 2)
+  tab.click("Close")
+  expect trays(tab) == first_opening
+}
+
+test "every tab leaves a deleted play, and none brings it back" {
+  set_time_limit(120s)
+  first = open_tab("/")
+  mend_first_play(first)
+  watch_performance(first)
+  stage(first, maya)
+  opening = trays(first)
+  win_by_hints(first)
+  second = open_tab("/")
+  second.click("Curtain up")
+  second.click("Tap it for me")
+  wait(8s)
+  expect title(second) == "For Maya" and tally(second)[0] == "6 of 17 words spoken"
+
+  delete(first, 1)
+  wait(1m)
+  for (tab, letter) in [(first, "Q"), (second, "Z")] {
+    expect title(tab) == "The King and the Frog"
+    give(tab, letter, 1)
+    tab.reload()
+    expect own_plays(tab).is_empty()
+  }
+
+  stage(first, maya)
+  first.click("Playbill")
+  expect first.texts(css(".listing .stars")) == ["★★★"] + List<Text>.filled(7, "☆☆☆")
+  first.click("Close")
+  expect trays(first) == opening
+}
+
+test "a tab that slept through a deletion saves nothing of that play" {
+  tab = open_tab("/")
+  stage(tab, molly)
+  opening = trays(tab)
+  deal_as(tab, alphabetical)
+  for key in [key_of(molly), "progress"] { tab.store(:local, key, none, is_heard: false) }
+  give(tab, "A", 2)
+  expect title(tab) == "The King and the Frog" and own_plays(tab).is_empty()
+  stage(tab, molly)
+  expect trays(tab) == opening
 }

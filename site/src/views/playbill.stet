@@ -48,6 +48,9 @@ view OwnPlays() {
           <button class="ghost small" on.click={desk.rewrite(play.draft)}>
             <Icon name={icons.feather}/>"Rewrite"
           </button>
+          <button class="ghost small" on.click={director.delete(play.draft)}>
+            <Icon name={icons.trash_2}/>"Delete"
+          </button>
         </div>
       </li>
     }
