@@ -2,6 +2,7 @@
 import test_tabs { BrowserTab, css, wait }
 import ./loudspeaker { Loudspeaker }
 import ./rules/draft { Draft }
+import ./rules/link
 
 pub data Silence {}
 
@@ -72,6 +73,8 @@ pub fn stage(tab: BrowserTab, draft: Draft) {
   write(tab, draft)
   tab.click("Stage it")
 }
+
+pub fn address_of(draft: Draft) -> Text { "/#{link.pack(draft)}" }
 
 pub fn title(tab: BrowserTab) -> Text { tab.texts(css("#play-title")).join("") }
 

@@ -62,6 +62,9 @@ fn open(booking: Booking) {
   rehearsal.forget()
   foyer.dismiss()
   playhouse.open(booking)
+  if booking.id is :own(fingerprint) and shelf.unsaved.get(fingerprint) is some(play) {
+    foyer.tell(:unsaved(play.draft))
+  }
 }
 
 pub fn put_on_next() {

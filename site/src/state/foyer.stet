@@ -1,10 +1,8 @@
 // What stands between the player and the stage.
+import ../rules/draft { Draft }
 
 pub type Dialog = help | playbill | writing_desk
-
-pub table Notice | text: Str {
-  unstageable    | "The troupe can’t stage that play any more. Try rewriting it."
-}
+pub type Notice = bad_link | unstageable | unsaved(Draft)
 
 pub var dialog: Dialog? = none
 pub var notice: Notice? = none

@@ -12,7 +12,7 @@ OwnPlay is Json { is_saved = true }
 
 // These go by fingerprint. A saved play is none if it can't be read.
 var saved: Map<Text, OwnPlay?> = read_all()
-var unsaved = Map<Text, OwnPlay>()
+pub var unsaved = Map<Text, OwnPlay>()
 
 live other_tabs = storage.watch(prefix, on.outside_change: read_again())
 

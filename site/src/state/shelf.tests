@@ -1,8 +1,8 @@
 import test_tabs { BrowserTab, css, open_tab, wait }
 import ../driver {
-  Silence, mend_first_play, tally, tap_out, watch_performance, first_opening, choose_own_play,
-  choose_play, give, notices, own_plays, stage, title, trays, win_by_hints, alphabetical, deal_as,
-  mix_ups, write, act_on,
+  Silence, address_of, mend_first_play, tally, tap_out, watch_performance, first_opening,
+  choose_own_play, choose_play, give, notices, own_plays, stage, title, trays, win_by_hints,
+  alphabetical, deal_as, mix_ups, write, act_on,
 }
 import ../loudspeaker { Loudspeaker }
 import ../rules/helpers { maya, molly, titled }
@@ -66,7 +66,7 @@ test "damaged letters and stars lose no script, and one unreadable script loses 
   tab = open_tab("/")
   choose_play(tab, 2)
   nine_stars = tab.stored(:local, "progress").map(it => it.replace(`"best":0`, `"best":9`))
-  for written in [maya, molly, lolly] { stage(tab, written) }
+  for written in [maya, molly, lolly] { tab.visit(address_of(written)) }
   tab.store(:local, "progress", nine_stars)
   tab.reload()
   expect notices(tab)
@@ -82,7 +82,7 @@ test "damaged letters and stars lose no script, and one unreadable script loses 
   )
   tab.reload()
   expect title(tab) == "The King and the Frog" and first_words(tab) == ["LOLLY", "MOLLY"]
-  stage(tab, maya)
+  tab.visit(address_of(maya))
   expect own_plays(tab) == ["For Maya ★★★", "A Trifle ☆☆☆", "A Trifle ☆☆☆"]
 }
 
@@ -161,7 +161,7 @@ test "every tab leaves a deleted play, and none brings it back" {
     expect own_plays(tab).is_empty()
   }
 
-  stage(first, maya)
+  first.visit(address_of(maya))
   first.click("Playbill")
   expect first.texts(css(".listing .stars")) == ["★★★"] + List<Text>.filled(7, "☆☆☆")
   first.click("Close")

@@ -2,6 +2,7 @@
 import icons { Icon }
 import ../state/foyer
 import ../state/playhouse
+import ./copy_link { CopyLink }
 
 pub view Notices() {
   if playhouse.tells_of_lost_save {
@@ -13,7 +14,16 @@ pub view Notices() {
   }
   if foyer.notice is some(notice) {
     <Banner on.dismiss={foyer.dismiss()}>
-      <p role="alert">{notice.text}</p>
+      match notice {
+        :bad_link => <p role="alert">"That link doesn’t hold a play"</p>
+        :unstageable => <p role="alert">
+          "The troupe can’t stage that play any more. Try rewriting it."
+        </p>
+        :unsaved(draft) => {
+          <p role="alert">"This browser couldn’t save your play, so keep its link."</p>
+          <CopyLink key={draft.fingerprint()} draft={draft}/>
+        }
+      }
     </Banner>
   }
 }

@@ -8,6 +8,7 @@ import ../state/director
 import ../state/foyer
 import ../state/playhouse
 import ../state/shelf
+import ./copy_link { CopyLink }
 import ./review { StarRow }
 
 pub view Playbill(on.close) {
@@ -51,6 +52,7 @@ view OwnPlays() {
           <button class="ghost small" on.click={director.delete(play.draft)}>
             <Icon name={icons.trash_2}/>"Delete"
           </button>
+          <CopyLink draft={play.draft}/>
         </div>
       </li>
     }
