@@ -10,8 +10,9 @@ pub const max_par = 4
 const attempts = 100
 const max_clashes_per_attempt = 6
 
-// A phone's layout has room for this many letters in one tray.
+// A phone's layout has room for ten letters in one tray, and looks best with no more than eight.
 const full_tray = 10
+const neat_tray = 8
 
 pub data Puzzle { opening: Division, known: Division }
 
@@ -20,19 +21,24 @@ pub fn propose(clashes: [Clash], answer: Division, edit rng: Rng) -> Puzzle? {
   var flawed = List<Puzzle>()
   for _ in 0..attempts {
     puzzle = attempt(clashes, answer, edit rng) else continue
-    if puzzle.flaws(clashes) == (0, false) { return puzzle }
+    if puzzle.flaws(clashes) == (0, false, 0) { return puzzle }
     flawed.push(puzzle)
   }
 
   flawed.min_by(puzzle => puzzle.flaws(clashes))
 }
 
-// How many letters overflow their trays, and whether a single move mends the opening.
-fn Puzzle.flaws(self, clashes: [Clash]) -> (Int, Bool) {
+// From the worst to the mildest: overfull trays, a single move that mends it, and untidy trays.
+fn Puzzle.flaws(self, clashes: [Clash]) -> (Int, Bool, Int) {
   (
-    Puppet.all.sum(puppet => max(tray_size(@opening, puppet) - full_tray, 0)),
+    @letters_beyond(full_tray),
     @opening.single_moves().any(move => is_clear(clashes, @opening.after(move))),
+    @letters_beyond(neat_tray),
   )
+}
+
+fn Puzzle.letters_beyond(self, room: Int) -> Int {
+  Puppet.all.sum(puppet => max(tray_size(@opening, puppet) - room, 0))
 }
 
 fn tray_size(division: Division, puppet: Puppet) -> Int {

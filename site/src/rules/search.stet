@@ -8,7 +8,7 @@ import ./playwright { shuffle_alphabet }
 
 // The limit is on work and not on time, so that every browser comes to the same answer.
 const max_steps = 10_000
-const max_clashes_weighed = 20_000_000
+const max_clashes_weighed = 10_000_000
 
 // The first division with no clash, or else the one with the fewest.
 pub fn best_try(clashes: [Clash], edit rng: Rng) -> Division {

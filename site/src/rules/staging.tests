@@ -1,5 +1,5 @@
 import ./draft { Draft }
-import ./helpers { bears, maya, molly, titled }
+import ./helpers { bears, deal, maya, molly, titled }
 import ./troupe { vocabulary }
 import ./walkthrough { win }
 
@@ -66,4 +66,11 @@ test "a few words of the list are staged, and fit a phone" (ranks: [u16; 3]) {
   words = ranks.map(rank => vocabulary[Int(rank) % vocabulary.size])
   play = staged(titled("I {words.join(" ")}"))
   expect fullest_tray(play) <= 10 and win(play, play.opening) == 3
+}
+
+// Saves and links hold only the script. If this fails, a change to the searches or to the word list
+// has given them all other openings.
+test "a script has the opening that it had when its link was sent" {
+  play = staged(maya)
+  expect (play.opening, play.par()) == (deal("EHKLP BFGQX JMNZ ACORSTUY DIVW"), 4)
 }
