@@ -16,7 +16,7 @@
 
 html { background: radial-gradient(ellipse at 35% 25%, #46213f, #1c1022 75%) fixed #1c1022 }
 body { background: none }
-h2, h3 { font-family: var(--font-heading) }
+h2, h3 { font-family: var(--font-heading); overflow-wrap: anywhere }
 
 /* Red is for mistakes, so the focus is marked in ink. */
 :focus-visible { outline-color: var(--ink) }

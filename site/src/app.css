@@ -61,7 +61,7 @@ main {
   .show { display: flex; flex: 1; flex-direction: column; container-type: size; min-height: 12rem; overflow-y: auto }
   /* The stage leaves room for the book's heading and the start of its script. It leaves room for
      a short play's buttons too, if that costs it little. */
-  .show > :global(.stage) { flex: none; max-height: clamp(7rem, 100cqh - 11.5rem, max(48cqw, 100cqh - 21rem)) }
+  .show > :global(.stage) { flex: none; max-height: clamp(7rem, 100cqh - 11.5rem - var(--extra-rows) * 2.8rem, max(48cqw, 100cqh - 21rem)) }
   .book { flex: 1 }
   .keys { position: relative; box-shadow: 0 -10px 16px -4px #0006 }
 }

@@ -5,9 +5,10 @@ import ./loudspeaker { BrowserLoudspeaker, Loudspeaker }
 import ./state/fingers
 import ./state/foyer
 import ./state/keyboard
+import ./state/playhouse
 import ./state/shelf
 import ./state/sound
-import ./views/book { Book }
+import ./views/book { Book, extra_rows }
 import ./views/help { Help }
 import ./views/ledge { Ledge }
 import ./views/notices { Notices }
@@ -32,7 +33,7 @@ view Page() {
     <Marquee/>
     <Notices/>
     <main>
-      <div class="show">
+      <div class="show" style.--extra-rows={extra_rows(playhouse.play)}>
         <Stage/>
         <section id="book" class="book" aria-labelledby="play-title">
           <Book/>

@@ -1,9 +1,12 @@
 // What a small screen shows without scrolling.
 import test_tabs { BoundingBox, BrowserTab, css, open_blank_tab, open_tab, wait }
 import ./driver {
-  Silence, choose_play, give, mend_first_play, mended_taps, review, tap_out, watch_performance,
+  Silence, act_on, address_of, own_plays, write, win_by_hints, bubble, choose_play, give,
+  mend_first_play, mended_taps, review, tap_out, watch_performance,
 }
 import ./loudspeaker { Loudspeaker }
+import ./rules/draft { Draft }
+import ./rules/helpers { bears, molly, titled }
 
 with test_tabs, Loudspeaker = Silence {}
 
@@ -148,4 +151,56 @@ test "the news of a damaged save hides none of the game" {
   expect phone.shows(".banner", ".banner > *")
   if height == 800 { expect phone.shows(".book", ".buttons > *") }
   phone.expect_the_whole_game()
+}
+
+test "a play can be written, staged and performed on a phone" {
+  set_time_limit(300s)
+  (width, height) = each((375, 600), (844, 390))
+  written = each(bears, molly)
+  tab = open_blank_tab()
+  tab.add_touch_screen()
+  tab.visit("/")
+  phone = Phone(tab, width, height)
+  write(tab, Draft { ..written, script: "" })
+  tab.paste("Script", written.script)
+  expect is_within(tab.bounding_box(css("dialog")), phone.window)
+  expect not tab.overflows_horizontally(css("html, dialog"))
+  tab.click("Stage it")
+  phone.expect_the_whole_game()
+  win_by_hints(tab)
+  expect review(tab)[0] == "A triumph! ★★★" and not tab.overflows_horizontally(css("html, .book"))
+}
+
+test "twelve letters fit the bubble and the board" {
+  set_time_limit(120s)
+  (width, height) = each((375, 600), (844, 390))
+  word = each("HIPPOPOTAMUS", "WWWWWWWWWWWW")
+  tab = open_tab(address_of(titled("{word} I")))
+  phone = Phone(tab, width, height)
+  tab.click("Curtain up")
+  expect phone.shows(".ledge", ".cue-letter") and not tab.overflows_horizontally(css(".cue-letter"))
+  digits = tab.texts(css(".cue-letter small")).join("")
+  tab.click("Ad lib")
+  tap_out(tab, digits)
+  expect bubble(tab) == [word] and phone.shows(".ledge", ".ledge .tap, .say")
+  [outline, text] = tab.bounding_boxes(css(".bubble rect, .bubble text")) else panic("no bubble")
+  expect is_within(text, outline) and not tab.overflows_horizontally(css("html, .book"))
+}
+
+test "a wide title, a long first line, a crowded tray and long punctuation all fit" {
+  set_time_limit(120s)
+  (width, height) = each((375, 600), (844, 390))
+  tab = open_tab("/")
+  phone = Phone(tab, width, height)
+  for written in [
+    titled("Happy birthday to you, my dear old friend, and may you have many more!"),
+    titled("abcdefghijkl bcdefghijklm"),
+    Draft { ..molly, title: "W".repeat(40), script: "I\nsay{"!".repeat(490)}" },
+  ] {
+    tab.visit(address_of(written))
+    phone.expect_the_whole_game()
+  }
+
+  act_on(tab, 1, "Delete")
+  expect not tab.overflows_horizontally(css("dialog"))
 }

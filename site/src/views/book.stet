@@ -1,5 +1,6 @@
 // The prompt book beside the stage, which has a page for each thing to do with a play.
 import widgets/tabs
+import ../rules/play { Play }
 import ../rules/production { Mode }
 import ../state/director
 import ../state/playhouse
@@ -26,4 +27,15 @@ pub view Book() {
       :ad_lib => <Improvise/>
     }
   </tabs.Panel>
+}
+
+const characters_per_row = 27
+
+// A phone has room for one row of title, and two of the first line. This guesses how many more a
+// player's own play needs.
+pub fn extra_rows(play: Play) -> Int {
+  first_line = play.script.cues
+    .filter(cue => cue.line == 0)
+    .sum(cue => "{cue.before}{cue.word}{cue.after} ".char_count())
+  play.title.char_count() / characters_per_row + max(first_line / characters_per_row - 1, 0)
 }

@@ -18,12 +18,13 @@ pub view CopyLink(draft: Draft) {
     @is_copied = false
   }
 
-  <button class="ghost small" on.click={copy_link()}>
-    <Icon name={if @is_copied { icons.check } else { icons.link }}/>"Copy link"
+  <button class="ghost small" aria-live="polite" on.click={copy_link()}>
+    if @is_copied {
+      <Icon name={icons.check}/>"Copied"
+    } else {
+      <Icon name={icons.link}/>"Copy link"
+    }
   </button>
-  <small class="copied" role="status">
-    if @is_copied { "Copied" }
-  </small>
   if @uncopied is some(link) {
     <label class="uncopied">
       <small>"This browser wouldn’t copy the link, so here it is."</small>

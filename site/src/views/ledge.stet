@@ -23,6 +23,9 @@ pub view Ledge() {
   </div>
 }
 
+// A longer word fits a phone only with each key under its letter.
+const roomy_word = 6
+
 // The word to tap next, with the key for each of its letters.
 view CueCard(word: Word) {
   run = show.current.run
@@ -30,6 +33,7 @@ view CueCard(word: Word) {
   for at, puppet in show.current.division.fingering(word) key at {
     <span
       class="cue-letter of-{puppet.name}"
+      class.narrow={word.size > roomy_word}
       class.next={at == run.size}
       class.tapped={at < run.size}
       class.slipped={at < run.size and run[at] != puppet}

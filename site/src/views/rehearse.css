@@ -1,4 +1,4 @@
-.word { width: auto; border-radius: 8px; font: inherit }
+.word { width: auto; max-width: 100%; border-radius: 8px; font: inherit }
 .word:hover { background: #f3e6c6 }
 .word[aria-pressed="true"] { background: white; box-shadow: 0 0 0 2px var(--gold) }
 

@@ -9,7 +9,7 @@
   border-top: 3px double var(--paper-edge);
 }
 
-h3 { display: flex; align-items: center; gap: 0.4rem; margin: 0; font-size: 1.15rem }
+h3 { display: flex; flex-wrap: wrap; align-items: center; gap: 0.4rem; margin: 0; font-size: 1.15rem }
 p { width: 100%; margin: 0 }
 small { color: var(--faded-ink) }
 
@@ -20,5 +20,5 @@ li.wanted { border-color: var(--good); color: var(--good); font-weight: 700 }
 li.spoken { border-color: transparent; background: var(--velvet); color: white; font-weight: 700 }
 li.spoken.wanted { background: var(--good) }
 
-.taps { display: inline-flex; gap: 2px }
+.taps { display: inline-flex; flex-wrap: wrap; gap: 2px }
 .tap { width: 1.45em; border-radius: 50%; background: var(--felt); color: var(--ink); font: 700 0.85em/1.45 var(--font-sans); text-align: center }

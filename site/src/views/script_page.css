@@ -1,8 +1,8 @@
 .script { font: 1.2rem/1.15 var(--font-heading) }
 p { display: flex; flex-wrap: wrap; justify-content: center; margin: 0 }
 
-.cue { display: block; padding: 1.15rem 0.3rem 0.35rem; white-space: nowrap }
-.letters { position: relative; display: inline-flex; gap: 1px }
+.cue { display: block; padding: 1.15rem 0.3rem 0.35rem; overflow-wrap: anywhere; white-space: normal }
+.letters { position: relative; display: inline-flex; gap: 1px; white-space: nowrap }
 .letter { min-width: 0.45em; border-bottom: 4px solid var(--felt); text-align: center }
 .wrong .letter { color: var(--faded-ink); text-decoration: line-through 1px var(--velvet) }
 .letter.held { border-radius: 3px 3px 0 0; background: var(--ink); color: white }

@@ -34,7 +34,10 @@ pub view Stage() {
 
 view Bubble(speech: Speech) {
   text = wording(speech.spoken)
-  width = max(190, 60 + 32 * text.size)
+
+  // The margin has room for a few wide letters, but a guest may be made of nothing else.
+  margin = max(60, 18 * text.bytes.count(letter => letter is 'M' | 'W'))
+  width = max(190, margin + 32 * text.size)
   missed = if speech.wanted == speech.spoken { none } else { speech.wanted }
 
   <g class="bubble" class.wrong={missed is not none}>
@@ -50,6 +53,7 @@ view Bubble(speech: Speech) {
 }
 
 const runners_up_named = 3
+const runners_up_letters = 24
 
 // This is for screens so small that the book's full list of rivals may be out of sight.
 view RunnersUp(taps: [Puppet]) {
@@ -57,7 +61,7 @@ view RunnersUp(taps: [Puppet]) {
 
   if rivals.size < 2 { return }
 
-  named = rivals[1..].first_items(runners_up_named)
+  named = rivals[1..].first_items(min(runners_up_named, runners_up_letters / taps.size))
   others = rivals.size - 1 - named.size
 
   <g class="runners-up">

@@ -5,9 +5,12 @@ input, textarea { font: 1.05rem/1.35 var(--font-heading) }
 textarea { min-height: 6lh; max-height: 40dvh }
 
 fieldset { display: grid; grid-template-columns: repeat(4, minmax(0, 1fr)); gap: 0.4rem; margin: 0.7rem 0 0; padding: 0; border: 0 }
-.scene { display: flex; flex-wrap: wrap; align-items: center; justify-content: center; gap: 0.3rem; font-size: 0.85rem; text-transform: capitalize }
+.scene { position: relative; display: flex; flex-direction: column; align-items: center; gap: 0.15rem; font-size: 0.8rem; text-transform: capitalize; white-space: nowrap }
+.scene input { position: absolute; inset: 0; width: 100%; height: 100%; margin: 0; opacity: 0 }
 .scene svg { width: 100%; height: auto; border: 3px solid var(--paper-edge); border-radius: 10px 10px 2px 2px }
+.scene:has(:checked) { font-weight: 700 }
 .scene:has(:checked) svg { border-color: var(--velvet) }
+.scene:has(:focus-visible) svg { outline: 2px solid var(--ink); outline-offset: 1px }
 
 .count { display: flex; justify-content: space-between; gap: 1rem; margin: 0.4rem 0 0 }
 .count b { white-space: nowrap }
@@ -22,4 +25,9 @@ small { color: var(--faded-ink) }
   .desk { padding: 0.6rem 0.8rem }
   h2 { margin-bottom: 0.2rem; font-size: 1.3rem }
   textarea { min-height: 4lh }
+}
+
+/* One row of scenes leaves the script's faults in sight as it's typed. */
+@media (max-width: 38rem) {
+  fieldset { grid-template-columns: repeat(7, minmax(0, 1fr)); gap: 0.15rem }
 }

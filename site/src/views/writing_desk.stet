@@ -66,10 +66,10 @@ view Proofs() {
         if guests.is_empty() { "No guests" } else { "Guests: {guests.join(", ")}" }
       </span>
     </p>
-    <small>"A guest is a word that the troupe learns for this play alone."</small>
     <ul class="faults">
       for at, fault in desk.reading.faults() key at { <li>{describe(fault)}</li> }
     </ul>
+    <small>"Guests are words learned just for this play."</small>
   </div>
 }
 
