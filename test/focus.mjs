@@ -106,6 +106,8 @@ await withTab(async (tab) => {
 
     await tab.click("button", "Playbill");
     await tabAsFarAs("dialog .ghost", `the playbill at ${size}`);
+    await tab.click("button", "Write a play");
+    await tabAsFarAs("dialog .ghost", `the form at ${size}`);
   }
 
   assert.deepEqual(faults, []);

@@ -2,8 +2,11 @@
 // says what a view draws or which rule a gesture calls, so this reads all of that back.
 import random { Rng }
 import test_tabs { BrowserTab, css, open_tab }
-import ./driver { Silence, bubble, choose_play, give, mix_ups, rivals, tally, trays }
+import ./driver {
+  Silence, address_of, bubble, choose_own_play, choose_play, give, mix_ups, rivals, tally, trays,
+}
 import ./loudspeaker { Loudspeaker }
+import ./rules/helpers { titled }
 
 with test_tabs, Loudspeaker = Silence {}
 
@@ -13,10 +16,13 @@ const alphabet = "ABCDEFGHIJKLMNOPQRSTUVWXYZ"
 
 const frog_text = "the king met a frog kiss me it said the king ran home"
 const owl_text = "an owl fell in love with the moon she sang to it all night it was a lamp"
+const molly_text = "molly and lolly met a hippopotamus"
 
-table Piece | number: Int | par: Int | opening: Str                     | text: Str {
-  frog      | 1           | 2        | "EFKMT GIRVZ HJPSY ANOUWX BCDLQ" | frog_text
-  owl       | 2           | 3        | "BGJLOP CQVWY AIKSX DEMNR FHTUZ" | owl_text
+// The play that has no number is the player's own.
+table Piece | number: Int? | par: Int | opening: Str                     | text: Str {
+  frog      | 1            | 2        | "EFKMT GIRVZ HJPSY ANOUWX BCDLQ" | frog_text
+  owl       | 2            | 3        | "BGJLOP CQVWY AIKSX DEMNR FHTUZ" | owl_text
+  molly     | none         | 3        | "HMOPTUY DFJKQ AEGWX BRVZ CILNS" | molly_text
 }
 
 table Leaf | label: Str {
@@ -36,10 +42,10 @@ data Visit { piece: Piece, leaf: Leaf, steps: List<Step>, ends_in_reload: Bool =
 
 // A division is its groups of letters, and a run of taps is its digits, as in "131".
 data Model {
-  piece: Piece = :frog,
+  piece: Piece,
   leaf: Leaf = :rehearse,
-  deals: List<Text> = [Piece.frog.opening, Piece.owl.opening],
-  best: List<Int> = [0, 0],
+  deals: List<Text> = [Piece.frog.opening, Piece.owl.opening, Piece.molly.opening],
+  best: List<Int> = [0, 0, 0],
   history: List<Text> = [],
   runs: List<Text> = [],
   run: Text = "",
@@ -62,12 +68,22 @@ fn fits(word: [u8], choices: [Set<u8>]) -> Bool {
 
 fn Model.deal(self) -> Text { @deals[Int(@piece)] }
 
+fn guests_in(text: Str) -> List<Text> {
+  Set.of(words_in(text)).keys().filter(word => not ranked.has(concat([word])))
+}
+
+const guests: List<List<Text>> = Piece.all.map(piece => guests_in(piece.text))
+
 fn Model.rivals(self, run: Str) -> List<Text> {
   groups = @deal().split(' ').list()
   choices = run.bytes.map(digit => Set.of(groups[digit - '1'].bytes))
   var found = List<Text>()
   for rank, word in ranked {
     if fits(word, choices) { found.push("{word.utf8_lossy()} #{rank + 1}") }
+  }
+
+  for guest in guests[Int(@piece)] {
+    if fits(guest, choices) { found.push("{guest} guest") }
   }
 
   found
@@ -135,6 +151,7 @@ fn Model.tap(edit self, digit: Str) {
     @run.size == words_in(@piece.text)[@runs.size].size
   } else {
     ranked.all(word => word.size < @run.size)
+      and guests[Int(@piece)].all(guest => guest.size < @run.size)
   }
 
   if is_ended { @end_word() }
@@ -226,10 +243,15 @@ fn read_back(tab: BrowserTab, model: Model) {
 
 // Returns the stars that each play ends with.
 fn play_beside_the_model(visits: [Visit]) -> List<Int> {
-  tab = open_tab("/")
-  var model = Model {}
+  tab = open_tab(address_of(titled(molly_text)))
+  var model = Model { piece: :molly }
   for visit in visits {
-    choose_play(tab, visit.piece.number)
+    if visit.piece.number is some(number) {
+      choose_play(tab, number)
+    } else {
+      choose_own_play(tab, 1)
+    }
+
     if visit.piece != model.piece { model.open(visit.piece) }
     tab.click(visit.leaf.label)
     if visit.leaf != model.leaf { model.turn_to(visit.leaf) }
@@ -248,7 +270,8 @@ fn play_beside_the_model(visits: [Visit]) -> List<Int> {
   }
 
   tab.click("Playbill")
-  expect tab.texts(css(".listing .stars"))[..2] == model.best.map(star_row)
+  stars = tab.texts(css(".listing .stars"))
+  expect stars[..2] + stars[7..] == model.best.map(star_row)
   model.best
 }
 
@@ -265,9 +288,11 @@ fn any_step(edit rng: Rng) -> Step {
 // Reading the page is slow, so this plays a few long sessions and not hundreds of short ones.
 test "the page agrees with the model in random play" {
   set_time_limit(180s)
-  var rng = random.new(each(0..6)), visits = List<Visit>()
+  seed = each(0..8)
+  favorite: Piece = if seed < 6 { :frog } else { :molly }
+  var rng = random.new(seed), visits = List<Visit>()
   for leaf in [Leaf.rehearse] + rng.sample(Leaf.all, 3) {
-    piece: Piece = if rng.chance(0.7) { :frog } else { :owl }
+    piece: Piece = if rng.chance(0.7) { favorite } else { :owl }
     steps = List.filled_by(5, _ => any_step(edit rng))
     visits.push(Visit { piece, leaf, steps, ends_in_reload: rng.chance(0.25) })
   }
@@ -288,5 +313,18 @@ test "the page agrees with the model while stars are won" {
     // This is nine words in ten, but it's never finished.
     Visit { piece: :owl, leaf: :perform, steps: [:spell(17)], ends_in_reload: true },
   ])
-  expect stars == [3, 0]
+  expect stars == [3, 0, 0]
+}
+
+test "the page agrees with the model about guests, in their own play and out of it" {
+  set_time_limit(180s)
+  stars = play_beside_the_model([
+    Visit { piece: :molly, leaf: :rehearse, steps: [:move('L', 1)] },
+    Visit { piece: :molly, leaf: :ad_lib, steps: [:spell(6)] },
+    Visit { piece: :molly, leaf: :rehearse, steps: [:move('H', 3), :move('L', 3), :move('M', 4)] },
+    Visit { piece: :molly, leaf: :perform, steps: [:spell(1), :spell(5)], ends_in_reload: true },
+    // These are the taps for MOLLY.
+    Visit { piece: :frog, leaf: :ad_lib, steps: [:tap(1), :tap(4), :tap(5), :tap(5), :tap(3)] },
+  ])
+  expect stars == [0, 0, 3]
 }

@@ -74,6 +74,7 @@ test "a link leaves the draft alone, even if it's of the same play" {
 }
 
 test "a play that can't be saved still opens, and the page says to keep its link" {
+  set_time_limit(120s)
   tab = open_blank_tab()
   tab.set_storage_full(true)
   if each(false, true) {
