@@ -52,7 +52,17 @@ pub fn Division.single_moves(self) -> List<Move> {
 
   var moves = List<Move>()
   for letter in u8('A')..=u8('Z') {
-    for to in Puppet.all {
+    invariant every move: Move {
+      moves.has(move) == (move.letter < letter and move.to != @owner(move.letter))
+    }
+
+    for at, to in Puppet.all {
+      invariant every move: Move {
+        moves.has(move)
+          == ((move.letter < letter or (move.letter == letter and Int(move.to) < at))
+            and move.to != @owner(move.letter))
+      }
+
       if to != @owner(letter) { moves.push(Move { letter, to }) }
     }
   }

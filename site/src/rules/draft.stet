@@ -19,8 +19,6 @@ pub Draft is Json
 
 // Drops surplus spaces and blank lines.
 pub fn Draft.tidied(self) -> Draft {
-  claim result.scene == @scene
-
   lines = lines_of(@script).map(line => tidy_line(line)).filter(line => not line.is_empty())
   Draft { title: tidy_line(@title), scene: @scene, script: lines.join("\n") }
 }

@@ -9,6 +9,7 @@ import ./opening { Puzzle, max_par, propose }
 import ./play { Play }
 import ./script { Script }
 import ./search { best_try }
+import ./troupe { Troupe }
 
 // `unsayable` has the words that the best try got wrong.
 pub type Refusal = faulty | unsayable(List<Word>) | nothing_to_mix_up
@@ -50,7 +51,14 @@ pub fn stage(reading: Reading) -> Staging {
   script = Script.assemble(reading.cues, tried, reading.troupe)
     else return :refused(:unsayable(words.filter(word => not reading.troupe.can_say(tried, word))))
 
-  if script.score(huddle) == script.cues.size { return :refused(:nothing_to_mix_up) }
+  if script.score(huddle) == script.cues.size {
+    prove every division: Division { performs(division, reading) } by {
+      the_huddle_is_worst(reading, division)
+    }
+
+    return :refused(:nothing_to_mix_up)
+  }
+
   if propose(clashes, tried, edit rng) is some(puzzle) and mount(reading, puzzle) is some(play) {
     return :staged(play)
   }
@@ -71,6 +79,26 @@ fn mount(reading: Reading, puzzle: Puzzle) -> Play? {
 
 // With every letter on one puppet, whatever can be mixed up is.
 const huddle = Division { owners: [Puppet.mouse; letter_count] }
+
+proof fn the_huddle_is_worst(reading: Reading, division: Division) {
+  require performs(huddle, reading)
+  claim performs(division, reading)
+
+  prove every cue in reading.cues { reading.troupe.can_say(division, cue.word) } by {
+    a_word_that_survives_the_huddle_is_safe(reading.troupe, cue.word, division)
+  }
+}
+
+proof fn a_word_that_survives_the_huddle_is_safe(troupe: Troupe, word: Word, division: Division) {
+  require troupe.can_say(huddle, word)
+  claim troupe.can_say(division, word)
+
+  prove every other: Word {
+    if division.fingering(other) == division.fingering(word) {
+      huddle.fingering(other) == huddle.fingering(word)
+    }
+  }
+}
 
 // The last resort, which moves letters into the huddle until one of them spoils a word.
 fn first_slip(script: Script) -> Puzzle {

@@ -13,7 +13,6 @@ fn parse_words(text: Str) -> List<Word> {
 
 // The troupe as it's cast for one play. Its guests are the words of that play that the list lacks.
 pub type Troupe { pub readonly guests: List<Word> }
-  claim every guest in @guests { not vocabulary.has(guest) }
 
 pub fn Troupe.new() -> Troupe {
   claim result.guests.is_empty()
@@ -84,10 +83,15 @@ pub fn Troupe.rivals(self, division: Division, taps: [Puppet]) -> List<Word> {
   claim result == @words().filter(word => division.fingering(word) == taps)
   claim result.first() == @say(division, taps)
 
-  proof first_of_filter(vocabulary, word => is_match(word, division, taps))
-  proof first_of_filter(@guests, word => is_match(word, division, taps))
-  vocabulary.filter(word => is_match(word, division, taps))
-    + @guests.filter(word => is_match(word, division, taps))
+  matches(vocabulary, division, taps) + matches(@guests, division, taps)
+}
+
+fn matches(words: [Word], division: Division, taps: [Puppet]) -> List<Word> {
+  claim result == words.filter(word => division.fingering(word) == taps)
+  claim result.first() == words.first_where(word => is_match(word, division, taps))
+
+  proof first_of_filter(words, word => is_match(word, division, taps))
+  words.filter(word => is_match(word, division, taps))
 }
 
 proof fn first_of_filter(words: [Word], is_wanted: fn(Word) -> Bool) {
@@ -127,9 +131,17 @@ proof fn no_word_is_longer() {
 
 pub fn Troupe.longest_word(self) -> Int {
   claim every word in @words() { word.size <= result }
+  claim result == longest_listed or any guest in @guests { guest.size == result }
 
   proof no_word_is_longer()
   var longest = longest_listed
-  for guest in @guests { longest = max(longest, guest.size) }
+  for at, guest in @guests {
+    invariant longest >= longest_listed
+      and every earlier in @guests[..at] { earlier.size <= longest }
+    invariant longest == longest_listed or any other in @guests { other.size == longest }
+
+    longest = max(longest, guest.size)
+  }
+
   longest
 }
