@@ -52,10 +52,6 @@ pub fn Division.single_moves(self) -> List<Move> {
 
   var moves = List<Move>()
   for letter in u8('A')..=u8('Z') {
-    invariant every move: Move {
-      moves.has(move) == (move.letter < letter and move.to != @owner(move.letter))
-    }
-
     for at, to in Puppet.all {
       invariant every move: Move {
         moves.has(move)

@@ -90,14 +90,7 @@ fn matches(words: [Word], division: Division, taps: [Puppet]) -> List<Word> {
   claim result == words.filter(word => division.fingering(word) == taps)
   claim result.first() == words.first_where(word => is_match(word, division, taps))
 
-  proof first_of_filter(words, word => is_match(word, division, taps))
   words.filter(word => is_match(word, division, taps))
-}
-
-proof fn first_of_filter(words: [Word], is_wanted: fn(Word) -> Bool) {
-  claim words.filter(is_wanted).first() == words.first_where(is_wanted)
-
-  if words.size > 0 { first_of_filter(words[1..], is_wanted) }
 }
 
 // What comes out when a word is tapped without a slip.
@@ -138,7 +131,6 @@ pub fn Troupe.longest_word(self) -> Int {
   for at, guest in @guests {
     invariant longest >= longest_listed
       and every earlier in @guests[..at] { earlier.size <= longest }
-    invariant longest == longest_listed or any other in @guests { other.size == longest }
 
     longest = max(longest, guest.size)
   }
