@@ -32,6 +32,14 @@ pub fn is_deleted(fingerprint: Str) -> Bool {
 }
 
 // A tab that's frozen doesn't hear what the others do.
+task read_on_waking {
+  loop {
+    await Window.wait_for(["visibilitychange", "pageshow"])
+    read_again()
+  }
+}
+
+// Looks for a deletion that this tab has yet to hear of.
 pub fn check_on(fingerprint: Str) {
   if @saved.has(fingerprint) and Storage.get(:local, prefix + fingerprint) is none { read_again() }
 }

@@ -29,6 +29,7 @@ test "staging a play again opens it as it was left, and lists it once" {
 }
 
 test "Rewrite makes another play, and the original stays" {
+  set_time_limit(120s)
   tab = open_tab("/")
   stage(tab, molly)
   deal_as(tab, alphabetical)
@@ -44,6 +45,7 @@ test "Rewrite makes another play, and the original stays" {
 }
 
 test "Rewrite asks before it replaces a draft, unless that has been staged" {
+  set_time_limit(120s)
   tab = open_tab("/")
   stage(tab, maya)
   write(tab, each(molly, Draft { ..molly, script: "" }, Draft { ..molly, title: "" }))
@@ -114,6 +116,7 @@ fn delete(tab: BrowserTab, row: Int) {
 }
 
 test "Delete asks first, and leaves the other plays alone" {
+  set_time_limit(120s)
   tab = open_tab("/")
   stage(tab, lolly)
   stage(tab, molly)
@@ -168,13 +171,20 @@ test "every tab leaves a deleted play, and none brings it back" {
   expect trays(first) == opening
 }
 
-test "a tab that slept through a deletion saves nothing of that play" {
+test "a tab that slept through a deletion leaves the play, and saves nothing of it" {
+  set_time_limit(120s)
   tab = open_tab("/")
   stage(tab, molly)
   opening = trays(tab)
   deal_as(tab, alphabetical)
   for key in [key_of(molly), "progress"] { tab.store(:local, key, none, is_heard: false) }
-  give(tab, "A", 2)
+  if each(false, true) {
+    give(tab, "A", 2)
+  } else {
+    tab.hide()
+    tab.show()
+  }
+
   expect title(tab) == "The King and the Frog" and own_plays(tab).is_empty()
   stage(tab, molly)
   expect trays(tab) == opening

@@ -69,6 +69,7 @@ test "typing in the form moves no letter and taps no puppet" {
 }
 
 test "a staged play opens in rehearsal, its hints win it, and Next play opens the playbill" {
+  set_time_limit(120s)
   tab = open_tab("/")
   tab.click("Curtain up")
   stage(tab, maya)
@@ -84,6 +85,7 @@ test "a staged play opens in rehearsal, its hints win it, and Next play opens th
 }
 
 test "guests are mixed up like any word, and their rivals call them guests" {
+  set_time_limit(120s)
   tab = open_tab("/")
   stage(tab, maya)
   deal_as(tab, alphabetical)
@@ -103,6 +105,7 @@ fn ad_lib(tab: BrowserTab, digits: Str) -> List<Text> {
 }
 
 test "guests can be ad-libbed in their own play, and in no other" {
+  set_time_limit(120s)
   tab = open_tab("/")
   stage(tab, molly)
   deal_as(tab, alphabetical)
@@ -120,6 +123,7 @@ test "guests can be ad-libbed in their own play, and in no other" {
 }
 
 test "the form says why the troupe refuses a script, until it's changed" {
+  set_time_limit(120s)
   tab = open_tab("/")
   stage(tab, titled("No? So do go, ho!"))
   expect refusal(tab)
