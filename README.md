@@ -9,9 +9,10 @@ FROG.
   While you hold a letter, each puppet shows how many words it would mend and spoil.
 - **Perform.** Tap out the script on the puppets or the keys 1 to 5, and read your review.
 - **Ad lib.** Tap anything, and end each word with Space.
+- **Write a play.** In the Playbill, turn a message or a rhyme into a puzzle, and send its link.
 
-There are seven written plays, and after those the page makes up more. Your letters and stars are
-kept in the browser.
+There are seven written plays, and after those the page makes up more. Your letters, stars and
+scripts are kept in the browser.
 
 It's written in Stet, whose pages are experimental, and it has been tried only in Chromium.
 
@@ -30,12 +31,14 @@ It's written in Stet, whose pages are experimental, and it has been tried only i
    mumbles only if none does. That holds for each word of a performance or an ad lib, whatever is
    tapped. The rivals are proved to be all the words with those taps, in order, starting with the
    one it says. A performance and an ad lib are proved to use the same division that the page keeps
-   for its trays and rivals. Reading the list from words.txt is only tested.
+   for its trays and rivals, and the guests of the play that's on. All of this counts those guests
+   as the end of the list. Reading the list from words.txt is only tested.
 3. **Each script is made of words that a known division performs perfectly.** That's checked each
    time a script is assembled, and it's proved that no script can exist without it. It's proved that
-   a script has all the words of its text, in order and on their lines, and that tapping it out with
-   its known division ends with every word right. Only A to Z count as letters. The build runs the
-   check on the seven written plays, and `stet prove` fails unless they all pass.
+   a written or made-up script has all the words of its text, in order and on their lines, and that
+   tapping out any script with its known division ends with every word right. Only A to Z count as
+   letters. The build runs the check on the seven written plays, and `stet prove` fails unless they
+   all pass.
 
 These are proved too:
 
@@ -56,17 +59,29 @@ These are proved too:
   when one of their listed pairs is split. Which letter a hint chooses is only tested.
 - **Progress.** A save records the letters that were just moved, and leaves the rest as any tab last
   saved them. It never lowers a play's stars, and changes no other play. The playbill lists each
-  written or recorded play once, with its best stars.
+  written or recorded numbered play once, with its best stars. Forgetting one of your own plays
+  drops its letters and stars, and no other's.
+- **Drafts.** A draft has no fault exactly when it's within every limit and has no refused word. Its
+  guests are just its words that the list lacks, in order of first appearance. Tidying it, splitting
+  it into words, telling what's punctuation and wording the faults are only tested.
+- **Staging.** A draft with a fault is never staged. A staged play has the draft's title, scene,
+  words and guests, and par from one to four. Whatever the searches propose is checked on every
+  call. A draft gets "nothing to mix up" exactly when it has no fault and no division gets it wrong.
+  That the searches find an answer, and an opening that no single move mends, is only tested.
+- **Sending and deleting.** Any draft comes out of its link as it went in. That it then gets the
+  same opening is only tested. The page removes a script only after a yes to a question.
 
 That letters move only in a rehearsal is checked on every move, as the page runs.
 
-The proofs stop at site/src/rules, and most say nothing of a call that panics. Everything else is
-only tested: which rule a gesture calls, that the page draws what the rules work out, dragging,
-touch, the keyboard, what fits a phone, the focus marks, reading the written plays' divisions,
-saving, telling of a damaged save, and following another tab. site/src/model.tests plays the page
-beside a plain model that shares no code with it. The scripts in test/ send other keyboards' keys to
-the built site, and check its focus marks pixel by pixel. Phones are only emulated. The tests check
-which notes and words go to the loudspeaker, but nobody has listened to it.
+Apart from that question, the proofs stop at site/src/rules, and most say nothing of a call that
+panics. Everything else is only tested: which rule a gesture calls, that the page draws what the
+rules work out, dragging, touch, the keyboard, what fits a phone, the focus marks, reading the
+written plays' divisions, saving, telling of a damaged save, which drafts are the same play, listing
+your plays, refusing a link that's cut short, and following another tab. site/src/model.tests plays
+the page beside a plain model that shares no code with it. The scripts in test/ send other
+keyboards' keys to the built site, check its focus marks pixel by pixel, and time "Stage it". Phones
+are only emulated. The tests check which notes and words go to the loudspeaker, but nobody has
+listened to it.
 
 ## Where the brief was silent
 
@@ -115,6 +130,17 @@ which notes and words go to the loudspeaker, but nobody has listened to it.
   one to four. It aims for an opening that no single move mends. The play then follows every other
   rule here, except that "Next play" opens the Playbill. A script has "nothing to mix up" only if no
   division gets it wrong.
+- **The search's limit** is 10,000 steps, of one letter at most, or fewer if it has first weighed
+  ten million clashes, which are pairs of words that could be mixed up. That's over 1,000 steps for
+  most scripts of 60 rare words, and it may miss an answer that hardly any division gives. In one
+  trial on 210 such scripts it missed one. There are then 100 tries at an opening. The limits count
+  work and not time, so every browser gets the same answer. On a desktop, a story of 60 words takes
+  about 0.1 seconds, and a script with no answer about 0.6.
+- **An opening isn't saved or sent.** It's worked out from the script's words each time, so a change
+  to the searches or the word list would change it, and a test pins one to warn of that. A saved
+  script that's now refused stays listed, and choosing it says to rewrite it.
+- **On a phone,** the stage also gives way to a long title or first line, but only so far. A first
+  line of more than about 80 characters may need scrolling.
 - **Keeping.** The same title, scene and script, ignoring the script's case, are the same play.
   Staging it again opens it as it was left, and keeps its place in "Your plays", which has the
   newest first. Deleting it removes its letters and stars, and every tab that has it on goes to
@@ -136,4 +162,5 @@ The page uses Stet's look, icons, dialog, tabs, tooltips, shortcuts and extra/un
 extra/sortable it takes only `dragging`, and leaves the board: a puppet's letters have no order to
 choose, and a letter can also be dropped on a puppet in the SVG. It leaves toasts too, since the
 news of a move belongs beside the letters until the next one, and on a phone a toast about a damaged
-save would cover the keys or the header.
+save would cover the keys or the header. "Your plays" is a list of buttons, like the rest of the
+Playbill, and not a table.
