@@ -135,12 +135,12 @@ listened to it.
   most scripts of 60 rare words, and it may miss an answer that hardly any division gives. In one
   trial on 210 such scripts it missed one. There are then 100 tries at an opening. The limits count
   work and not time, so every browser gets the same answer. On a desktop, a story of 60 words takes
-  about 0.1 seconds, and a script with no answer about 0.6.
+  about 0.1 seconds, and a script with no answer up to 0.8.
 - **An opening isn't saved or sent.** It's worked out from the script's words each time, so a change
   to the searches or the word list would change it, and a test pins one to warn of that. A saved
   script that's now refused stays listed, and choosing it says to rewrite it.
 - **On a phone,** the stage also gives way to a long title or first line, but only so far. A first
-  line of more than about 80 characters may need scrolling.
+  line of more than about 70 characters may need scrolling.
 - **Keeping.** The same title, scene and script, ignoring the script's case, are the same play.
   Staging it again opens it as it was left, and keeps its place in "Your plays", which has the
   newest first. Deleting it removes its letters and stars, and every tab that has it on goes to
