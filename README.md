@@ -118,9 +118,18 @@ listened to it.
 
 - **Writing.** Surplus spaces and blank lines are dropped. A title then has 1 to 40 characters, and
   a script 1 to 60 words, in at most 8 lines and 500 characters. A character is a Unicode code
-  point, and a line break is one. A word is 1 to 12 of the letters A to Z, with only punctuation
-  before or after. Punctuation is what Unicode calls so, which leaves out emoji, `$` and `+`, and a
-  dash that stands alone is refused. The form names each broken limit and refused word as you type.
+  point, and a line break is one. A word is 1 to 12 of the letters A to Z and any apostrophes, each
+  between two letters, with only punctuation before or after. Punctuation is what Unicode calls so,
+  which leaves out emoji, `$` and `+`, and a dash that stands alone is refused. The form names each
+  broken limit and refused word as you type.
+- **An apostrophe** in a word may be written ' or ’, and is shown and spoken as ’. It belongs to no
+  puppet and is never tapped. It counts as a character, but not as a letter. The list has no such
+  word, so each is a guest. Before or after a word, either mark is punctuation, and stays as written.
+- **Words with the same letters,** such as ITS and IT’S, have the same taps in every division, so
+  the troupe can say only the higher one. "Stage it" refuses a script that has the lower, and names
+  both. A guest ranks below the list, so that rules out IT’S, I’LL, WE’LL, WE’RE, WE’D, SHE’D,
+  SHE’LL and LET’S, and such words as CAT’S, since the list has CATS. It also rules out DAD’S and
+  DADS in one play.
 - **The draft** is shared by all tabs, and survives a refusal, closing the form and a reload. It's
   cleared once its play is staged and saved. "Rewrite" asks before it replaces a draft, unless
   that's blank or is one of your plays already.
@@ -141,10 +150,10 @@ listened to it.
   script that's now refused stays listed, and choosing it says to rewrite it.
 - **On a phone,** the stage also gives way to a long title or first line, but only so far. A first
   line of more than about 70 characters may need scrolling.
-- **Keeping.** The same title, scene and script, ignoring the script's case, are the same play.
-  Staging it again opens it as it was left, and keeps its place in "Your plays", which has the
-  newest first. Deleting it removes its letters and stars, and every tab that has it on goes to
-  play 1.
+- **Keeping.** The same title, scene and script are the same play, ignoring the script's case and
+  which apostrophe is inside its words. Staging it again opens it as it was left, and keeps its
+  place in "Your plays", which has the newest first. Deleting it removes its letters and stars, and
+  every tab that has it on goes to play 1.
 - **Damage.** Each script is saved by itself, apart from all letters and stars. One that can't be
   read isn't listed, and its link or staging it again restores it. A play that can't be saved lasts
   until its tab is reloaded, and the page says to keep its link.
