@@ -1,9 +1,32 @@
 // Letters, and the words that they spell. The rules know only capitals.
 
 pub const letter_count = 26
+pub const apostrophe: Str = "’"
 
 pub type Letter = u8 where 'A' <= it <= 'Z'
-pub type Word = Text where it.size > 0 and it.bytes.all(byte => 'A' <= byte <= 'Z')
+
+// A word as it's shown and spoken, such as KING or DON’T.
+pub type Word = Text
+  where it.size > 0
+    and is_capital(it[0])
+    and it.bytes.all(byte => is_capital(byte) or apostrophe.bytes.has(byte))
+
+// A word with no apostrophe, so that each of its bytes takes a tap.
+pub type PlainWord = Word where it.bytes.all(is_capital)
+
+pub fn is_capital(byte: u8) -> Bool { 'A' <= byte <= 'Z' }
+
+// The letters that are tapped for a word.
+pub fn letters_in(word: Word) -> PlainWord {
+  claim result.bytes == word.bytes.filter(is_capital)
+
+  var letters = ""
+  for byte in word.bytes {
+    if is_capital(byte) { letters.push(byte) }
+  }
+
+  letters
+}
 
 // Reads text that is one letter in either case, such as the name of a key.
 pub fn parse_letter(text: Str) -> Letter? {
@@ -11,9 +34,10 @@ pub fn parse_letter(text: Str) -> Letter? {
   Letter.of(text.upper_ascii()[0])
 }
 
-pub fn parse_word(text: Str) -> Word? { Word.of(text.upper_ascii()) }
+pub fn parse_word(text: Str) -> PlainWord? { PlainWord.of(text.upper_ascii()) }
 
 expect parse_letter("k") == some('K')
 expect parse_letter("Enter") is none and parse_letter("3") is none and parse_letter("é") is none
+expect letters_in("ROCK’N’ROLL") == "ROCKNROLL"
 expect parse_word("King") == some("KING")
 expect parse_word("") is none and parse_word("don't") is none

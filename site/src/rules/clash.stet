@@ -1,6 +1,6 @@
 // The ways in which a script can come out wrong, in a form that's quick to search. Nothing here is
 // trusted: the troupe's own rule checks whatever a search finds.
-import ./alphabet { Letter, Word }
+import ./alphabet { Letter, Word, letters_in }
 import ./division { Division }
 import ./prompter { pairs_to_part }
 import ./troupe { Troupe, vocabulary }
@@ -18,14 +18,15 @@ pub fn Clash.has(self, letter: Letter) -> Bool {
 
 // A division says all of the words exactly when none of these happens in it.
 pub fn clashes_of(words: [Word], troupe: Troupe) -> List<Clash> {
-  ranked = vocabulary + troupe.guests
+  ranked = (vocabulary + troupe.guests).map(word => (word, letters_in(word)))
   var clashes = List<Clash>(), always_apart = Set<(Letter, Letter)>()
   for word in Set.of(words) {
-    for rival in ranked {
+    letters = letters_in(word)
+    for (rival, rival_letters) in ranked {
       if rival == word { break }
-      if rival.size != word.size { continue }
+      if rival_letters.size != letters.size { continue }
 
-      pairs = pairs_to_part(word, rival)
+      pairs = pairs_to_part(letters, rival_letters)
       if pairs is [(one, other)] {
         always_apart.add((one, other))
         always_apart.add((other, one))

@@ -18,3 +18,9 @@ test "a division is clear exactly when it says every word" (division: Division, 
   expect is_clear(clashes_of(words, troupe), division)
     == words.all(word => troupe.can_say(division, word))
 }
+
+test "a word with an apostrophe clashes by its letters" (division: Division) {
+  words: List<Word> = [each("I’M", "DON’T", "LOLLY’S")]
+  troupe = Troupe.cast_for(["MOLLY’S", words[0]])
+  expect is_clear(clashes_of(words, troupe), division) == troupe.can_say(division, words[0])
+}

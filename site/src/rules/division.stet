@@ -1,6 +1,6 @@
 // How the alphabet is divided among the five puppets.
 import json { Json }
-import ./alphabet { Letter, Word, letter_count }
+import ./alphabet { Letter, Word, letter_count, letters_in }
 
 // The puppets sit on a left hand, from the little finger to the thumb, as the keys 1 to 5 do.
 pub table Puppet | title: Str | number: Int {
@@ -66,12 +66,12 @@ pub fn Division.single_moves(self) -> List<Move> {
   moves
 }
 
-// The taps that spell a word.
+// The taps that spell a word: one for each letter, and none for an apostrophe.
 pub fn Division.fingering(self, word: Word) -> List<Puppet> {
-  claim result.size == word.size
-  claim every at in 0..word.size { result[at] == @owner(word[at]) }
+  claim result.size == letters_in(word).size
+  claim every at in 0..result.size { result[at] == @owner(letters_in(word)[at]) }
 
-  word.bytes.map(letter => @owner(letter))
+  letters_in(word).bytes.map(letter => @owner(letter))
 }
 
 // How many letters the two divisions give to different puppets.

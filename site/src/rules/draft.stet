@@ -74,7 +74,7 @@ pub fn Draft.read(self) -> Reading {
 }
 
 fn is_allowed(cue: Cue) -> Bool {
-  cue.word.size <= max_word_letters
+  cue.letter_count() <= max_word_letters
     and unicode.trim_where(cue.before + cue.after, is_punctuation).is_empty()
 }
 
@@ -90,7 +90,7 @@ pub spec fn Reading.is_within_limits(self) -> Bool {
     and @draft.script.char_count() <= 500
     and @troupe.guests.size <= 6
     and @refused.is_empty()
-    and every cue in @cues { cue.word.size <= 12 }
+    and every cue in @cues { cue.letter_count() <= 12 }
 }
 
 pub fn Reading.faults(self) -> List<Fault> {

@@ -1,4 +1,5 @@
 // Tapping with no script, where the player says when each word ends.
+import ./alphabet { letters_in }
 import ./division { Division, Puppet }
 import ./performance { Utterance, without_last }
 import ./troupe { Troupe }
@@ -43,7 +44,7 @@ pub fn Improvisation.tap(edit self, puppet: Puppet) -> Utterance? {
 
   // The player is never cut off in the middle of a word.
   claim if result is some(utterance) {
-    every word in @troupe.words() { word.size < utterance.taps.size }
+    every word in @troupe.words() { letters_in(word).size < utterance.taps.size }
   }
 
   @run.push(puppet)

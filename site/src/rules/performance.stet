@@ -1,5 +1,5 @@
 // A script being typed, one tap at a time.
-import ./alphabet { Word }
+import ./alphabet { Word, letters_in }
 import ./division { Division, Puppet }
 import ./script { Cue, Script }
 
@@ -17,9 +17,9 @@ pub type Performance {
   }
   claim @spoken.size <= @script.cues.size
   // Each word took one tap for each of its letters, and the open run is still short of that.
-  claim every at in 0..@spoken.size { @spoken[at].taps.size == @script.cues[at].word.size }
+  claim every at in 0..@spoken.size { @spoken[at].taps.size == @script.cues[at].letter_count() }
   claim if @spoken.size < @script.cues.size {
-    @run.size < @script.cues[@spoken.size].word.size
+    @run.size < @script.cues[@spoken.size].letter_count()
   } else {
     @run.is_empty()
   }
@@ -45,7 +45,7 @@ pub fn Performance.is_over(self) -> Bool {
 pub fn Performance.tap(edit self, puppet: Puppet) -> Utterance? {
   claim @script == old @script and @division == old @division
   claim (result is not none)
-    == ((old self).cue() is some(due) and (old @run).size + 1 == due.word.size)
+    == ((old self).cue() is some(due) and (old @run).size + 1 == due.letter_count())
   claim match result {
     some(utterance) => utterance.taps == old @run + [puppet]
       and @spoken == old @spoken + [utterance]
@@ -56,7 +56,7 @@ pub fn Performance.tap(edit self, puppet: Puppet) -> Utterance? {
 
   cue = try @cue()
   @run.push(puppet)
-  if @run.size < cue.word.size { return none }
+  if @run.size < cue.letter_count() { return none }
 
   utterance = Utterance { taps: @run, word: @script.troupe.say(@division, @run) }
   @spoken.push(utterance)
@@ -79,7 +79,9 @@ pub spec fn without_last<T>(items: [T]) -> [T] { items[..max(items.size - 1, 0)]
 pub fn Performance.next_tap(self) -> Puppet? {
   claim never panics
   claim (result is none) == @is_over()
-  claim if @cue() is some(due) { result == some(@division.owner(due.word[@run.size])) }
+  claim if @cue() is some(due) {
+    result == some(@division.owner(letters_in(due.word)[@run.size]))
+  }
 
   cue = try @cue()
   @division.fingering(cue.word)[@run.size]
@@ -153,7 +155,7 @@ pub fn tap_through(script: Script, division: Division) -> Performance {
 
     decreases (
       script.cues.size - performance.spoken.size,
-      (performance.cue()?.word.size else 0) - performance.run.size,
+      (performance.cue()?.letter_count() else 0) - performance.run.size,
     )
 
     _ = performance.tap(puppet)

@@ -1,4 +1,5 @@
 import ./helpers { bewitched, in_order, written_plays }
+import ./troupe { Troupe }
 
 fn a_king(division: Division) -> Performance {
   Performance(Script.parse("A king", in_order()) else panic("refused"), division)
@@ -73,4 +74,12 @@ test "a slip in a word that would have been mixed up is still a slip" {
   var performance = a_king(bewitched())
   tap_all(edit performance, [:mouse, :fox, :king, :owl, :mouse])
   expect performance.outcomes() == [:right, :slipped]
+}
+
+test "an apostrophe takes no tap" {
+  cues = [Cue { word: "ROCK’N’ROLL", line: 0 }, Cue { word: "A", line: 0 }]
+  troupe = Troupe.cast_for(["ROCK’N’ROLL"])
+  script = Script.assemble(cues, in_order(), troupe) else panic("refused")
+  expect tap_through(script, in_order()).spoken.map(said => (said.taps.size, said.word))
+    == [(9, some("ROCK’N’ROLL")), (1, some("A"))]
 }

@@ -1,5 +1,5 @@
 // Advice for a rehearsal: what a move would do, and which move to try.
-import ./alphabet { Letter, Word }
+import ./alphabet { Letter, PlainWord, Word }
 import ./division { Division, Move, distance }
 import ./play { Play }
 import ./script { Cue, Script }
@@ -56,7 +56,7 @@ pub fn hint(play: Play, division: Division) -> Move? {
 }
 
 // Two rivals are told apart as soon as any one of these pairs of letters is on two puppets.
-pub fn pairs_to_part(word: Word, rival: Word) -> List<(Letter, Letter)> {
+pub fn pairs_to_part(word: PlainWord, rival: PlainWord) -> List<(Letter, Letter)> {
   require word.size == rival.size
   claim every division: Division {
     (division.fingering(word) != division.fingering(rival))

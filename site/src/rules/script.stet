@@ -1,10 +1,12 @@
 // The words of a play, and the division that is known to perform them.
-import ./alphabet { Word, parse_word }
+import ./alphabet { Word, letters_in, parse_word }
 import ./division { Division }
 import ./troupe { Troupe }
 
 // One word of a script. The punctuation around it is printed, but never tapped.
 pub data Cue { word: Word, line: Int, before: Text = "", after: Text = "" }
+
+pub fn Cue.letter_count(self) -> Int { letters_in(@word).size }
 
 pub type Script {
   pub readonly cues: List<Cue>,

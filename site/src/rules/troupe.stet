@@ -1,13 +1,16 @@
 // What the troupe says for a run of taps.
-import ./alphabet { Word, parse_word }
+import ./alphabet { PlainWord, Word, letters_in, parse_word }
 import ./division { Division, Puppet }
 
 const word_list: Str = embed "words.txt"
 
-// The words that the troupe knows in every play, from the most common to the least.
-pub const vocabulary: List<Word> = parse_words(word_list)
+// No word of the list has an apostrophe, which makes it quick to search.
+const listed: List<PlainWord> = parse_words(word_list)
 
-fn parse_words(text: Str) -> List<Word> {
+// The words that the troupe knows in every play, from the most common to the least.
+pub const vocabulary: List<Word> = listed
+
+fn parse_words(text: Str) -> List<PlainWord> {
   text.words().list().map(word => parse_word(word) else panic("words.txt may hold only letters"))
 }
 
@@ -50,7 +53,7 @@ pub fn Troupe.cast_for(words: [Word]) -> Troupe {
 pub spec fn Troupe.words(self) -> [Word] { vocabulary + @guests }
 
 // This is asked of thousands of words at a time, so it doesn't build their fingerings.
-fn is_match(word: Word, division: Division, taps: [Puppet]) -> Bool {
+fn is_match(word: PlainWord, division: Division, taps: [Puppet]) -> Bool {
   claim result == (division.fingering(word) == taps)
 
   if word.size != taps.size { return false }
@@ -71,11 +74,9 @@ pub fn Troupe.say(self, division: Division, taps: [Puppet]) -> Word? {
     }
   }
 
-  if vocabulary.first_where(word => is_match(word, division, taps)) is some(listed) {
-    return listed
-  }
+  if listed.first_where(word => is_match(word, division, taps)) is some(found) { return found }
 
-  @guests.first_where(word => is_match(word, division, taps))
+  @guests.first_where(word => is_match(letters_in(word), division, taps))
 }
 
 // All the words that have exactly these taps, in order of rank.
@@ -83,14 +84,8 @@ pub fn Troupe.rivals(self, division: Division, taps: [Puppet]) -> List<Word> {
   claim result == @words().filter(word => division.fingering(word) == taps)
   claim result.first() == @say(division, taps)
 
-  matches(vocabulary, division, taps) + matches(@guests, division, taps)
-}
-
-fn matches(words: [Word], division: Division, taps: [Puppet]) -> List<Word> {
-  claim result == words.filter(word => division.fingering(word) == taps)
-  claim result.first() == words.first_where(word => is_match(word, division, taps))
-
-  words.filter(word => is_match(word, division, taps))
+  listed.filter(word => is_match(word, division, taps))
+    + @guests.filter(word => is_match(letters_in(word), division, taps))
 }
 
 // What comes out when a word is tapped without a slip.
@@ -112,27 +107,28 @@ pub fn rank_of(word: Word) -> Int? {
   vocabulary.find(word).map(at => at + 1)
 }
 
-const longest_listed = vocabulary.map(word => word.size).max() else 0
+const longest_listed = listed.map(word => word.size).max() else 0
 
-const is_long_enough: Bool = vocabulary.all(word => word.size <= longest_listed)
+const is_long_enough: Bool = listed.all(word => word.size <= longest_listed)
 
 proof fn no_word_is_longer() {
-  claim every word in vocabulary { word.size <= longest_listed }
+  claim every word in vocabulary { letters_in(word).size <= longest_listed }
 
   prove is_long_enough
 }
 
+// The most taps that any word takes.
 pub fn Troupe.longest_word(self) -> Int {
-  claim every word in @words() { word.size <= result }
-  claim result == longest_listed or any guest in @guests { guest.size == result }
+  claim every word in @words() { letters_in(word).size <= result }
+  claim result == longest_listed or any guest in @guests { letters_in(guest).size == result }
 
   proof no_word_is_longer()
   var longest = longest_listed
   for at, guest in @guests {
     invariant longest >= longest_listed
-      and every earlier in @guests[..at] { earlier.size <= longest }
+      and every earlier in @guests[..at] { letters_in(earlier).size <= longest }
 
-    longest = max(longest, guest.size)
+    longest = max(longest, letters_in(guest).size)
   }
 
   longest

@@ -38,3 +38,10 @@ test "guests rank below the whole list, in order of first appearance" {
   expect troupe.say_word(in_order(), "LOLLY") == some("MOLLY")
   expect Troupe().say_word(in_order(), "LOLLY") is none
 }
+
+test "a word with an apostrophe is a guest, and is said for the taps of its letters" {
+  troupe = Troupe.cast_for(["I’M", "ROCK’N’ROLL"])
+  expect in_order().fingering("I’M") == [:fox, :king] and rank_of("I’M") is none
+  expect troupe.rivals(in_order(), [:fox, :king]) == ["IN", "GO", "HO", "I’M"]
+  expect troupe.can_say(in_order(), "ROCK’N’ROLL") and troupe.longest_word() == 9
+}

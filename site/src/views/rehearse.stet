@@ -1,6 +1,6 @@
 // The page of the book for rehearsing, which shows how the script would come out.
 import icons { Icon }
-import ../rules/alphabet { Letter, Word }
+import ../rules/alphabet { Letter, Word, letters_in }
 import ../rules/prompter
 import ../state/director
 import ../state/playhouse
@@ -52,7 +52,7 @@ view Study(word: Word) {
   if playhouse.troupe.say_word(playhouse.division, word) is some(rival) and rival != word {
     <p class="advice">
       <span>"To tell {word} from {rival}, split up one pair:"</span>
-      for at, pair in prompter.pairs_to_part(word, rival) key at {
+      for at, pair in prompter.pairs_to_part(letters_in(word), letters_in(rival)) key at {
         <span class="pair"><SmallTile letter={pair.0}/><SmallTile letter={pair.1}/></span>
       }
     </p>
