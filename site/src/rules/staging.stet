@@ -45,7 +45,9 @@ pub fn stage(reading: Reading) -> Staging {
   if not reading.faults().is_empty() { return :refused(:faulty) }
 
   words = reading.cues.map(cue => cue.word)
-  clashes = clashes_of(words, reading.troupe)
+
+  // No move can part a word from its twin, so the search leaves it out, and the check refuses it.
+  clashes = clashes_of(words.filter(word => reading.troupe.twin_of(word) is none), reading.troupe)
   var rng = random.new(sha256.sha256(words.join(" ")).load_le64(0))
   tried = best_try(clashes, edit rng)
   script = Script.assemble(reading.cues, tried, reading.troupe)

@@ -99,6 +99,23 @@ pub fn Troupe.can_say(self, division: Division, word: Word) -> Bool {
   @say_word(division, word) == some(word)
 }
 
+// The word that's said in place of this one however the letters are dealt, as ITS is for IT’S.
+pub fn Troupe.twin_of(self, word: Word) -> Word? {
+  claim if result is some(twin) {
+    letters_in(twin) == letters_in(word)
+      and every division: Division { not @can_say(division, word) }
+  }
+
+  letters: Word = letters_in(word)
+  highest = if vocabulary.has(letters) {
+    letters
+  } else {
+    try @guests.first_where(guest => letters_in(guest) == letters)
+  }
+
+  if highest == word { none } else { highest }
+}
+
 // A word's place in the list, where the most common is 1. A guest has none.
 pub fn rank_of(word: Word) -> Int? {
   claim (result is none) == not vocabulary.has(word)

@@ -45,3 +45,10 @@ test "a word with an apostrophe is a guest, and is said for the taps of its lett
   expect troupe.rivals(in_order(), [:fox, :king]) == ["IN", "GO", "HO", "I’M"]
   expect troupe.can_say(in_order(), "ROCK’N’ROLL") and troupe.longest_word() == 9
 }
+
+test "a word's twin is the highest word with the same letters, unless that's the word itself" {
+  troupe = Troupe.cast_for(["IT’S", "DAD’S", "DADS", "DA’DS", "DONT", "DON’T", "CAN’T"])
+  expect troupe.twin_of("ITS") is none and troupe.twin_of("XYZZY") is none
+  expect troupe.guests.map(guest => troupe.twin_of(guest) else "")
+    == ["ITS", "", "DAD’S", "DAD’S", "", "DONT", ""]
+}
