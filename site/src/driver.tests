@@ -74,6 +74,12 @@ pub fn stage(tab: BrowserTab, draft: Draft) {
   tab.click("Stage it")
 }
 
+pub fn counts(tab: BrowserTab) -> List<Text> { tab.texts(css(".count > *")) }
+
+pub fn faults(tab: BrowserTab) -> List<Text> { tab.texts(css(".faults li")) }
+
+pub fn refusal(tab: BrowserTab) -> List<Text> { tab.texts(css(".refusal p")) }
+
 pub fn address_of(draft: Draft) -> Text { "/#{link.pack(draft)}" }
 
 pub fn title(tab: BrowserTab) -> Text { tab.texts(css("#play-title")).join("") }

@@ -28,6 +28,20 @@ pub fn letters_in(word: Word) -> PlainWord {
   letters
 }
 
+// Each letter of a word, and whether an apostrophe follows it.
+pub fn spell_out(word: Word) -> List<(Letter, Bool)> {
+  claim result.map(((letter, _)) => letter) == letters_in(word).bytes
+
+  var letters = List<(Letter, Bool)>()
+  for at, byte in word.bytes {
+    if is_capital(byte) {
+      letters.push((byte, word.bytes[at + 1..].starts_with(apostrophe)))
+    }
+  }
+
+  letters
+}
+
 // Reads text that is one letter in either case, such as the name of a key.
 pub fn parse_letter(text: Str) -> Letter? {
   if text.size != 1 { return none }
@@ -39,5 +53,6 @@ pub fn parse_word(text: Str) -> PlainWord? { PlainWord.of(text.upper_ascii()) }
 expect parse_letter("k") == some('K')
 expect parse_letter("Enter") is none and parse_letter("3") is none and parse_letter("é") is none
 expect letters_in("ROCK’N’ROLL") == "ROCKNROLL"
+expect spell_out("I’VE") == [('I', true), ('V', false), ('E', false)]
 expect parse_word("King") == some("KING")
 expect parse_word("") is none and parse_word("don't") is none

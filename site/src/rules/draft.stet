@@ -23,11 +23,15 @@ pub fn Draft.tidied(self) -> Draft {
   Draft { title: tidy_line(@title), scene: @scene, script: lines.join("\n") }
 }
 
-// Two drafts are the same play if they differ only in spacing, and in the script's case.
+// Two drafts are the same play if they differ only in spacing, in the script's case, and in which
+// apostrophe is inside its words. Saves go by this, so any other mark has to stay as it's written.
 pub fn Draft.fingerprint(self) -> Text {
   tidy = @tidied()
-  codec.hex(sha256.sha256("{tidy.title}\n{tidy.scene.name}\n{tidy.script.upper_ascii()}"))
+  lines = lines_of(tidy.script).map(line => unicode.words(line).map(as_printed).join(" "))
+  codec.hex(sha256.sha256("{tidy.title}\n{tidy.scene.name}\n{lines.join("\n")}"))
 }
+
+fn as_printed(piece: Str) -> Text { parse_cue(piece, 0)?.printed() else piece.upper_ascii() }
 
 fn lines_of(script: Str) -> List<Str> { script.split('\n').list() }
 

@@ -1,4 +1,4 @@
-import ./helpers { bears, maya, titled }
+import ./helpers { bears, late, maya, titled }
 
 fn faults(script: Str) -> List<Fault> { titled(script).read().faults() }
 
@@ -20,8 +20,8 @@ test "a tidied draft reads just as it did" (draft: Draft) {
 }
 
 test "each refused word is named once, without its punctuation" {
-  expect faults("Zoë, don't eat 42 hippopotamuses (42)")
-    == [:refused_words(["Zoë", "don't", "42", "hippopotamuses"])]
+  expect faults("Zoë, don''t eat 42 hippopotamuses (42)")
+    == [:refused_words(["Zoë", "don''t", "42", "hippopotamuses"])]
 }
 
 test "only punctuation may stand before or after a word" {
@@ -70,4 +70,39 @@ test "any change makes another play, except to the spacing or the script's case"
     Draft { ..maya, script: maya.script.replace("!\n", "! ") },
   )
   expect other.fingerprint() != maya.fingerprint()
+}
+
+test "a word may have apostrophes between its letters, and any others are punctuation" {
+  reading = titled("'Tis ’rock'n’roll' don't, DON’T dogs'").read()
+  expect reading.cues == [
+    Cue { word: "TIS", line: 0, before: "'" },
+    Cue { word: "ROCK’N’ROLL", line: 0, before: "’", after: "'" },
+    Cue { word: "DON’T", line: 0, after: "," },
+    Cue { word: "DON’T", line: 0 },
+    Cue { word: "DOGS", line: 0, after: "'" },
+  ]
+  expect reading.troupe.guests == ["TIS", "ROCK’N’ROLL", "DON’T"]
+}
+
+test "nothing but one apostrophe may come between two letters" {
+  piece = each("don''t", "don'’t", "don‘t", "don`t", "donʼt", "a'-b", "a-'b", "Zoë's", "90's", "'")
+  expect faults("the {piece}") == [:refused_words([piece])]
+}
+
+test "an apostrophe is one character, and isn't a letter" {
+  mark = each("'", "’")
+  expect faults("grandmother{mark}s {"a{mark}".repeat(11)}a").is_empty()
+  expect faults("hippopotamus{mark}s") == [:refused_words(["hippopotamus{mark}s"])]
+  expect faults("I{mark}m{"!".repeat(497)}").is_empty()
+  expect faults("I{mark}m{"!".repeat(498)}") == [:too_many_characters(501)]
+}
+
+test "swapping apostrophes makes the same play only inside the script's words" {
+  (from, to) = each(("'", "’"), ("’", "'"))
+  expect Draft { ..late, script: late.script.replace(from, to) }.fingerprint() == late.fingerprint()
+  expect titled("don{from}t").fingerprint() != titled("dont").fingerprint()
+  expect titled("{from}Tis").fingerprint() != titled("{to}Tis").fingerprint()
+  expect titled("dogs{from}").fingerprint() != titled("dogs{to}").fingerprint()
+  expect Draft { ..late, title: "I{from}m" }.fingerprint()
+    != Draft { ..late, title: "I{to}m" }.fingerprint()
 }

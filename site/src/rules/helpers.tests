@@ -29,6 +29,16 @@ pub const maya = Draft {
 
 pub const molly = titled("Molly and Lolly met a hippopotamus.")
 
+pub const teapot =
+  titled("I'm a little teapot, short and stout.\nHere is my handle, here is my spout.")
+
+// This has as many guests as a play may, and apostrophes of both kinds.
+pub const late = titled("""
+  Don't be late, Maya!
+  Dad's cake can't wait.
+  You’re the best, so don’t forget.
+  """)
+
 // This is at the limits of its title, its words and its lines.
 pub const bears = Draft {
   title: "Goldilocks and the Three Very Sad Bears!",

@@ -1,5 +1,5 @@
 // The words of a play, and the division that is known to perform them.
-import ./alphabet { Word, letters_in, parse_word }
+import ./alphabet { Word, apostrophe, letters_in }
 import ./division { Division }
 import ./troupe { Troupe }
 
@@ -7,6 +7,8 @@ import ./troupe { Troupe }
 pub data Cue { word: Word, line: Int, before: Text = "", after: Text = "" }
 
 pub fn Cue.letter_count(self) -> Int { letters_in(@word).size }
+
+pub fn Cue.printed(self) -> Text { "{@before}{@word}{@after}" }
 
 pub type Script {
   pub readonly cues: List<Cue>,
@@ -30,22 +32,46 @@ pub fn Script.assemble(cues: [Cue], known: Division, troupe: Troupe) -> Script? 
 
 pub spec fn is_letter(byte: u8) -> Bool { byte is 'a'..='z' | 'A'..='Z' }
 
-// It has letters, and nothing else comes between them.
+// Whether a mark starts here, with a letter on each side of it.
+pub spec fn joins_letters(piece: [u8], mark: [u8], at: Int) -> Bool {
+  0 < at < piece.size - mark.size
+    and appears_at(piece, mark, at)
+    and is_letter(piece[at - 1])
+    and is_letter(piece[at + mark.size])
+}
+
+// Whether this byte is part of an apostrophe between two letters. A curly one has three bytes.
+pub spec fn is_inner_apostrophe(piece: [u8], at: Int) -> Bool {
+  joins_letters(piece, "'", at)
+    or joins_letters(piece, "’", at)
+    or joins_letters(piece, "’", at - 1)
+    or joins_letters(piece, "’", at - 2)
+}
+
+// It has letters, and nothing comes between them but apostrophes, one at a time.
 pub spec fn is_one_word(piece: [u8]) -> Bool {
   opaque
 
   (any byte in piece { is_letter(byte) }) and every last in 0..piece.size {
     every middle in 0..last {
       every first in 0..middle {
-        if is_letter(piece[first]) and is_letter(piece[last]) { is_letter(piece[middle]) }
+        if is_letter(piece[first]) and is_letter(piece[last]) {
+          is_letter(piece[middle]) or is_inner_apostrophe(piece, middle)
+        }
       }
     }
   }
 }
 
-// A piece of text without its punctuation, in capitals.
+pub spec fn as_shown(bytes: [u8]) -> [u8] {
+  bytes.flat_map(byte => if byte == '\'' { "’".bytes } else { [byte.upper_ascii()] })
+}
+
+// A piece of text from its first letter to its last, in capitals and with curly apostrophes.
 pub spec fn spelling(piece: [u8]) -> [u8] {
-  piece.filter(is_letter).map(byte => byte.upper_ascii())
+  first = piece.find_where(is_letter) else return []
+  last = piece.find_last_where(is_letter) else return []
+  as_shown(piece[first..last + 1])
 }
 
 pub spec fn is_sayable(piece: [u8], known: Division) -> Bool {
@@ -106,12 +132,22 @@ pub fn parse_cue(piece: Str, line: Int) -> Cue? {
   claim if result is some(cue) { cue.line == line and cue.word.bytes == spelling(piece) }
 
   start = try piece.bytes.find_in(letters)
-  end = piece.bytes.skip(start, letters)
+  end = end_of_word(piece, start)
 
-  // The T of "don't" would be printed, and never tapped.
+  // The KNOWN of "well-known" would be printed, and never tapped.
   if piece[end..].bytes.find_in(letters) is not none { return none }
-  proof only_letters_between(piece, start, end)
-  Cue { word: try parse_word(piece[start..end]), line, before: piece[..start], after: piece[end..] }
+  word = try Word.of(piece[start..end].upper_ascii().replace("'", apostrophe))
+  Cue { word, line, before: piece[..start], after: piece[end..] }
+}
+
+// A word runs on past an apostrophe only if a letter comes next.
+fn end_of_word(piece: [u8], start: Int) -> Int {
+  var end = piece.skip(start, letters)
+  loop {
+    rest = piece[end..].strip_prefix("'") else piece[end..].strip_prefix(apostrophe) else return end
+    if not (rest.first() is some(next) and letters.has(next)) { return end }
+    end = piece.skip(piece.size - rest.size, letters)
+  }
 }
 
 proof fn pieces_has_line(lines: [Str], line: Int) {
@@ -119,18 +155,6 @@ proof fn pieces_has_line(lines: [Str], line: Int) {
   claim every piece in lines[line].word_list() { pieces(lines).has((line, piece)) }
 
   if line < lines.size - 1 { pieces_has_line(lines[..lines.size - 1], line) }
-}
-
-proof fn only_letters_between(piece: [u8], start: Int, end: Int) {
-  require 0 <= start <= end <= piece.size
-  require every at, byte in piece { is_letter(byte) == (start <= at < end) }
-  claim piece.filter(is_letter) == piece[start..end]
-
-  filter_none(piece[..start], is_letter)
-  filter_all(piece[start..end], is_letter)
-
-  // The punctuation after the word drops out, as that before it does.
-  filter_none(piece[end..], is_letter)
 }
 
 pub fn Script.line_count(self) -> Int { @cues[@cues.size - 1].line + 1 }

@@ -1,5 +1,5 @@
 import ./draft { Draft }
-import ./helpers { bears, deal, maya, molly, titled }
+import ./helpers { bears, deal, late, maya, molly, teapot, titled }
 import ./troupe { vocabulary }
 import ./walkthrough { win }
 
@@ -18,7 +18,8 @@ fn fullest_tray(play: Play) -> Int {
 }
 
 test "no single move mends an opening, which fits a phone, and the hints win it" {
-  play = staged(each(maya, bears, molly, titled("No? So do go!"), titled("I love you")))
+  play =
+    staged(each(maya, bears, molly, teapot, late, titled("No? So do go!"), titled("I love you")))
   expect not is_mended_by_one_move(play) and 2 <= play.par() <= 4
   expect fullest_tray(play) <= 10 and win(play, play.opening) == 3
 }
@@ -49,13 +50,24 @@ test "a script that needs six puppets is refused, with the word that the best tr
     and script.upper_ascii().contains(missed)
 }
 
+test "a word with a higher twin is refused, and no other word is blamed" {
+  (script, word) = each(
+    ("It's", "IT’S"),
+    ("We're so glad to see you, my dear old friend.", "WE’RE"),
+    ("The cat's hat", "CAT’S"),
+    ("Dad's dads", "DADS"),
+    ("Dads dad's", "DAD’S"),
+  )
+  expect stage(titled(script).read()) == :refused(:unsayable([word]))
+}
+
 test "a script that no division gets wrong has nothing to mix up" {
   script = each("Something!", "To a princess: the hippopotamus.")
   expect stage(titled(script).read()) == :refused(:nothing_to_mix_up)
 }
 
 test "a draft with a fault isn't staged" {
-  expect stage(each(Draft { ..maya, title: "" }, titled("I don't")).read()) == :refused(:faulty)
+  expect stage(each(Draft { ..maya, title: "" }, titled("I don''t")).read()) == :refused(:faulty)
 }
 
 test "the script's case doesn't change the play" {

@@ -36,6 +36,6 @@ const characters_per_row = 27
 pub fn extra_rows(play: Play) -> Int {
   first_line = play.script.cues
     .filter(cue => cue.line == 0)
-    .sum(cue => "{cue.before}{cue.word}{cue.after} ".char_count())
+    .sum(cue => cue.printed().char_count() + 1)
   play.title.char_count() / characters_per_row + max(first_line / characters_per_row - 1, 0)
 }

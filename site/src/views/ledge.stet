@@ -1,5 +1,5 @@
 // The board along the front of the stage, which says what to do next.
-import ../rules/alphabet { Word }
+import ../rules/alphabet { Word, apostrophe, spell_out }
 import ../rules/prompter { Effect }
 import ../state/ad_lib
 import ../state/director
@@ -29,17 +29,20 @@ const roomy_word = 6
 // The word to tap next, with the key for each of its letters.
 view CueCard(word: Word) {
   run = show.current.run
+  is_narrow = word.char_count() > roomy_word
 
-  for at, puppet in show.current.division.fingering(word) key at {
+  for at, (letter, has_apostrophe) in spell_out(word) key at {
+    puppet = show.current.division.owner(letter)
     <span
       class="cue-letter of-{puppet.name}"
-      class.narrow={word.size > roomy_word}
+      class.narrow={is_narrow}
       class.next={at == run.size}
       class.tapped={at < run.size}
       class.slipped={at < run.size and run[at] != puppet}
     >
-      "{Char(word[at])}"<small>"{puppet.number}"</small>
+      "{Char(letter)}"<small>"{puppet.number}"</small>
     </span>
+    if has_apostrophe { <span class="apostrophe" class.narrow={is_narrow}>{apostrophe}</span> }
   }
 }
 

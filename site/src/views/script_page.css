@@ -5,6 +5,7 @@ p { display: flex; flex-wrap: wrap; justify-content: center; margin: 0 }
 .letters { position: relative; display: inline-flex; gap: 1px; white-space: nowrap }
 .letter { min-width: 0.45em; border-bottom: 4px solid var(--felt); text-align: center }
 .wrong .letter { color: var(--faded-ink); text-decoration: line-through 1px var(--velvet) }
+.wrong .apostrophe { color: var(--faded-ink) }
 .letter.held { border-radius: 3px 3px 0 0; background: var(--ink); color: white }
 
 .instead {

@@ -1,5 +1,5 @@
 // A script as it's printed, with whatever the troupe gets wrong written in above it.
-import ../rules/alphabet { Word }
+import ../rules/alphabet { Word, apostrophe, spell_out }
 import ../rules/script { Cue, Script }
 import ../state/playhouse
 import ../state/rehearsal
@@ -30,13 +30,14 @@ pub view PrintedCue(cue: Cue, spoken: Word?) {
   <span class="cue" class.wrong={is_wrong} role="img" aria-label={label}>
     {cue.before}
     <span class="letters">
-      for at, letter in cue.word.bytes key at {
+      for at, (letter, has_apostrophe) in spell_out(cue.word) key at {
         <span
           class="letter of-{playhouse.division.owner(letter).name}"
           class.held={rehearsal.held == some(letter)}
         >
           "{Char(letter)}"
         </span>
+        if has_apostrophe { <span class="apostrophe">{apostrophe}</span> }
       }
       if is_wrong { <span class="instead">{wording(spoken)}</span> }
     </span>

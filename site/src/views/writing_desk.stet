@@ -80,6 +80,11 @@ view Refused(refusal: Refusal) {
       :unsayable(words) => {
         <p><b>"The troupe couldn’t find a way to say all of this"</b></p>
         <p>"Its best try got {Set.of(words).keys().join(", ")} wrong."</p>
+        for word in Set.of(words).keys() {
+          if desk.reading.troupe.twin_of(word) is some(twin) {
+            <p>"{word} has the same letters as {twin}, so the troupe would always say {twin}."</p>
+          }
+        }
       }
       :nothing_to_mix_up => <p>"There’s nothing here to mix up. Add a few words."</p>
     }
@@ -99,6 +104,7 @@ fn describe(fault: Fault) -> Text {
     :too_many_guests(count) => "The play has {count} guests, and may have {draft.max_guests}."
     :refused_words(words) =>
       "The troupe can’t say {words.map(word => "“{word}”").join(", ")}. A word is 1 to "
-        + "{draft.max_word_letters} of the letters A to Z, with only punctuation before or after."
+        + "{draft.max_word_letters} of the letters A to Z, with only punctuation before or after. "
+        + "It may have apostrophes, each between two letters."
   }
 }

@@ -1,19 +1,13 @@
 import test_tabs { BrowserTab, css, open_tab }
 import ../driver {
-  Silence, alphabetical, bubble, choose_play, deal_as, first_opening, mix_ups, own_plays, review,
-  rivals, stage, tally, tap_out, title, trays, win_by_hints, write,
+  Silence, alphabetical, bubble, choose_play, counts, deal_as, faults, refusal, first_opening,
+  mix_ups, own_plays, review, rivals, stage, tally, tap_out, title, trays, win_by_hints, write,
 }
 import ../loudspeaker { Loudspeaker }
 import ../rules/draft { Draft }
 import ../rules/helpers { bears, maya, molly, titled }
 
 with test_tabs, Loudspeaker = Silence {}
-
-fn counts(tab: BrowserTab) -> List<Text> { tab.texts(css(".count > *")) }
-
-fn faults(tab: BrowserTab) -> List<Text> { tab.texts(css(".faults li")) }
-
-fn refusal(tab: BrowserTab) -> List<Text> { tab.texts(css(".refusal p")) }
 
 test "the form counts the words and lists the guests, and keeps its draft" {
   tab = open_tab("/")
@@ -28,8 +22,8 @@ test "the form counts the words and lists the guests, and keeps its draft" {
 
 const broken: List<(Draft, Text)> = [
   (
-    titled("Zoë, don't eat 42 hippopotamuses"),
-    "The troupe can’t say “Zoë”, “don't”, “42”, “hippopotamuses”. A word is 1 to 12 of the letters A to Z, with only punctuation before or after.",
+    titled("Zoë, don''t eat 42 hippopotamuses"),
+    "The troupe can’t say “Zoë”, “don''t”, “42”, “hippopotamuses”. A word is 1 to 12 of the letters A to Z, with only punctuation before or after. It may have apostrophes, each between two letters.",
   ),
   (Draft { ..maya, title: " " }, "The play needs a title."),
   (Draft { ..bears, title: bears.title + "!" }, "The title has 41 characters, and may have 40."),

@@ -1,0 +1,80 @@
+// Words with apostrophes, from the form to the review.
+import test_tabs { BrowserTab, css, open_tab }
+import ./driver {
+  Silence, alphabetical, bubble, counts, deal_as, faults, ledge, mix_ups, review, rivals, stage,
+  tally, tap_out, refusal, own_plays, trays, first_opening, win_by_hints, write,
+}
+import ./loudspeaker { Loudspeaker }
+import ./rules/draft { Draft }
+import ./rules/helpers { late, teapot, titled }
+
+with test_tabs, Loudspeaker = Silence {}
+
+const late_answer = "EFLMQ GHIPRUY DOSWZ BCJKNVX AT"
+
+// Each letter is drawn by itself, so the spaces in a line's text mean nothing.
+fn lines(tab: BrowserTab) -> List<Text> {
+  tab.texts(css(".script p")).map(line => line.replace(" ", ""))
+}
+
+test "I’M is one word and a guest, which is won by hints and has rivals like any other" {
+  set_time_limit(120s)
+  tab = open_tab("/")
+  write(tab, teapot)
+  expect counts(tab) == ["15 words", "Guests: I’M, TEAPOT, STOUT, HANDLE, SPOUT"]
+  tab.click("Stage it")
+  win_by_hints(tab)
+  expect review(tab)[0] == "A triumph! ★★★"
+
+  tab.click("Back to rehearsal")
+  deal_as(tab, alphabetical)
+  expect tally(tab)[0] == "10 of 15 words right"
+  tab.click("I’M, said as IN")
+  expect rivals(tab) == ["IN #7", "GO #55", "HO #1499", "I’M guest"]
+  expect bubble(tab) == ["IN", "instead of I’M"]
+}
+
+test "words with apostrophes count among the six guests, whichever mark they have" {
+  set_time_limit(120s)
+  tab = open_tab("/")
+  stage(tab, Draft { ..late, script: late.script + " Won't" })
+  expect faults(tab) == ["The play has 7 guests, and may have 6."]
+  tab.type("Script", late.script)
+  expect counts(tab) == ["14 words", "Guests: DON’T, MAYA, DAD’S, CAN’T, YOU’RE, FORGET"]
+  tab.click("Stage it")
+  deal_as(tab, alphabetical)
+  expect tally(tab)[0] == "7 of 14 words right"
+  expect mix_ups(tab) == ["DOOR", "MAZE", "DEAR", "CAME", "CAMP", "TO", "DOOR"]
+}
+
+test "DON’T takes four taps, and keeps its apostrophe in the script, the board and the voice" {
+  set_time_limit(120s)
+  tab = open_tab("/")
+  stage(tab, late)
+  deal_as(tab, late_answer)
+  expect tally(tab)[0] == "14 of 14 words right"
+  expect lines(tab) == ["DON’TBELATE,MAYA!", "DAD’SCAKECAN’TWAIT.", "YOU’RETHEBEST,SODON’TFORGET."]
+
+  tab.click("Curtain up")
+  tap_out(tab, "334")
+  expect ledge(tab) == "D3 O3 N4 ’ T5" and tab.count(css(".cue-letter")) == 4
+  expect tab.texts(css(".cue-letter.next")) == ["T5"] and bubble(tab).is_empty()
+  tap_out(tab, "5")
+  expect bubble(tab) == ["DON’T"] and ledge(tab) == "B4 E1"
+  expect Loudspeaker.speak.calls.map(call => call.args.text) == ["don’t"]
+  tab.click("Undo")
+  expect tally(tab)[0] == "0 of 14 words spoken" and tab.texts(css(".cue-letter.next")) == ["D3"]
+}
+
+test "the form says why a word can't be told from one with the same letters" {
+  tab = open_tab("/")
+  stage(tab, titled("It's Dad's day, for all dads. It's fun!"))
+  expect refusal(tab) == [
+    "The troupe couldn’t find a way to say all of this",
+    "Its best try got IT’S, DADS wrong.",
+    "IT’S has the same letters as ITS, so the troupe would always say ITS.",
+    "DADS has the same letters as DAD’S, so the troupe would always say DAD’S.",
+  ]
+  tab.click("Close")
+  expect own_plays(tab).is_empty() and trays(tab) == first_opening
+}
