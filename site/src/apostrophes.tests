@@ -1,8 +1,9 @@
 // Words with apostrophes, from the form to the review.
 import test_tabs { BrowserTab, css, open_tab }
 import ./driver {
-  Silence, alphabetical, bubble, counts, deal_as, faults, ledge, mix_ups, review, rivals, stage,
-  tally, tap_out, refusal, own_plays, trays, first_opening, win_by_hints, write,
+  Silence, address_of, title, watch_performance, alphabetical, bubble, counts, deal_as, faults,
+  ledge, mix_ups, review, rivals, stage, tally, tap_out, refusal, own_plays, trays, first_opening,
+  win_by_hints, write,
 }
 import ./loudspeaker { Loudspeaker }
 import ./rules/draft { Draft }
@@ -77,4 +78,55 @@ test "the form says why a word can't be told from one with the same letters" {
   ]
   tab.click("Close")
   expect own_plays(tab).is_empty() and trays(tab) == first_opening
+}
+
+test "swapping the apostrophes opens the play as it was left, and its link gives the same puzzle" {
+  set_time_limit(120s)
+  tab = open_tab("/")
+  stage(tab, late)
+  sent = (lines(tab), trays(tab), tally(tab))
+  deal_as(tab, late_answer)
+  straight = Draft { ..late, script: late.script.replace("’", "'") }
+  stage(tab, straight)
+  expect trays(tab) == late_answer and own_plays(tab) == ["A Trifle ☆☆☆"]
+  tab.reload()
+  expect trays(tab) == late_answer
+
+  friend = open_tab(address_of(each(late, straight)), browser: "friend")
+  expect (lines(friend), trays(friend), tally(friend)) == sent
+}
+
+test "red ink, advice, an ad lib and the review all spell a word with its apostrophe" {
+  set_time_limit(120s)
+  tab = open_tab("/")
+  stage(tab, titled("Molly's dog ate Lolly's hat."))
+  deal_as(tab, alphabetical)
+  expect tally(tab)[0] == "2 of 5 words right" and mix_ups(tab) == ["ARE", "MOLLY’S", "HER"]
+  tab.click("LOLLY’S, said as MOLLY’S")
+  expect tab.texts(css(".advice > span"))
+    == ["To tell LOLLY’S from MOLLY’S, split up one pair:", "L M"]
+
+  tab.click("Ad lib")
+  tap_out(tab, "333354")
+  tab.press("space")
+  expect bubble(tab) == ["MOLLY’S"] and tab.texts(css(".transcript")) == ["MOLLY’S"]
+
+  stage(tab, titled("Molly's Lolly's"))
+  deal_as(tab, alphabetical)
+  watch_performance(tab)
+  expect review(tab)[1].ends_with("We were promised LOLLY’S, and got MOLLY’S.")
+}
+
+test "the form takes twelve letters with apostrophes, and names the words that it still refuses" {
+  tab = open_tab("/")
+  stage(tab, titled("Zoë's well-known hippopotamus's don''t can't"))
+  expect faults(tab) == [
+    "The troupe can’t say “Zoë's”, “well-known”, “hippopotamus's”, “don''t”. A word is 1 to 12 of the letters A to Z, with only punctuation before or after. It may have apostrophes, each between two letters.",
+  ]
+  tab.type("Script", "'Tis the dogs' dinner.")
+  expect counts(tab) == ["4 words", "Guests: TIS"]
+  tab.type("Script", "Grandmother's rock'n'roll band won't play.")
+  expect counts(tab) == ["5 words", "Guests: GRANDMOTHER’S, ROCK’N’ROLL, WON’T"]
+  tab.click("Stage it")
+  expect title(tab) == "A Trifle"
 }
