@@ -108,13 +108,16 @@ pub fn deal_as(tab: BrowserTab, groups: Str) {
   }
 }
 
-// Takes every hint, and lets the troupe tap, which takes over a minute for sixty words.
-pub fn win_by_hints(tab: BrowserTab) {
+pub fn take_hints(tab: BrowserTab) {
   while tab.is_enabled("Hint") {
     tab.click("Hint")
     tab.click(css(".key.hinted"))
   }
+}
 
+// Takes every hint, and lets the troupe tap, which takes over a minute for sixty words.
+pub fn win_by_hints(tab: BrowserTab) {
+  take_hints(tab)
   watch_performance(tab)
   wait(30s)
 }

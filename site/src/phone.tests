@@ -1,8 +1,8 @@
 // What a small screen shows without scrolling.
 import test_tabs { BoundingBox, BrowserTab, css, open_blank_tab, open_tab, wait }
 import ./driver {
-  Silence, act_on, address_of, own_plays, write, win_by_hints, bubble, choose_play, give,
-  mend_first_play, mended_taps, review, tap_out, watch_performance,
+  Silence, take_hints, alphabetical, deal_as, act_on, address_of, own_plays, write, win_by_hints,
+  bubble, choose_play, give, mend_first_play, mended_taps, review, tap_out, watch_performance,
 }
 import ./loudspeaker { Loudspeaker }
 import ./rules/draft { Draft }
@@ -171,20 +171,44 @@ test "a play can be written, staged and performed on a phone" {
   expect review(tab)[0] == "A triumph! ★★★" and not tab.overflows_horizontally(css("html, .book"))
 }
 
-test "twelve letters fit the bubble and the board" {
-  set_time_limit(120s)
+test "twelve letters and their apostrophes fit the bubble and the board" {
+  set_time_limit(180s)
   (width, height) = each((375, 600), (844, 390))
-  word = each("HIPPOPOTAMUS", "WWWWWWWWWWWW")
+  word = each(
+    "HIPPOPOTAMUS",
+    "WWWWWWWWWWWW",
+    "GRANDMOTHER’S",
+    "ROCK’N’ROLL",
+    "WON’T",
+    "W’W’W’W’W’W’W’W’W’W’W’W",
+  )
   tab = open_tab(address_of(titled("{word} I")))
   phone = Phone(tab, width, height)
+  take_hints(tab)
   tab.click("Curtain up")
-  expect phone.shows(".ledge", ".cue-letter") and not tab.overflows_horizontally(css(".cue-letter"))
+  expect phone.shows(".ledge", ".ledge > *") and not tab.overflows_horizontally(css(".cue-letter"))
   digits = tab.texts(css(".cue-letter small")).join("")
   tab.click("Ad lib")
   tap_out(tab, digits)
   expect bubble(tab) == [word] and phone.shows(".ledge", ".ledge .tap, .say")
   [outline, text] = tab.bounding_boxes(css(".bubble rect, .bubble text")) else panic("no bubble")
   expect is_within(text, outline) and not tab.overflows_horizontally(css("html, .book"))
+}
+
+test "the word that was missed fits under a mumble, and its rivals fit the stage" {
+  set_time_limit(120s)
+  (width, height) = each((375, 600), (844, 390))
+  (word, rival) = ("W’W’W’W’W’W’W’W’W’W’W’W", "W’W’W’W’W’W’W’W’W’W’W’X")
+  tab = open_tab(address_of(titled("Grandmother's {word} {rival} {rival.replace("X", "Y")}")))
+  phone = Phone(tab, width, height)
+  deal_as(tab, alphabetical)
+  tab.click("Curtain up")
+  tap_out(tab, "1".repeat(12))
+  expect bubble(tab) == ["mmf?", "instead of GRANDMOTHER’S"]
+  expect is_within(tab.bounding_box(css(".missed")), tab.bounding_box(css(".bubble rect")))
+  tap_out(tab, "5".repeat(12))
+  expect tab.texts(css(".runners-up")) == ["Rivals: {rival} and 1 more"]
+  expect phone.shows(".stage", ".runners-up text")
 }
 
 test "a wide title, a long first line, a crowded tray and long punctuation all fit" {

@@ -19,7 +19,7 @@ strong { font-size: 1.6rem }
 .cue-letter.narrow { flex: 0 1 2.2rem; min-width: 0; margin-inline: -0.08rem; padding: 0; font-size: 1.25rem; line-height: 1.2rem }
 .narrow small { display: block; font-size: 0.8rem; line-height: 0.8rem }
 .apostrophe { margin: 0.4rem -0.15rem 0; font-size: 1.7rem; font-weight: 700; line-height: 1 }
-.apostrophe.narrow { margin: -0.4rem -0.25rem 0; font-size: 1.25rem }
+.apostrophe.narrow { margin: -0.4rem -0.2rem 0; font-size: 1.25rem }
 .next { outline: 3px solid white }
 .tapped { opacity: 0.4 }
 .slipped { background: var(--velvet); color: white; opacity: 1; text-decoration: line-through }

@@ -18,7 +18,7 @@
 text { text-anchor: middle; font-family: var(--font-heading) }
 
 .bubble { fill: #fffaf0; transform-origin: 400px 140px; filter: drop-shadow(0 3px 0 #0003) }
-.spoken { fill: var(--ink); font-size: 44px; font-weight: 700 }
+.spoken { fill: var(--ink); font-weight: 700 }
 .wrong .spoken { fill: var(--velvet) }
 .missed { fill: var(--faded-ink); font-size: 18px; font-style: italic }
 

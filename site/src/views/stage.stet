@@ -1,5 +1,5 @@
 // The toy theater.
-import ../rules/alphabet { Word }
+import ../rules/alphabet { Word, apostrophe }
 import ../rules/division { Puppet }
 import ../state/director { Speech }
 import ../state/playhouse
@@ -32,18 +32,24 @@ pub view Stage() {
   </svg>
 }
 
+// Any wider, and the curtains would hide the word.
+const widest_bubble = 600
+
 view Bubble(speech: Speech) {
   text = wording(speech.spoken)
 
   // The margin has room for a few wide letters, but a guest may be made of nothing else.
   margin = max(60, 18 * text.bytes.count(letter => letter is 'M' | 'W'))
-  width = max(190, margin + 32 * text.size)
+  full_width = margin + 32 * text.char_count() - 16 * text.count(apostrophe)
   missed = if speech.wanted == speech.spoken { none } else { speech.wanted }
+  caption_width = missed.map(word => 100 + 15 * word.char_count()) else 0
+  width = max(full_width, caption_width).clamp(190, widest_bubble)
+  font_size = 44 * widest_bubble / max(full_width, widest_bubble)
 
   <g class="bubble" class.wrong={missed is not none}>
     <rect x={400 - width / 2} y="48" width={width} height="78" rx="36"/>
     <path d="M340 124l-12 26l36-26zM460 124l12 26l-36-26z"/>
-    <text class="spoken" x="400" y={if missed is none { 102 } else { 93 }}>
+    <text class="spoken" x="400" y={if missed is none { 102 } else { 93 }} font-size={font_size}>
       {text}
     </text>
     if missed is some(word) {
@@ -53,7 +59,7 @@ view Bubble(speech: Speech) {
 }
 
 const runners_up_named = 3
-const runners_up_letters = 24
+const runners_up_characters = 24
 
 // This is for screens so small that the book's full list of rivals may be out of sight.
 view RunnersUp(taps: [Puppet]) {
@@ -61,7 +67,8 @@ view RunnersUp(taps: [Puppet]) {
 
   if rivals.size < 2 { return }
 
-  named = rivals[1..].first_items(min(runners_up_named, runners_up_letters / taps.size))
+  longest = rivals[1..].map(word => word.char_count()).max() else panic("there are no rivals")
+  named = rivals[1..].first_items(min(runners_up_named, runners_up_characters / longest))
   others = rivals.size - 1 - named.size
 
   <g class="runners-up">
