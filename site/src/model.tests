@@ -17,12 +17,14 @@ const alphabet = "ABCDEFGHIJKLMNOPQRSTUVWXYZ"
 const frog_text = "the king met a frog kiss me it said the king ran home"
 const owl_text = "an owl fell in love with the moon she sang to it all night it was a lamp"
 const molly_text = "molly and lolly met a hippopotamus"
+const lolly_text = "molly's dog can't rock'n’roll with lolly’s"
 
-// The play that has no number is the player's own.
+// The plays that have no number are the player's own.
 table Piece | number: Int? | par: Int | opening: Str                     | text: Str {
   frog      | 1            | 2        | "EFKMT GIRVZ HJPSY ANOUWX BCDLQ" | frog_text
   owl       | 2            | 3        | "BGJLOP CQVWY AIKSX DEMNR FHTUZ" | owl_text
   molly     | none         | 3        | "HMOPTUY DFJKQ AEGWX BRVZ CILNS" | molly_text
+  lolly     | none         | 3        | "AILOWZ BFNP JKQSU EGHVX CDMRTY" | lolly_text
 }
 
 table Leaf | label: Str {
@@ -44,17 +46,23 @@ data Visit { piece: Piece, leaf: Leaf, steps: List<Step>, ends_in_reload: Bool =
 data Model {
   piece: Piece,
   leaf: Leaf = :rehearse,
-  deals: List<Text> = [Piece.frog.opening, Piece.owl.opening, Piece.molly.opening],
-  best: List<Int> = [0, 0, 0],
+  deals: List<Text> = Piece.all.map(piece => "{piece.opening}"),
+  best: List<Int> = [0, 0, 0, 0],
   history: List<Text> = [],
   runs: List<Text> = [],
   run: Text = "",
 }
 
-fn words_in(text: Str) -> List<Text> { text.words().list().map(word => word.upper_ascii()) }
+fn words_in(text: Str) -> List<Text> {
+  text.replace("'", "’").words().list().map(word => word.upper_ascii())
+}
+
+fn tapped(word: Str) -> Text { word.replace("’", "") }
 
 fn digits(deal: Str, word: Str) -> Text {
-  word.bytes.map(letter => "{deal.cut(letter).0.bytes.count(byte => byte == ' ') + 1}").join("")
+  tapped(word).bytes
+    .map(letter => "{deal.cut(letter).0.bytes.count(byte => byte == ' ') + 1}")
+    .join("")
 }
 
 fn fits(word: [u8], choices: [Set<u8>]) -> Bool {
@@ -83,7 +91,7 @@ fn Model.rivals(self, run: Str) -> List<Text> {
   }
 
   for guest in guests[Int(@piece)] {
-    if fits(guest, choices) { found.push("{guest} guest") }
+    if fits(tapped(guest), choices) { found.push("{guest} guest") }
   }
 
   found
@@ -148,10 +156,10 @@ fn Model.tap(edit self, digit: Str) {
 
   @run.add(digit)
   is_ended = if @leaf == :perform {
-    @run.size == words_in(@piece.text)[@runs.size].size
+    @run.size == tapped(words_in(@piece.text)[@runs.size]).size
   } else {
     ranked.all(word => word.size < @run.size)
-      and guests[Int(@piece)].all(guest => guest.size < @run.size)
+      and guests[Int(@piece)].all(guest => tapped(guest).size < @run.size)
   }
 
   if is_ended { @end_word() }
@@ -202,6 +210,9 @@ fn star_row(stars: Int) -> Text { "★".repeat(stars) + "☆".repeat(3 - stars) 
 fn read_back(tab: BrowserTab, model: Model) {
   words = words_in(model.piece.text)
   expect trays(tab) == model.deal()
+  if model.leaf != :ad_lib {
+    expect tab.texts(css(".script .letter, .script .apostrophe")).join("") == words.join("")
+  }
 
   shown_run = tab.texts(css(".rivals .tap")).join("")
   expect rivals(tab) == model.rivals(shown_run)
@@ -243,13 +254,14 @@ fn read_back(tab: BrowserTab, model: Model) {
 
 // Returns the stars that each play ends with.
 fn play_beside_the_model(visits: [Visit]) -> List<Int> {
-  tab = open_tab(address_of(titled(molly_text)))
+  tab = open_tab(address_of(titled(lolly_text)))
+  tab.visit(address_of(titled(molly_text)))
   var model = Model { piece: :molly }
   for visit in visits {
     if visit.piece.number is some(number) {
       choose_play(tab, number)
     } else {
-      choose_own_play(tab, 1)
+      choose_own_play(tab, if visit.piece == :molly { 1 } else { 2 })
     }
 
     if visit.piece != model.piece { model.open(visit.piece) }
@@ -288,8 +300,8 @@ fn any_step(edit rng: Rng) -> Step {
 // Reading the page is slow, so this plays a few long sessions and not hundreds of short ones.
 test "the page agrees with the model in random play" {
   set_time_limit(180s)
-  seed = each(0..8)
-  favorite: Piece = if seed < 6 { :frog } else { :molly }
+  seed = each(0..10)
+  favorite: Piece = if seed < 6 { :frog } else if seed < 8 { :molly } else { :lolly }
   var rng = random.new(seed), visits = List<Visit>()
   for leaf in [Leaf.rehearse] + rng.sample(Leaf.all, 3) {
     piece: Piece = if rng.chance(0.7) { favorite } else { :owl }
@@ -313,7 +325,7 @@ test "the page agrees with the model while stars are won" {
     // This is nine words in ten, but it's never finished.
     Visit { piece: :owl, leaf: :perform, steps: [:spell(17)], ends_in_reload: true },
   ])
-  expect stars == [3, 0, 0]
+  expect stars == [3, 0, 0, 0]
 }
 
 test "the page agrees with the model about guests, in their own play and out of it" {
@@ -326,5 +338,22 @@ test "the page agrees with the model about guests, in their own play and out of 
     // These are the taps for MOLLY.
     Visit { piece: :frog, leaf: :ad_lib, steps: [:tap(1), :tap(4), :tap(5), :tap(5), :tap(3)] },
   ])
-  expect stars == [0, 0, 3]
+  expect stars == [0, 0, 3, 0]
+}
+
+test "the page agrees with the model about apostrophes" {
+  set_time_limit(180s)
+  stars = play_beside_the_model([
+    Visit { piece: :lolly, leaf: :rehearse, steps: [:move('M', 1)] },
+    // One more tap than ROCK’N’ROLL takes is too long for any word.
+    Visit { piece: :lolly, leaf: :ad_lib, steps: List.filled(10, Step.tap(1)) + [:spell(5)] },
+    Visit { piece: :lolly, leaf: :perform, steps: [:spell(3), :tap(1), :undo, :undo, :spell(4)] },
+    Visit {
+      piece: :lolly,
+      leaf: :rehearse,
+      steps: [:undo, :move('C', 3), :move('O', 3), :move('T', 2)],
+    },
+    Visit { piece: :lolly, leaf: :perform, steps: [:spell(6)], ends_in_reload: true },
+  ])
+  expect stars == [0, 0, 0, 3]
 }
