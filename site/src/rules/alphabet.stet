@@ -19,6 +19,8 @@ pub fn is_capital(byte: u8) -> Bool { 'A' <= byte <= 'Z' }
 // The letters that are tapped for a word.
 pub fn letters_in(word: Word) -> PlainWord {
   claim result.bytes == word.bytes.filter(is_capital)
+  claim result.size <= word.size
+  claim if word.bytes.all(is_capital) { result == word }
 
   var letters = ""
   for byte in word.bytes {
@@ -30,10 +32,12 @@ pub fn letters_in(word: Word) -> PlainWord {
 
 // Each letter of a word, and whether an apostrophe follows it.
 pub fn spell_out(word: Word) -> List<(Letter, Bool)> {
-  claim result.map(((letter, _)) => letter) == letters_in(word).bytes
+  claim result.map(letter => letter.0) == letters_in(word).bytes
 
   var letters = List<(Letter, Bool)>()
   for at, byte in word.bytes {
+    invariant letters.map(letter => letter.0) == word.bytes[..at].filter(is_capital)
+
     if is_capital(byte) {
       letters.push((byte, word.bytes[at + 1..].starts_with(apostrophe)))
     }

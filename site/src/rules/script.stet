@@ -1,5 +1,5 @@
 // The words of a play, and the division that is known to perform them.
-import ./alphabet { Word, apostrophe, letters_in }
+import ./alphabet { Word, apostrophe, is_capital, letters_in }
 import ./division { Division }
 import ./troupe { Troupe }
 
@@ -67,12 +67,12 @@ pub spec fn as_shown(bytes: [u8]) -> [u8] {
   bytes.flat_map(byte => if byte == '\'' { "’".bytes } else { [byte.upper_ascii()] })
 }
 
+pub spec fn word_start(piece: [u8]) -> Int { piece.find_where(is_letter) else 0 }
+
+pub spec fn word_end(piece: [u8]) -> Int { (piece.find_last_where(is_letter) else -1) + 1 }
+
 // A piece of text from its first letter to its last, in capitals and with curly apostrophes.
-pub spec fn spelling(piece: [u8]) -> [u8] {
-  first = piece.find_where(is_letter) else return []
-  last = piece.find_last_where(is_letter) else return []
-  as_shown(piece[first..last + 1])
-}
+pub spec fn spelling(piece: [u8]) -> [u8] { as_shown(piece[word_start(piece)..word_end(piece)]) }
 
 pub spec fn is_sayable(piece: [u8], known: Division) -> Bool {
   is_one_word(piece) and every word: Word {
@@ -131,19 +131,52 @@ pub fn parse_cue(piece: Str, line: Int) -> Cue? {
   claim (result is not none) == is_one_word(piece)
   claim if result is some(cue) { cue.line == line and cue.word.bytes == spelling(piece) }
 
+  // Each letter that was written is tapped, and nothing else is.
+  claim if result is some(cue) {
+    letters_in(cue.word).bytes == piece.bytes.filter(is_letter).map(byte => byte.upper_ascii())
+  }
+
+  // What stands before and after the word is kept as it was written.
+  claim if result is some(cue) {
+    cue.before.bytes == piece.bytes[..word_start(piece)]
+      and cue.after.bytes == piece.bytes[word_end(piece)..]
+  }
+
   start = try piece.bytes.find_in(letters)
   end = end_of_word(piece, start)
 
   // The KNOWN of "well-known" would be printed, and never tapped.
-  if piece[end..].bytes.find_in(letters) is not none { return none }
+  if piece[end..].bytes.find_in(letters) is some(gap) {
+    prove is_letter(piece[end + gap]) and gap > 0
+    prove not is_one_word(piece)
+    return none
+  }
+
+  prove start == word_start(piece) and end == word_end(piece)
+  prove is_one_word(piece)
+  proof replacing_shows(piece[start..end])
+  proof shown_is_a_word(piece[start..end])
+  proof shown_has_the_letters(piece[start..end])
+  proof only_letters_between(piece, start, end)
   word = try Word.of(piece[start..end].upper_ascii().replace("'", apostrophe))
   Cue { word, line, before: piece[..start], after: piece[end..] }
 }
 
 // A word runs on past an apostrophe only if a letter comes next.
 fn end_of_word(piece: [u8], start: Int) -> Int {
+  proved require 0 <= start < piece.size and is_letter(piece[start])
+  claim terminates
+  claim start < result <= piece.size and is_letter(piece[result - 1])
+  claim every at in start..result { is_letter(piece[at]) or is_inner_apostrophe(piece, at) }
+  claim result == piece.size or not (is_letter(piece[result]) or is_inner_apostrophe(piece, result))
+
   var end = piece.skip(start, letters)
   loop {
+    invariant start < end <= piece.size and is_letter(piece[end - 1])
+    invariant end == piece.size or not is_letter(piece[end])
+    invariant every at in start..end { is_letter(piece[at]) or is_inner_apostrophe(piece, at) }
+    decreases piece.size - end
+
     rest = piece[end..].strip_prefix("'") else piece[end..].strip_prefix(apostrophe) else return end
     if not (rest.first() is some(next) and letters.has(next)) { return end }
     end = piece.skip(piece.size - rest.size, letters)
@@ -155,6 +188,70 @@ proof fn pieces_has_line(lines: [Str], line: Int) {
   claim every piece in lines[line].word_list() { pieces(lines).has((line, piece)) }
 
   if line < lines.size - 1 { pieces_has_line(lines[..lines.size - 1], line) }
+}
+
+proof fn replacing_shows(bytes: [u8]) {
+  claim bytes.upper_ascii().replace("'", "’") == as_shown(bytes)
+
+  replacing_a_byte(bytes.upper_ascii())
+  flat_map_same(
+    bytes.upper_ascii(),
+    byte => if byte == '\'' { "’".bytes } else { [byte] },
+    bytes,
+    byte => if byte == '\'' { "’".bytes } else { [byte.upper_ascii()] },
+  )
+}
+
+spec fn curled(bytes: [u8]) -> [u8] {
+  bytes.flat_map(byte => if byte == '\'' { "’".bytes } else { [byte] })
+}
+
+proof fn nothing_to_curl(bytes: [u8]) {
+  require every byte in bytes { byte != '\'' }
+  claim curled(bytes) == bytes
+
+  if bytes.size > 0 { nothing_to_curl(bytes[..bytes.size - 1]) }
+}
+
+proof fn replacing_a_byte(bytes: [u8]) {
+  decreases bytes.size
+  claim bytes.replace("'", "’") == curled(bytes)
+
+  if bytes.find_bytes("'") is some(at) {
+    nothing_to_curl(bytes[..at])
+    replacing_a_byte(bytes[at + 1..])
+    prove bytes == bytes[..at] + "'".bytes + bytes[at + 1..]
+    prove curled(bytes) == curled(bytes[..at]) + "’".bytes + curled(bytes[at + 1..])
+  } else {
+    nothing_to_curl(bytes)
+  }
+}
+
+proof fn shown_is_a_word(bytes: [u8]) {
+  require bytes.size > 0 and is_letter(bytes[0])
+  require every byte in bytes { is_letter(byte) or byte == '\'' or "’".bytes.has(byte) }
+  claim as_shown(bytes).size > 0 and is_capital(as_shown(bytes)[0])
+  claim every byte in as_shown(bytes) { is_capital(byte) or "’".bytes.has(byte) }
+
+  if bytes.size > 1 { shown_is_a_word(bytes[..bytes.size - 1]) }
+}
+
+proof fn shown_has_the_letters(bytes: [u8]) {
+  claim as_shown(bytes).filter(is_capital)
+    == bytes.filter(is_letter).map(byte => byte.upper_ascii())
+
+  if bytes.size > 0 { shown_has_the_letters(bytes[..bytes.size - 1]) }
+}
+
+proof fn only_letters_between(piece: [u8], start: Int, end: Int) {
+  require 0 <= start <= end <= piece.size
+  require every at, byte in piece { start <= at < end or not is_letter(byte) }
+  claim piece.filter(is_letter) == piece[start..end].filter(is_letter)
+
+  filter_none(piece[..start], is_letter)
+
+  // The punctuation after the word drops out, as that before it does.
+  filter_none(piece[end..], is_letter)
 }
 
 pub fn Script.line_count(self) -> Int { @cues[@cues.size - 1].line + 1 }

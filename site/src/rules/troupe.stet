@@ -1,17 +1,24 @@
 // What the troupe says for a run of taps.
-import ./alphabet { PlainWord, Word, letters_in, parse_word }
+import ./alphabet { Word, is_capital, letters_in, parse_word }
 import ./division { Division, Puppet }
 
 const word_list: Str = embed "words.txt"
 
-// No word of the list has an apostrophe, which makes it quick to search.
-const listed: List<PlainWord> = parse_words(word_list)
-
 // The words that the troupe knows in every play, from the most common to the least.
-pub const vocabulary: List<Word> = listed
+pub const vocabulary: List<Word> = parse_words(word_list)
 
-fn parse_words(text: Str) -> List<PlainWord> {
+fn parse_words(text: Str) -> List<Word> {
   text.words().list().map(word => parse_word(word) else panic("words.txt may hold only letters"))
+}
+
+// No word of the list has an apostrophe, so a search of it needn't pick out the letters.
+const is_list_plain: Bool = are_plain(vocabulary)
+
+fn are_plain(words: [Word]) -> Bool { words.all(word => word.bytes.all(is_capital)) }
+
+proof fn plain_words_are_their_letters(words: [Word]) {
+  require are_plain(words)
+  claim every word in words { letters_in(word) == word }
 }
 
 // The troupe as it's cast for one play. Its guests are the words of that play that the list lacks.
@@ -53,7 +60,8 @@ pub fn Troupe.cast_for(words: [Word]) -> Troupe {
 pub spec fn Troupe.words(self) -> [Word] { vocabulary + @guests }
 
 // This is asked of thousands of words at a time, so it doesn't build their fingerings.
-fn is_match(word: PlainWord, division: Division, taps: [Puppet]) -> Bool {
+fn is_match(word: Word, division: Division, taps: [Puppet]) -> Bool {
+  proved require letters_in(word) == word
   claim result == (division.fingering(word) == taps)
 
   if word.size != taps.size { return false }
@@ -66,6 +74,7 @@ fn is_match(word: PlainWord, division: Division, taps: [Puppet]) -> Bool {
 
 // The highest-ranked word that has exactly these taps. If there's none, the troupe only mumbles.
 pub fn Troupe.say(self, division: Division, taps: [Puppet]) -> Word? {
+  claim result == @words().first_where(word => division.fingering(word) == taps)
   claim (result is none) == every word in @words() { division.fingering(word) != taps }
   claim if result is some(spoken) {
     division.fingering(spoken) == taps and any rank in 0..@words().size {
@@ -74,9 +83,9 @@ pub fn Troupe.say(self, division: Division, taps: [Puppet]) -> Word? {
     }
   }
 
-  if listed.first_where(word => is_match(word, division, taps)) is some(found) { return found }
-
-  @guests.first_where(word => is_match(letters_in(word), division, taps))
+  prove is_list_plain
+  if first_match(vocabulary, division, taps) is some(listed) { return listed }
+  @guests.first_where(word => division.fingering(word) == taps)
 }
 
 // All the words that have exactly these taps, in order of rank.
@@ -84,8 +93,32 @@ pub fn Troupe.rivals(self, division: Division, taps: [Puppet]) -> List<Word> {
   claim result == @words().filter(word => division.fingering(word) == taps)
   claim result.first() == @say(division, taps)
 
-  listed.filter(word => is_match(word, division, taps))
-    + @guests.filter(word => is_match(letters_in(word), division, taps))
+  prove is_list_plain
+  proof the_first_match_heads_the_rest(@words(), division, taps)
+  proof filter_join(vocabulary, @guests, word => division.fingering(word) == taps)
+  matches(vocabulary, division, taps) + @guests.filter(word => division.fingering(word) == taps)
+}
+
+proof fn the_first_match_heads_the_rest(words: [Word], division: Division, taps: [Puppet]) {
+  claim words.filter(word => division.fingering(word) == taps).first()
+    == words.first_where(word => division.fingering(word) == taps)
+}
+
+fn first_match(words: [Word], division: Division, taps: [Puppet]) -> Word? {
+  proved require are_plain(words)
+  claim result == words.first_where(word => division.fingering(word) == taps)
+
+  proof plain_words_are_their_letters(words)
+  words.first_where(word => is_match(word, division, taps))
+}
+
+fn matches(words: [Word], division: Division, taps: [Puppet]) -> List<Word> {
+  proved require are_plain(words)
+  claim result == words.filter(word => division.fingering(word) == taps)
+  claim result.first() == words.first_where(word => division.fingering(word) == taps)
+
+  proof plain_words_are_their_letters(words)
+  words.filter(word => is_match(word, division, taps))
 }
 
 // What comes out when a word is tapped without a slip.
@@ -113,7 +146,39 @@ pub fn Troupe.twin_of(self, word: Word) -> Word? {
     try @guests.first_where(guest => letters_in(guest) == letters)
   }
 
-  if highest == word { none } else { highest }
+  if highest == word { return none }
+
+  prove letters_in(highest) == letters_in(word)
+  prove is_list_plain
+  prove every division: Division { not @can_say(division, word) } by {
+    a_twin_comes_first(vocabulary, @guests, word, highest, division)
+  }
+
+  highest
+}
+
+proof fn a_twin_comes_first(
+  listed: [Word],
+  guests: [Word],
+  word: Word,
+  twin: Word,
+  division: Division,
+) {
+  spec taps = division.fingering(word)
+
+  require are_plain(listed) and twin != word
+  require if listed.has(letters_in(word)) {
+    twin == letters_in(word)
+  } else {
+    guests.first_where(guest => letters_in(guest) == letters_in(word)) == some(twin)
+  }
+
+  claim (listed + guests).first_where(other => division.fingering(other) == taps) != some(word)
+
+  plain_words_are_their_letters(listed)
+  prove not listed.has(word)
+  prove letters_in(twin) == letters_in(word)
+  prove division.fingering(twin) == taps
 }
 
 // A word's place in the list, where the most common is 1. A guest has none.
@@ -124,12 +189,12 @@ pub fn rank_of(word: Word) -> Int? {
   vocabulary.find(word).map(at => at + 1)
 }
 
-const longest_listed = listed.map(word => word.size).max() else 0
+const longest_listed = vocabulary.map(word => word.size).max() else 0
 
-const is_long_enough: Bool = listed.all(word => word.size <= longest_listed)
+const is_long_enough: Bool = vocabulary.all(word => word.size <= longest_listed)
 
 proof fn no_word_is_longer() {
-  claim every word in vocabulary { letters_in(word).size <= longest_listed }
+  claim every word in vocabulary { word.size <= longest_listed }
 
   prove is_long_enough
 }

@@ -34,8 +34,7 @@ const characters_per_row = 27
 // A phone has room for one row of title, and two of the first line. This guesses how many more a
 // player's own play needs.
 pub fn extra_rows(play: Play) -> Int {
-  first_line = play.script.cues
-    .filter(cue => cue.line == 0)
-    .sum(cue => cue.printed().char_count() + 1)
+  first_line =
+    play.script.cues.filter(cue => cue.line == 0).sum(cue => cue.printed().char_count() + 1)
   play.title.char_count() / characters_per_row + max(first_line / characters_per_row - 1, 0)
 }

@@ -42,7 +42,9 @@ view CueCard(word: Word) {
     >
       "{Char(letter)}"<small>"{puppet.number}"</small>
     </span>
-    if has_apostrophe { <span class="apostrophe" class.narrow={is_narrow}>{apostrophe}</span> }
+    if has_apostrophe {
+      <span class="apostrophe" class.narrow={is_narrow}>{apostrophe}</span>
+    }
   }
 }
 
