@@ -74,6 +74,13 @@ pub fn pairs_to_part(word: PlainWord, rival: PlainWord) -> List<(Letter, Letter)
 
   var pairs = List<(Letter, Letter)>()
   for at in 0..word.size {
+    // Each difference so far has its pair.
+    invariant every earlier in 0..at {
+      word[earlier] == rival[earlier]
+        or pairs.has((word[earlier], rival[earlier]))
+        or pairs.has((rival[earlier], word[earlier]))
+    }
+
     own: Letter = word[at]
     other: Letter = rival[at]
     is_listed = pairs.has((own, other)) or pairs.has((other, own))

@@ -112,6 +112,7 @@ pub fn Script.parse(text: Str, known: Division) -> Script? {
   var cues = List<Cue>()
   lines = text.lines()
   for line, line_text in lines {
+    // The cues so far are the words of the lines so far.
     invariant cues.size == pieces(lines[..line]).size
     invariant every at, cue in cues {
       cue.line == pieces(lines[..line])[at].0
@@ -148,12 +149,9 @@ pub fn parse_cue(piece: Str, line: Int) -> Cue? {
   // The KNOWN of "well-known" would be printed, and never tapped.
   if piece[end..].bytes.find_in(letters) is some(gap) {
     prove is_letter(piece[end + gap]) and gap > 0
-    prove not is_one_word(piece)
     return none
   }
 
-  prove start == word_start(piece) and end == word_end(piece)
-  prove is_one_word(piece)
   proof replacing_shows(piece[start..end])
   proof shown_is_a_word(piece[start..end])
   proof shown_has_the_letters(piece[start..end])
@@ -174,6 +172,8 @@ fn end_of_word(piece: [u8], start: Int) -> Int {
   loop {
     invariant start < end <= piece.size and is_letter(piece[end - 1])
     invariant end == piece.size or not is_letter(piece[end])
+
+    // All that has been passed over belongs to the word.
     invariant every at in start..end { is_letter(piece[at]) or is_inner_apostrophe(piece, at) }
     decreases piece.size - end
 
@@ -190,6 +190,7 @@ proof fn pieces_has_line(lines: [Str], line: Int) {
   if line < lines.size - 1 { pieces_has_line(lines[..lines.size - 1], line) }
 }
 
+// `replace` goes from one match to the next, and `as_shown` goes byte by byte.
 proof fn replacing_shows(bytes: [u8]) {
   claim bytes.upper_ascii().replace("'", "’") == as_shown(bytes)
 
@@ -221,9 +222,6 @@ proof fn replacing_a_byte(bytes: [u8]) {
     nothing_to_curl(bytes[..at])
     replacing_a_byte(bytes[at + 1..])
     prove bytes == bytes[..at] + "'".bytes + bytes[at + 1..]
-    prove curled(bytes) == curled(bytes[..at]) + "’".bytes + curled(bytes[at + 1..])
-  } else {
-    nothing_to_curl(bytes)
   }
 }
 
@@ -247,8 +245,6 @@ proof fn only_letters_between(piece: [u8], start: Int, end: Int) {
   require 0 <= start <= end <= piece.size
   require every at, byte in piece { start <= at < end or not is_letter(byte) }
   claim piece.filter(is_letter) == piece[start..end].filter(is_letter)
-
-  filter_none(piece[..start], is_letter)
 
   // The punctuation after the word drops out, as that before it does.
   filter_none(piece[end..], is_letter)

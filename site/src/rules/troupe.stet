@@ -16,11 +16,6 @@ const is_list_plain: Bool = are_plain(vocabulary)
 
 fn are_plain(words: [Word]) -> Bool { words.all(word => word.bytes.all(is_capital)) }
 
-proof fn plain_words_are_their_letters(words: [Word]) {
-  require are_plain(words)
-  claim every word in words { letters_in(word) == word }
-}
-
 // The troupe as it's cast for one play. Its guests are the words of that play that the list lacks.
 pub type Troupe { pub readonly guests: List<Word> }
 
@@ -93,7 +88,6 @@ pub fn Troupe.rivals(self, division: Division, taps: [Puppet]) -> List<Word> {
   claim result == @words().filter(word => division.fingering(word) == taps)
   claim result.first() == @say(division, taps)
 
-  prove is_list_plain
   proof the_first_match_heads_the_rest(@words(), division, taps)
   proof filter_join(vocabulary, @guests, word => division.fingering(word) == taps)
   matches(vocabulary, division, taps) + @guests.filter(word => division.fingering(word) == taps)
@@ -108,7 +102,6 @@ fn first_match(words: [Word], division: Division, taps: [Puppet]) -> Word? {
   proved require are_plain(words)
   claim result == words.first_where(word => division.fingering(word) == taps)
 
-  proof plain_words_are_their_letters(words)
   words.first_where(word => is_match(word, division, taps))
 }
 
@@ -117,7 +110,6 @@ fn matches(words: [Word], division: Division, taps: [Puppet]) -> List<Word> {
   claim result == words.filter(word => division.fingering(word) == taps)
   claim result.first() == words.first_where(word => division.fingering(word) == taps)
 
-  proof plain_words_are_their_letters(words)
   words.filter(word => is_match(word, division, taps))
 }
 
@@ -149,7 +141,6 @@ pub fn Troupe.twin_of(self, word: Word) -> Word? {
   if highest == word { return none }
 
   prove letters_in(highest) == letters_in(word)
-  prove is_list_plain
   prove every division: Division { not @can_say(division, word) } by {
     a_twin_comes_first(vocabulary, @guests, word, highest, division)
   }
@@ -175,9 +166,6 @@ proof fn a_twin_comes_first(
 
   claim (listed + guests).first_where(other => division.fingering(other) == taps) != some(word)
 
-  plain_words_are_their_letters(listed)
-  prove not listed.has(word)
-  prove letters_in(twin) == letters_in(word)
   prove division.fingering(twin) == taps
 }
 
