@@ -26,6 +26,8 @@ const scripts = [
   ["no so do go ho", unsayable],
   [`no so do go ho ${lowest(5, 3)}`, unsayable],
   ...[3, 4, 5, 6].map((length) => [`no so do go ho ${lowest(length, 55)}`, unsayable]),
+  [`it's we're don't you're ${lowest(4, 56)}`, unsayable],
+  [`Grandmother's rock'n'roll won't can't I'm you’re ${lowest(7, 54)}`, title],
   [lowest(6, 60), title],
   [lowest(5, 1), title],
   ["abcdefghijkl bcdefghijklm", title],

@@ -106,3 +106,21 @@ test "swapping apostrophes makes the same play only inside the script's words" {
   expect Draft { ..late, title: "I{from}m" }.fingerprint()
     != Draft { ..late, title: "I{to}m" }.fingerprint()
 }
+
+table Mark | written: Str {
+  letter   | "a"
+  straight | "'"
+  curly    | "’"
+  stop     | "."
+  space    | " "
+  line     | "\n"
+}
+
+// Saves go by the fingerprint, and this is how it was worked out before words had apostrophes.
+test "a script with no apostrophe inside a word keeps its fingerprint" (marks: List<Mark>) {
+  draft = titled(marks.map(mark => mark.written).join(""))
+  if ["a'a", "a’a"].any(inner => draft.script.contains(inner)) { return }
+
+  expect draft.fingerprint()
+    == codec.hex(sha256.sha256("A Trifle\npond\n{draft.tidied().script.upper_ascii()}"))
+}

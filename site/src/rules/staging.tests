@@ -86,3 +86,13 @@ test "a script has the opening that it had when its link was sent" {
   play = staged(maya)
   expect (play.opening, play.par()) == (deal("EHKLP BFGQX JMNZ ACORSTUY DIVW"), 4)
 }
+
+test "a word of the list with an apostrophe put in is always refused" (rank: u16, place: u8) {
+  listed = vocabulary[Int(rank) % vocabulary.size]
+  if listed.size == 1 { return }
+
+  at = 1 + Int(place) % (listed.size - 1)
+  word = "{listed[..at]}’{listed[at..]}"
+  expect stage(titled("{word} {listed}").read()) is :refused(:unsayable([missed]))
+    and missed == word
+}
