@@ -22,6 +22,13 @@ It's written in Stet, whose pages are experimental, and it has been tried only i
     stet test --scripts  # also runs those in test/, which need `chromium` on the PATH
     stet release         # writes the site to site/dist
 
+## An open question
+
+Should a play be able to have IT’S, WE’RE, I’LL or CAT’S? Today it can't. Each has the taps of a
+listed word in every division, a guest ranks below the list, and the troupe says the highest word.
+It would take a change to one of those rules, such as letting a guest take the place of the listed
+word in its own play.
+
 ## The rules, and what's proved
 
 1. **Every letter belongs to exactly one puppet.** It's proved that each letter is in exactly one
@@ -64,6 +71,11 @@ These are proved too:
 - **Drafts.** A draft has no fault exactly when it's within every limit and has no refused word. Its
   guests are just its words that the list lacks, in order of first appearance. Tidying it, splitting
   it into words, telling what's punctuation and wording the faults are only tested.
+- **Apostrophes.** A piece of text is a word exactly when it has letters, and nothing between them
+  but single apostrophes. The word has each of those where it was written, as ’, and the marks
+  before and after it are unchanged. It takes one tap for each letter that was written. No division
+  can say a word that's found to have the same letters as a higher one. That every such word is
+  found, and that old saves and links open as they did, are only tested.
 - **Staging.** A draft with a fault is never staged. A staged play has the draft's title, scene,
   words and guests, and par from one to four. Whatever the searches propose is checked on every
   call. A draft gets "nothing to mix up" exactly when it has no fault and no division gets it wrong.
@@ -121,7 +133,7 @@ listened to it.
   point, and a line break is one. A word is 1 to 12 of the letters A to Z and any apostrophes, each
   between two letters, with only punctuation before or after. Punctuation is what Unicode calls so,
   which leaves out emoji, `$` and `+`, and a dash that stands alone is refused. The form names each
-  broken limit and refused word as you type.
+  broken limit and refused word as you type, and quotes the word as it was written.
 - **An apostrophe** in a word may be written ' or ’, and is shown and spoken as ’. It belongs to no
   puppet and is never tapped. It counts as a character, but not as a letter. The list has no such
   word, so each is a guest. Before or after a word, either mark is punctuation, and stays as written.
@@ -153,7 +165,8 @@ listened to it.
 - **Keeping.** The same title, scene and script are the same play, ignoring the script's case and
   which apostrophe is inside its words. Staging it again opens it as it was left, and keeps its
   place in "Your plays", which has the newest first. Deleting it removes its letters and stars, and
-  every tab that has it on goes to play 1.
+  every tab that has it on goes to play 1. Swapping an apostrophe in the title, or before or after a
+  word, makes another play.
 - **Damage.** Each script is saved by itself, apart from all letters and stars. One that can't be
   read isn't listed, and its link or staging it again restores it. A play that can't be saved lasts
   until its tab is reloaded, and the page says to keep its link.
