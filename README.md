@@ -33,67 +33,77 @@ word in its own play.
 
 1. **Every letter belongs to exactly one puppet.** It's proved that each letter is in exactly one
    puppet's list, once, and that a move changes the owner of that letter alone.
-2. **The troupe says the highest-ranked word with exactly those taps, and shows the rivals.** It's
-   proved that the word it says has those taps, that no earlier word in its list does, and that it
-   mumbles only if none does. That holds for each word of a performance or an ad lib, whatever is
-   tapped. The rivals are proved to be all the words with those taps, in order, starting with the
-   one it says. A performance and an ad lib are proved to use the same division that the page keeps
-   for its trays and rivals, and the guests of the play that's on. All of this counts those guests
-   as the end of the list. Reading the list from words.txt is only tested.
+2. **The troupe says the highest-ranked word with exactly those taps, and shows the rivals.** A
+   play's guests, which are its words that the list lacks, rank last. It's proved that whatever is
+   tapped in a performance or an ad lib, the troupe says that word, and mumbles only if there's
+   none. It goes by the letters as they're dealt, and the guests of the play that's on. The rivals
+   are proved to be all the words with those taps, in order of rank. Reading the list from words.txt
+   is only tested.
 3. **Each script is made of words that a known division performs perfectly.** That's checked each
-   time a script is assembled, and it's proved that no script can exist without it. It's proved that
-   a written or made-up script has all the words of its text, in order and on their lines, and that
-   tapping out any script with its known division ends with every word right. Only A to Z count as
-   letters. The build runs the check on the seven written plays, and `stet prove` fails unless they
-   all pass.
+   time a script is assembled, and it's proved that no script can skip the check. It's proved that
+   tapping out any script with its known division gets every word right. The seven written plays and
+   the made-up ones are proved to keep all the words of their text, in order and on their lines.
+   `stet prove` fails unless all seven pass the check.
 
 These are proved too:
 
-- **Tapping.** A tap joins the open run, and an undo removes the last tap, or between words the last
-  word. Neither changes the script or the division. A finished performance can't be changed, and an
-  ad lib cuts a run off only when it's longer than every word. Changing mode discards either one.
+- **Tapping.** A tap adds to the word that's being tapped. An undo removes the last tap, or between
+  words the last word. Neither changes the script or moves a letter. A finished performance can't be
+  changed, and an ad lib cuts a run of taps off only when it's longer than every word. Leaving a
+  performance or an ad lib discards it.
 - **Blame.** A wrong word is a mix-up if its taps were right, and a slip if they weren't. With no
   slips, a performance says just what the rehearsal worked out, and gets the same score.
-- **Stars.** Each star is earned exactly when the rule below says. Par and the letters moved count
-  the letters that differ from the opening. In any play, however the letters have been dealt, taking
-  every hint and then tapping without a slip comes to an end, and earns three stars.
+- **Stars.** Nine words in ten earn one star, all of them two, and all of them within par three. The
+  letters moved are those that differ from the opening, and par is that count for the known
+  division. In any play, however the letters have been dealt, the hints come to an end, and tapping
+  without a slip then earns three stars.
 - **Plays.** No play can exist without a wrong word to mend, which is checked as each is made.
   Making one up always ends, and its par is from one to four. That it ends with a play is only
   tested: about one draft in four works, and there are 200 tries.
 - **Advice.** The words that a move is said to mend and spoil are just those that it does, and the
   score changes by that much. There's a hint exactly when a word is wrong or the player is over par,
-  and it puts one more letter where the known division has it. Two words get different taps exactly
-  when one of their listed pairs is split. Which letter a hint chooses is only tested.
-- **Progress.** A save records the letters that were just moved, and leaves the rest as any tab last
-  saved them. It never lowers a play's stars, and changes no other play. The playbill lists each
-  written or recorded numbered play once, with its best stars. Forgetting one of your own plays
-  drops its letters and stars, and no other's.
-- **Drafts.** A draft has no fault exactly when it's within every limit and has no refused word. Its
-  guests are just its words that the list lacks, in order of first appearance. Tidying it, splitting
-  it into words, telling what's punctuation and wording the faults are only tested.
-- **Apostrophes.** A piece of text is a word exactly when it has letters, and nothing between them
-  but single apostrophes. The word has each of those where it was written, as ’, and the marks
-  before and after it are unchanged. It takes one tap for each letter that was written. No division
-  can say a word that's found to have the same letters as a higher one. That every such word is
-  found, and that old saves and links open as they did, are only tested.
+  and it puts one more letter where the known division has it. The advice lists pairs of letters for
+  a word and its rival, and the two get different taps exactly when some pair is on two puppets.
+  Which letter a hint chooses is only tested.
+- **Progress.** Adding a move or a performance to a save changes only the letters that were just
+  moved, never lowers that play's stars, and changes no other play. The Playbill lists each written
+  play and each saved made-up play once, with its best stars. Removing one of your own plays from a
+  save drops its letters and stars, and no other's. Reading and writing the save, and sharing it
+  between tabs, are only tested. A damaged save loses every play's letters and stars.
+
+For your own plays, **the proofs don't cover how the form reads what you type.** Tidying the text,
+splitting it into words, and accepting each word that it should are only tested. So it isn't proved
+that your play has every word that you wrote. Of the words that the form does find, these are
+proved:
+
+- **Drafts.** The draft in the form has no fault exactly when it's within every limit and none of
+  its words was refused. Its guests are just its words that the list lacks, in order of first
+  appearance. What the form says about a fault is only tested.
+- **Apostrophes.** A word that's accepted has nothing between its letters but single apostrophes. It
+  keeps each where it was written, as ’, and the marks before and after it are unchanged. It takes
+  one tap for each letter. When the form says that a word has the same letters as a higher one, as
+  IT’S has with ITS, no division can say it. That the form names every such word is only tested.
 - **Staging.** A draft with a fault is never staged. A staged play has the draft's title, scene,
-  words and guests, and par from one to four. Whatever the searches propose is checked on every
-  call. A draft gets "nothing to mix up" exactly when it has no fault and no division gets it wrong.
-  That the searches find an answer, and an opening that no single move mends, is only tested.
-- **Sending and deleting.** Any draft comes out of its link as it went in. That it then gets the
-  same opening is only tested. The page removes a script only after a yes to a question.
+  words and guests, and par from one to four. A draft gets "nothing to mix up" exactly when it has
+  no fault and no division gets it wrong. The search's answer is checked every time. That it finds
+  an answer when there is one, and an opening that no single move mends, is only tested.
+- **Sending.** A link gives back the title, scene and script that went into it. That your friend
+  gets the same opening and par, and that old saves and links open as they did, are only tested.
+- **Deleting.** Delete removes a script only after you answer yes. That it's the script you were
+  asked about, and that nothing else can lose one, are only tested.
 
 That letters move only in a rehearsal is checked on every move, as the page runs.
 
-Apart from that question, the proofs stop at site/src/rules, and most say nothing of a call that
-panics. Everything else is only tested: which rule a gesture calls, that the page draws what the
-rules work out, dragging, touch, the keyboard, what fits a phone, the focus marks, reading the
-written plays' divisions, saving, telling of a damaged save, which drafts are the same play, listing
-your plays, refusing a link that's cut short, and following another tab. site/src/model.tests plays
-the page beside a plain model that shares no code with it. The scripts in test/ send other
-keyboards' keys to the built site, check its focus marks pixel by pixel, and time "Stage it". Phones
-are only emulated. The tests check which notes and words go to the loudspeaker, but nobody has
-listened to it.
+Except for deleting, the proofs cover only the rules in site/src/rules, and most say nothing of a
+call that panics. Everything else is only tested: which rule a gesture calls, that the page draws
+what the rules work out, dragging, touch, the keyboard, what fits a phone, the focus marks, reading
+the written plays' divisions, telling of a damaged save, which drafts are the same play, listing
+your plays, and refusing a link that's cut short.
+
+site/src/model.tests plays the page beside a plain model that shares no code with it. The scripts in
+test/ send other keyboards' keys to the built site, check its focus marks pixel by pixel, and time
+"Stage it". Phones are only emulated. The tests check which notes and words go to the loudspeaker,
+but nobody has listened to it.
 
 ## Where the brief was silent
 
