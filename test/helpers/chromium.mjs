@@ -1,5 +1,5 @@
 // Drives the built site in Chromium, for what a page test can't do: press the keys of another
-// layout, and look at the screen's pixels.
+// layout, catch an animation partway, and look at the screen's pixels.
 import { spawn } from "node:child_process";
 import { EventEmitter, once } from "node:events";
 import { mkdtemp, readFile, rm } from "node:fs/promises";
@@ -44,10 +44,9 @@ async function connect(chromium) {
   ({ sessionId } = await send("Target.attachToTarget", { targetId, flatten: true }));
   await send("Page.enable");
   await send("Emulation.setFocusEmulationEnabled", { enabled: true });
-  await send("Emulation.setEmulatedMedia", {
-    features: [{ name: "prefers-reduced-motion", value: "reduce" }],
-  });
-  return new Tab(send, messages);
+  const tab = new Tab(send, messages);
+  await tab.setAnimation(false);
+  return tab;
 }
 
 export const [alt, ctrl, meta, shift] = [1, 2, 4, 8];
@@ -70,6 +69,12 @@ class Tab {
 
   settle() {
     return this.run(() => new Promise((done) => requestAnimationFrame(() => setTimeout(done))));
+  }
+
+  setAnimation(isOn) {
+    return this.send("Emulation.setEmulatedMedia", {
+      features: [{ name: "prefers-reduced-motion", value: isOn ? "no-preference" : "reduce" }],
+    });
   }
 
   // Opens the page as on a first visit.
@@ -96,9 +101,14 @@ class Tab {
       const { x, y, width, height } = target.getBoundingClientRect();
       return { x: x + width / 2, y: y + height / 2 };
     }, selector, text);
-    for (const type of ["mousePressed", "mouseReleased"]) {
-      await this.send("Input.dispatchMouseEvent", { type, ...middle, button: "left", clickCount: 1 });
-    }
+    await this.clickAt(middle);
+  }
+
+  async clickAt(point, whileDown = () => {}) {
+    const mouse = { ...point, button: "left", clickCount: 1 };
+    await this.send("Input.dispatchMouseEvent", { type: "mousePressed", ...mouse });
+    await whileDown();
+    await this.send("Input.dispatchMouseEvent", { type: "mouseReleased", ...mouse });
     await this.settle();
   }
 
