@@ -129,6 +129,23 @@ test "held sideways, the keys and the word to tap stay in sight through a perfor
   expect phone.shows(".book", ".review") and phone.shows(".trays", ".key")
 }
 
+test "a tap doesn't move the stage or the keys from under the next finger" {
+  set_time_limit(180s)
+  (width, height) = each((844, 390), (375, 600), (768, 1024), (1280, 800))
+  tab = open_blank_tab()
+  tab.add_touch_screen()
+  tab.visit(address_of(titled("I love Grandmother's hat")))
+  tab.resize(width, height)
+  for mode in ["Perform", "Ad lib"] {
+    tab.click(mode)
+    places = tab.bounding_boxes(css(".stage, .key"))
+    for _ in 0..20 {
+      tab.press("1")
+      expect tab.bounding_boxes(css(".stage, .key")) == places
+    }
+  }
+}
+
 test "a letter is 24 pixels each way, even in the narrowest tray" {
   set_time_limit(120s)
   tab = open_tab("/")
