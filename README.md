@@ -101,9 +101,9 @@ the written plays' divisions, telling of a damaged save, which drafts are the sa
 your plays, and refusing a link that's cut short.
 
 site/src/model.tests plays the page beside a plain model that shares no code with it. The scripts in
-test/ send other keyboards' keys to the built site, check its focus marks pixel by pixel, and time
-"Stage it". Phones are only emulated. The tests check which notes and words go to the loudspeaker,
-but nobody has listened to it.
+test/ send other keyboards' keys to the built site, press its puppets while they nod, check its
+focus marks pixel by pixel, and time "Stage it". Phones are only emulated. The tests check which
+notes and words go to the loudspeaker, but nobody has listened to it.
 
 ## Where the brief was silent
 
@@ -118,6 +118,7 @@ but nobody has listened to it.
   under 24 pixels. Opening a play scrolls back to the top.
 - The focus is never marked in red. A page of the book, or its list of rivals, gets a line in the
   margin and not a box.
+- A press on a puppet counts wherever the puppet stands or nods, however soon it follows a tap.
 - On a touch screen, fingers may overlap. Each taps once, in the order that they landed.
 - Nine words in ten earn one star, and all of them two. Three also needs par: no more letters away
   from where they began than the known division has. Any division that works is accepted.

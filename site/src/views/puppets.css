@@ -1,7 +1,12 @@
 .glove { fill: #fdf8ee }
 .seam { fill: none; stroke: #d9cbb6; stroke-width: 4; stroke-linecap: round }
 
-.puppet { cursor: pointer; -webkit-tap-highlight-color: transparent }
+.glove, .seam, .figure { pointer-events: none }
+.unseen { visibility: hidden; pointer-events: painted; cursor: pointer; -webkit-tap-highlight-color: transparent }
+/* This is halfway down a nod, with a margin that covers the rest of it. */
+.dipped { translate: 0 6px; scale: 1.035 0.93 }
+.dipped .unseen * { stroke: black; stroke-width: 30 }
+
 .felt { fill: var(--felt) }
 .cream { fill: #fffaf0 }
 .ink { fill: var(--ink) }
@@ -16,7 +21,7 @@
 .portrait { width: 2.1rem; height: 2.1rem; min-width: 0 }
 
 @media (prefers-reduced-motion: no-preference) {
-  .puppet .eyes { animation: blink 6s var(--blink-delay, 0s) infinite }
+  .figure .eyes { animation: blink 6s var(--blink-delay, 0s) infinite }
   .nodding { animation: nod 0.28s ease-out }
   .nodding .mouth { animation: speak 0.28s ease-out }
   .bowing { animation: nod 0.9s 0.4s ease-in-out 3 }

@@ -17,6 +17,7 @@ pub view Hand() {
   for puppet in Puppet.all {
     <OnFinger puppet={puppet}>
       <rect class="glove" x="-25" y="-50" width="50" height="170" rx="25"/>
+      <Target class="dipped" puppet={puppet}></Target>
     </OnFinger>
   }
   <path class="glove" d="M280 430L286 394Q390 345 490 384Q492 428 526 404L510 460H290Z"/>
@@ -24,18 +25,26 @@ pub view Hand() {
   for puppet in Puppet.all {
     <OnFinger puppet={puppet}>
       nods = director.nods.get(puppet) else 0
-      // The keyboard and screen readers use the five buttons below the stage instead.
-      <g
-        role="presentation"
-        class="puppet of-{puppet.name}"
-        data-puppet={puppet.name}
-        class.bowing={director.is_curtain_call}
-        on.click={director.tap(puppet)}
-      >
-        <g key={nods} class.nodding={nods > 0}><Figure puppet={puppet}/></g>
-      </g>
+      <Target class="puppet of-{puppet.name}" puppet={puppet}>
+        <g class="figure" class.bowing={director.is_curtain_call}>
+          <g key={nods} class.nodding={nods > 0}>
+            <Figure puppet={puppet}/>
+            <text class="key-number" y="-26">"{puppet.number}"</text>
+          </g>
+        </g>
+      </Target>
     </OnFinger>
   }
+}
+
+// A nod moves a figure and replaces it, which would lose a press. So presses go to unseen copies
+// that keep still: one where the puppet stands, and further back, one that covers its nod.
+view Target(puppet: Puppet, children: view(), ...g) {
+  // The keyboard and screen readers use the five buttons below the stage instead.
+  <g role="presentation" data-puppet={puppet.name} on.click={director.tap(puppet)} ...>
+    children()
+    <g class="unseen"><Figure puppet={puppet}/></g>
+  </g>
 }
 
 view OnFinger(puppet: Puppet, children: view()) {
@@ -50,7 +59,6 @@ view Figure(puppet: Puppet) {
   <path class="felt edged" d="M-33 0Q0 9 33 0L29-84H-29Z"/>
   <path class="stitches" d="M-27-6Q0 1 27-6"/>
   <circle class="cream" cy="-34" r="17"/>
-  <text class="key-number" y="-26">"{puppet.number}"</text>
   <g transform="translate(0 -102)"><Head puppet={puppet}/></g>
 }
 

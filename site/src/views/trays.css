@@ -19,6 +19,8 @@
 }
 .key:hover { filter: brightness(1.07) }
 .key:active { translate: 0 2px; box-shadow: none }
+/* A key that has sunk still covers the place where it was pressed. */
+.key:active::before { content: ""; position: absolute; inset: -2px 0 0 }
 .name { font: 700 1.1rem var(--font-heading) }
 .digit { width: 1.4rem; border-radius: 50%; background: #fffaf0; line-height: 1.4rem; text-align: center }
 
