@@ -3,11 +3,11 @@ import test_tabs { BrowserTab, css, open_tab }
 import ./driver {
   Silence, address_of, title, watch_performance, alphabetical, bubble, counts, deal_as, faults,
   ledge, mix_ups, review, rivals, stage, tally, tap_out, refusal, own_plays, trays, first_opening,
-  win_by_hints, write,
+  win_by_hints, write, choose_play,
 }
 import ./loudspeaker { Loudspeaker }
 import ./rules/draft { Draft }
-import ./rules/helpers { late, teapot, titled }
+import ./rules/helpers { birthday, late, teapot, titled }
 
 with test_tabs, Loudspeaker = Silence {}
 
@@ -129,4 +129,69 @@ test "the form takes twelve letters with apostrophes, and names the words that i
   expect counts(tab) == ["5 words", "Guests: GRANDMOTHER’S, ROCK’N’ROLL, WON’T"]
   tab.click("Stage it")
   expect title(tab) == "A Trifle"
+}
+
+test "IT’S, LET’S and I’LL take the places of listed words, and aren't guests" {
+  set_time_limit(120s)
+  tab = open_tab("/")
+  write(tab, birthday)
+  expect counts(tab) == ["11 words", "Guests: BIRTHDAY, MAYA"]
+  tab.click("Stage it")
+  sent = (lines(tab), trays(tab), tally(tab))
+  win_by_hints(tab)
+  expect review(tab)[0] == "A triumph! ★★★"
+  expect Loudspeaker.speak.calls.map(call => call.args.text).join(" ")
+    == "it’s your birthday maya let’s have cake i’ll see you soon"
+
+  tab.click("Back to rehearsal")
+  deal_as(tab, alphabetical)
+  expect tally(tab)[0] == "7 of 11 words right" and mix_ups(tab) == ["MAZE", "LAST", "CAME", "TOOK"]
+  tab.click("I’LL")
+  expect rivals(tab) == ["I’LL #696", "INK #896", "INN #1079"]
+  tab.click("LET’S, said as LAST")
+  expect rivals(tab).size == 9 and rivals(tab)[4] == "LET’S #829"
+
+  friend = open_tab(address_of(birthday), browser: "friend")
+  expect (lines(friend), trays(friend), tally(friend)) == sent
+}
+
+fn ad_lib_in_order(tab: BrowserTab, runs: [Text]) -> List<Text> {
+  deal_as(tab, alphabetical)
+  tab.click("Ad lib")
+  for run in runs {
+    tap_out(tab, run)
+    tab.click("Say it")
+  }
+
+  tab.texts(css(".transcript"))
+}
+
+test "an ad lib says IT’S in its own play, and ITS in any other" {
+  set_time_limit(120s)
+  tab = open_tab("/")
+  stage(tab, birthday)
+  expect ad_lib_in_order(tab, ["244", "233"]) == ["IT’S I’LL"]
+  choose_play(tab, 1)
+  expect ad_lib_in_order(tab, ["244", "233"]) == ["ITS ILL"]
+}
+
+test "a word that takes a listed word's place isn't one of the six guests" {
+  set_time_limit(120s)
+  tab = open_tab("/")
+  write(tab, titled(late.script + "\nIt's at six."))
+  expect counts(tab) == ["17 words", "Guests: DON’T, MAYA, DAD’S, CAN’T, YOU’RE, FORGET"]
+  tab.click("Stage it")
+  deal_as(tab, alphabetical)
+  expect tally(tab)[0] == "9 of 17 words right"
+
+  for (script, guests) in [
+    ("We're so proud of you", "No guests"),
+    ("All the king's horses and all the king's men", "Guests: HORSES"),
+  ] {
+    write(tab, titled(script))
+    expect counts(tab)[1] == guests
+    tab.click("Stage it")
+  }
+
+  expect own_plays(tab).size == 3
 }

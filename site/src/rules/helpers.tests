@@ -39,6 +39,9 @@ pub const late = titled("""
   You’re the best, so don’t forget.
   """)
 
+// The list has ITS, LETS and ILL.
+pub const birthday = titled("It's your birthday, Maya!\nLet's have cake.\nI'll see you soon.")
+
 // This is at the limits of its title, its words and its lines.
 pub const bears = Draft {
   title: "Goldilocks and the Three Very Sad Bears!",
