@@ -96,3 +96,22 @@ test "a word of the list with an apostrophe put in is always refused" (rank: u16
   expect stage(titled("{word} {listed}").read()) is :refused(:unsayable([missed]))
     and missed == word
 }
+
+test "an apostrophe in a word of the list changes nothing but its spelling" (
+  rank: u16,
+  place: u8,
+  division: Division,
+) {
+  listed = vocabulary[Int(rank) % vocabulary.size]
+  if listed.size == 1 { return }
+
+  at = 1 + Int(place) % (listed.size - 1)
+  word: Word = "{listed[..at]}’{listed[at..]}"
+  play = staged(titled("I {word}"))
+  expect play.script.troupe.guests.is_empty() and win(play, play.opening) == 3
+
+  taps = division.fingering(listed)
+  var expected = Troupe().rivals(division, taps)
+  expected[expected.find(listed) else panic("a word is its own rival")] = word
+  expect play.script.troupe.rivals(division, taps) == expected
+}

@@ -43,6 +43,15 @@ pub spec fn strangers(words: [Word]) -> [Word] {
 pub fn Troupe.cast_for(words: [Word]) -> Troupe {
   claim result.guests == strangers(words)
 
+  // The troupe has a word for the letters of each of these, and never spells them any other way.
+  claim every word in words {
+    any known in result.words() { letters_in(known) == letters_in(word) }
+  }
+
+  claim every word in words {
+    every known in result.words() { letters_in(known) != letters_in(word) or words.has(known) }
+  }
+
   var guests = List<Word>()
   for word in words {
     if not vocabulary.has(word) and not guests.has(word) { guests.push(word) }
