@@ -22,13 +22,6 @@ It's written in Stet, whose pages are experimental, and it has been tried only i
     stet test --scripts  # also runs those in test/, which need `chromium` on the PATH
     stet release         # writes the site to site/dist
 
-## An open question
-
-Should a play be able to have IT’S, WE’RE, I’LL or CAT’S? Today it can't. Each has the taps of a
-listed word in every division, a guest ranks below the list, and the troupe says the highest word.
-It would take a change to one of those rules, such as letting a guest take the place of the listed
-word in its own play.
-
 ## The rules, and what's proved
 
 1. **Every letter belongs to exactly one puppet.** It's proved that each letter is in exactly one
@@ -36,9 +29,9 @@ word in its own play.
 2. **The troupe says the highest-ranked word with exactly those taps, and shows the rivals.** A
    play's guests, which are its words that the list lacks, rank last. It's proved that whatever is
    tapped in a performance or an ad lib, the troupe says that word, and mumbles only if there's
-   none. It goes by the letters as they're dealt, and the guests of the play that's on. The rivals
-   are proved to be all the words with those taps, in order of rank. Reading the list from words.txt
-   is only tested.
+   none. It goes by the letters as they're dealt, and the guests and spellings of the play that's
+   on. The rivals are proved to be all the words with those taps, in order of rank. Reading the list
+   from words.txt is only tested.
 3. **Each script is made of words that a known division performs perfectly.** That's checked each
    time a script is assembled, and it's proved that no script can skip the check. It's proved that
    tapping out any script with its known division gets every word right. The seven written plays and
@@ -77,12 +70,14 @@ that your play has every word that you wrote. Of the words that the form does fi
 proved:
 
 - **Drafts.** The draft in the form has no fault exactly when it's within every limit and none of
-  its words was refused. Its guests are just its words that the list lacks, in order of first
-  appearance. What the form says about a fault is only tested.
+  its words was refused. Its guests are just its words whose letters aren't a listed word, in order
+  of first appearance. What the form says about a fault is only tested.
 - **Apostrophes.** A word that's accepted has nothing between its letters but single apostrophes. It
   keeps each where it was written, as ’, and the marks before and after it are unchanged. It takes
-  one tap for each letter. When the form says that a word has the same letters as a higher one, as
-  IT’S has with ITS, no division can say it. That the form names every such word is only tested.
+  one tap for each letter. A listed word keeps its rank, and changes its spelling exactly when the
+  script has it with apostrophes. The troupe spells a script's word only as the script does.
+  When the form says that a word has the same letters as a higher one, no division can say it. That
+  the form names every such word is only tested.
 - **Staging.** A draft with a fault is never staged. A staged play has the draft's title, scene,
   words and guests, and par from one to four. A draft gets "nothing to mix up" exactly when it has
   no fault and no division gets it wrong. The search's answer is checked every time. That it finds
@@ -146,18 +141,21 @@ notes and words go to the loudspeaker, but nobody has listened to it.
   which leaves out emoji, `$` and `+`, and a dash that stands alone is refused. The form names each
   broken limit and refused word as you type, and quotes the word as it was written.
 - **An apostrophe** in a word may be written ' or ’, and is shown and spoken as ’. It belongs to no
-  puppet and is never tapped. It counts as a character, but not as a letter. The list has no such
-  word, so each is a guest. Before or after a word, either mark is punctuation, and stays as written.
-- **Words with the same letters,** such as ITS and IT’S, have the same taps in every division, so
-  the troupe can say only the higher one. "Stage it" refuses a script that has the lower, and names
-  both. A guest ranks below the list, so that rules out IT’S, I’LL, WE’LL, WE’RE, WE’D, SHE’D,
-  SHE’LL and LET’S, and such words as CAT’S, since the list has CATS. It also rules out DAD’S and
-  DADS in one play.
+  puppet and is never tapped. It counts as a character, but not as a letter. Before or after a word,
+  either mark is punctuation, and stays as written.
+- **A listed word with apostrophes put in,** such as IT’S or KING’S, takes the place of that word,
+  at the same rank and in that play alone. It isn't a guest. Throughout the play, ad libs included,
+  it's shown and spoken with its apostrophes, and the plain spelling never is. It gets no prop, so
+  WE’LL doesn't lower a well.
+- **Words with the same letters,** such as ITS and IT’S, or DAD’S and DADS, have the same taps in
+  every division, so the troupe can say only one of them. "Stage it" refuses a script that has two
+  such spellings, and names both.
 - **The draft** is shared by all tabs, and survives a refusal, closing the form and a reload. It's
   cleared once its play is staged and saved. "Rewrite" asks before it replaces a draft, unless
   that's blank or is one of your plays already.
-- **Guests** are the words that the list lacks, and a play may have six. They rank below the whole
-  list, in order of first appearance, and are words only in their own play, ad libs included.
+- **Guests** are the words that the list lacks, even without their apostrophes, and a play may have
+  six. They rank below the whole list, in order of first appearance, and are words only in their own
+  play, ad libs included.
 - **Staging** finds a division that performs the script, and an opening that doesn't, with par from
   one to four. It aims for an opening that no single move mends. The play then follows every other
   rule here, except that "Next play" opens the Playbill. A script has "nothing to mix up" only if no

@@ -69,12 +69,12 @@ test "DON’T takes four taps, and keeps its apostrophe in the script, the board
 
 test "the form says why a word can't be told from one with the same letters" {
   tab = open_tab("/")
-  stage(tab, titled("It's Dad's day, for all dads. It's fun!"))
+  stage(tab, titled("It's Dad's day, for all dads. Its fun!"))
   expect refusal(tab) == [
     "The troupe couldn’t find a way to say all of this",
-    "Its best try got IT’S, DADS wrong.",
-    "IT’S has the same letters as ITS, so the troupe would always say ITS.",
+    "Its best try got DADS, ITS wrong.",
     "DADS has the same letters as DAD’S, so the troupe would always say DAD’S.",
+    "ITS has the same letters as IT’S, so the troupe would always say IT’S.",
   ]
   tab.click("Close")
   expect own_plays(tab).is_empty() and trays(tab) == first_opening
@@ -194,4 +194,13 @@ test "a word that takes a listed word's place isn't one of the six guests" {
   }
 
   expect own_plays(tab).size == 3
+}
+
+test "a script with two spellings of the same letters is refused, and both are named" {
+  (script, higher, lower) =
+    each(("It's lost its hat.", "IT’S", "ITS"), ("Dad's hat fits all dads.", "DAD’S", "DADS"))
+  tab = open_tab("/")
+  stage(tab, titled(script))
+  expect refusal(tab)[2..]
+    == ["{lower} has the same letters as {higher}, so the troupe would always say {higher}."]
 }

@@ -18,6 +18,7 @@ const frog_text = "the king met a frog kiss me it said the king ran home"
 const owl_text = "an owl fell in love with the moon she sang to it all night it was a lamp"
 const molly_text = "molly and lolly met a hippopotamus"
 const lolly_text = "molly's dog can't rock'n’roll with lolly’s"
+const its_text = "it's your hat and i'll keep it"
 
 // The plays that have no number are the player's own.
 table Piece | number: Int? | par: Int | opening: Str                     | text: Str {
@@ -25,6 +26,7 @@ table Piece | number: Int? | par: Int | opening: Str                     | text:
   owl       | 2            | 3        | "BGJLOP CQVWY AIKSX DEMNR FHTUZ" | owl_text
   molly     | none         | 3        | "HMOPTUY DFJKQ AEGWX BRVZ CILNS" | molly_text
   lolly     | none         | 3        | "AILOWZ BFNP JKQSU EGHVX CDMRTY" | lolly_text
+  its       | none         | 3        | "AEKMOPRT HJUVX GINQ BFYZ CDLSW" | its_text
 }
 
 table Leaf | label: Str {
@@ -47,7 +49,7 @@ data Model {
   piece: Piece,
   leaf: Leaf = :rehearse,
   deals: List<Text> = Piece.all.map(piece => "{piece.opening}"),
-  best: List<Int> = [0, 0, 0, 0],
+  best: List<Int> = [0, 0, 0, 0, 0],
   history: List<Text> = [],
   runs: List<Text> = [],
   run: Text = "",
@@ -77,7 +79,7 @@ fn fits(word: [u8], choices: [Set<u8>]) -> Bool {
 fn Model.deal(self) -> Text { @deals[Int(@piece)] }
 
 fn guests_in(text: Str) -> List<Text> {
-  Set.of(words_in(text)).keys().filter(word => not ranked.has(concat([word])))
+  Set.of(words_in(text)).keys().filter(word => not ranked.has(concat([tapped(word)])))
 }
 
 const guests: List<List<Text>> = Piece.all.map(piece => guests_in(piece.text))
@@ -87,7 +89,11 @@ fn Model.rivals(self, run: Str) -> List<Text> {
   choices = run.bytes.map(digit => Set.of(groups[digit - '1'].bytes))
   var found = List<Text>()
   for rank, word in ranked {
-    if fits(word, choices) { found.push("{word.utf8_lossy()} #{rank + 1}") }
+    if not fits(word, choices) { continue }
+
+    listed = word.utf8_lossy()
+    shown = words_in(@piece.text).first_where(written => tapped(written) == listed) else listed
+    found.push("{shown} #{rank + 1}")
   }
 
   for guest in guests[Int(@piece)] {
@@ -254,14 +260,15 @@ fn read_back(tab: BrowserTab, model: Model) {
 
 // Returns the stars that each play ends with.
 fn play_beside_the_model(visits: [Visit]) -> List<Int> {
-  tab = open_tab(address_of(titled(lolly_text)))
+  tab = open_tab(address_of(titled(its_text)))
+  tab.visit(address_of(titled(lolly_text)))
   tab.visit(address_of(titled(molly_text)))
   var model = Model { piece: :molly }
   for visit in visits {
     if visit.piece.number is some(number) {
       choose_play(tab, number)
     } else {
-      choose_own_play(tab, if visit.piece == :molly { 1 } else { 2 })
+      choose_own_play(tab, Int(visit.piece) - 1)
     }
 
     if visit.piece != model.piece { model.open(visit.piece) }
@@ -325,7 +332,7 @@ test "the page agrees with the model while stars are won" {
     // This is nine words in ten, but it's never finished.
     Visit { piece: :owl, leaf: :perform, steps: [:spell(17)], ends_in_reload: true },
   ])
-  expect stars == [3, 0, 0, 0]
+  expect stars == [3, 0, 0, 0, 0]
 }
 
 test "the page agrees with the model about guests, in their own play and out of it" {
@@ -338,7 +345,7 @@ test "the page agrees with the model about guests, in their own play and out of 
     // These are the taps for MOLLY.
     Visit { piece: :frog, leaf: :ad_lib, steps: [:tap(1), :tap(4), :tap(5), :tap(5), :tap(3)] },
   ])
-  expect stars == [0, 0, 3, 0]
+  expect stars == [0, 0, 3, 0, 0]
 }
 
 test "the page agrees with the model about apostrophes" {
@@ -355,5 +362,17 @@ test "the page agrees with the model about apostrophes" {
     },
     Visit { piece: :lolly, leaf: :perform, steps: [:spell(6)], ends_in_reload: true },
   ])
-  expect stars == [0, 0, 0, 3]
+  expect stars == [0, 0, 0, 3, 0]
+}
+
+test "the page agrees with the model about words that take a listed word's place" {
+  set_time_limit(180s)
+  stars = play_beside_the_model([
+    Visit { piece: :its, leaf: :ad_lib, steps: [:spell(1), :spell(3), :spell(1)] },
+    Visit { piece: :its, leaf: :rehearse, steps: [:move('A', 5), :move('P', 5), :move('T', 4)] },
+    Visit { piece: :its, leaf: :perform, steps: [:spell(5), :spell(2)], ends_in_reload: true },
+    // These are the taps for ITS.
+    Visit { piece: :frog, leaf: :ad_lib, steps: [:tap(2), :tap(1), :tap(3)] },
+  ])
+  expect stars == [0, 0, 0, 0, 3]
 }

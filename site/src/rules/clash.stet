@@ -16,17 +16,17 @@ pub fn Clash.has(self, letter: Letter) -> Bool {
   @pairs.any(pair => pair.0 == letter or pair.1 == letter)
 }
 
-// A division says all of the words exactly when none of these happens in it.
+// A division says all of the words exactly when none of these happens in it, unless one has a twin.
 pub fn clashes_of(words: [Word], troupe: Troupe) -> List<Clash> {
-  ranked = (vocabulary + troupe.guests).map(word => (word, letters_in(word)))
+  ranked = (vocabulary + troupe.guests).map(word => letters_in(word))
   var clashes = List<Clash>(), always_apart = Set<(Letter, Letter)>()
   for word in Set.of(words) {
     letters = letters_in(word)
-    for (rival, rival_letters) in ranked {
-      if rival == word { break }
-      if rival_letters.size != letters.size { continue }
+    for rival in ranked {
+      if rival == letters { break }
+      if rival.size != letters.size { continue }
 
-      pairs = pairs_to_part(letters, rival_letters)
+      pairs = pairs_to_part(letters, rival)
       if pairs is [(one, other)] {
         always_apart.add((one, other))
         always_apart.add((other, one))

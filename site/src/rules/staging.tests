@@ -52,9 +52,9 @@ test "a script that needs six puppets is refused, with the word that the best tr
 
 test "a word with a higher twin is refused, and no other word is blamed" {
   (script, word) = each(
-    ("It's", "IT’S"),
-    ("We're so glad to see you, my dear old friend.", "WE’RE"),
-    ("The cat's hat", "CAT’S"),
+    ("It's lost its hat.", "ITS"),
+    ("We were so glad, and we're glad to see you, my dear old friend.", "WERE"),
+    ("The cat's c'ats", "C’ATS"),
     ("Dad's dads", "DADS"),
     ("Dads dad's", "DAD’S"),
   )
@@ -87,14 +87,15 @@ test "a script has the opening that it had when its link was sent" {
   expect (play.opening, play.par()) == (deal("EHKLP BFGQX JMNZ ACORSTUY DIVW"), 4)
 }
 
-test "a word of the list with an apostrophe put in is always refused" (rank: u16, place: u8) {
+test "two spellings of a word of the list are always refused" (rank: u16, place: u8) {
   listed = vocabulary[Int(rank) % vocabulary.size]
   if listed.size == 1 { return }
 
   at = 1 + Int(place) % (listed.size - 1)
   word = "{listed[..at]}’{listed[at..]}"
-  expect stage(titled("{word} {listed}").read()) is :refused(:unsayable([missed]))
-    and missed == word
+  reading = titled(each("{word} {listed}", "{listed} {word}")).read()
+  expect stage(reading) == :refused(:unsayable([listed]))
+  expect reading.troupe.twin_of(listed) is some(twin) and twin == word
 }
 
 test "an apostrophe in a word of the list changes nothing but its spelling" (

@@ -39,7 +39,7 @@ test "guests rank below the whole list, in order of first appearance" {
   expect Troupe().say_word(in_order(), "LOLLY") is none
 }
 
-test "a word with an apostrophe is a guest, and is said for the taps of its letters" {
+test "an unlisted word with an apostrophe is a guest, and is said for the taps of its letters" {
   troupe = Troupe.cast_for(["I’M", "ROCK’N’ROLL"])
   expect in_order().fingering("I’M") == [:fox, :king] and rank_of("I’M") is none
   expect troupe.rivals(in_order(), [:fox, :king]) == ["IN", "GO", "HO", "I’M"]
@@ -48,7 +48,8 @@ test "a word with an apostrophe is a guest, and is said for the taps of its lett
 
 test "a word's twin is the highest word with the same letters, unless that's the word itself" {
   troupe = Troupe.cast_for(["IT’S", "DAD’S", "DADS", "DA’DS", "DONT", "DON’T", "CAN’T"])
-  expect troupe.twin_of("ITS") is none and troupe.twin_of("XYZZY") is none
+  expect troupe.twin_of("IT’S") is none and troupe.twin_of("XYZZY") is none
+  expect troupe.twin_of("ITS") == some("IT’S") and troupe.twin_of("WE’RE") == some("WERE")
   expect troupe.guests.map(guest => troupe.twin_of(guest) else "")
-    == ["ITS", "", "DAD’S", "DAD’S", "", "DONT", ""]
+    == ["", "DAD’S", "DAD’S", "", "DONT", ""]
 }

@@ -55,7 +55,7 @@ test "a link that's cut short, or whose play would be refused, changes nothing" 
       address_of(Draft { ..maya, title: "" }),
       address_of(titled("No? So do go, ho!")),
       address_of(titled("Something!")),
-      address_of(titled("We'll see")),
+      address_of(titled("Well, we'll see")),
     )
   )
   expect notices(tab) == ["That link doesn’t hold a play"]
