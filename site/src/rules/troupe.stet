@@ -163,7 +163,6 @@ pub fn Troupe.say(self, division: Division, taps: [Puppet]) -> Word? {
     }
   }
 
-  prove is_list_plain
   proof spelling_keeps_the_taps(self, vocabulary, division, taps)
   if first_match(vocabulary, division, taps) is some(listed) { return @spelling_of(listed) }
   @guests.first_where(word => division.fingering(word) == taps)
@@ -174,7 +173,6 @@ pub fn Troupe.rivals(self, division: Division, taps: [Puppet]) -> List<Word> {
   claim result == @words().filter(word => division.fingering(word) == taps)
   claim result.first() == @say(division, taps)
 
-  prove is_list_plain
   proof the_first_match_heads_the_rest(@words(), division, taps)
   @matches(vocabulary, division, taps)
 }
@@ -196,14 +194,7 @@ proof fn spelling_keeps_the_taps(
     }
 
   spelling_keeps_the_matches(troupe, listed, division, taps)
-  filter_join(
-    listed.map(word => troupe.spelling_of(word)),
-    troupe.guests,
-    word => division.fingering(word) == taps,
-  )
   the_first_match_heads_the_rest(troupe.ranking(listed), division, taps)
-  the_first_match_heads_the_rest(listed, division, taps)
-  the_first_match_heads_the_rest(troupe.guests, division, taps)
 }
 
 proof fn spelling_keeps_the_matches(
@@ -308,7 +299,6 @@ proof fn a_twin_comes_first(
   claim troupe.ranking(listed).first_where(other => division.fingering(other) == taps) != some(word)
 
   prove division.fingering(twin) == taps
-  spelling_keeps_the_taps(troupe, listed, division, taps)
 }
 
 // A word's place in the list, where the most common is 1. A guest has none.
