@@ -63,6 +63,31 @@ test "Rewrite asks before it replaces a draft, unless that has been staged" {
   expect tab.value("Script") == maya.script and tab.is_checked("hall")
 }
 
+test "Rewrite asks before it replaces the only copy of a play that couldn't be saved" {
+  set_time_limit(120s)
+  tab = open_tab("/")
+  stage(tab, Draft { ..titled("Thank you"), title: "First" })
+  write(tab, Draft { ..titled("Merry Christmas"), title: "For Maya" })
+  is_full = each(true, false)
+  tab.set_storage_full(is_full)
+  tab.click("Stage it")
+  act_on(tab, 2, "Rewrite")
+  expect tab.is_visible("Replace your draft?") == is_full
+  if not is_full { return }
+
+  // The page says the same after a reload, when it can't know that the play was staged.
+  for _ in 0..2 {
+    expect tab.is_visible("The play that you were writing hasn’t been saved, and will be lost.")
+    tab.click("Keep my draft")
+    tab.reload()
+    tab.click("Playbill")
+    tab.click("Write a play")
+    expect (tab.value("Title"), tab.value("Script")) == ("For Maya", "Merry Christmas")
+    tab.click("Close")
+    act_on(tab, 1, "Rewrite")
+  }
+}
+
 test "damaged letters and stars lose no script, and one unreadable script loses no other" {
   set_time_limit(120s)
   tab = open_tab("/")
