@@ -88,6 +88,52 @@ test "Rewrite asks before it replaces the only copy of a play that couldn't be s
   }
 }
 
+// What may have become of the play that's in the form.
+type Fate =
+  | unstaged
+  | saved
+  | no_room
+  | no_room_for_the_draft
+  | deleted
+  | damaged
+  | written_elsewhere
+
+test "Rewrite asks exactly when the draft holds a play that a new tab wouldn't list" {
+  set_time_limit(120s)
+  (fate, is_heard) = (Fate.all[each(0..Fate.all.size)], each(true, false))
+  tab = open_tab(address_of(molly))
+  if fate == :no_room_for_the_draft { tab.set_storage_full(true) }
+  if fate == :written_elsewhere {
+    tab.store(:local, "draft", json.encode(maya), is_heard)
+  } else {
+    write(tab, maya)
+    tab.click("Close")
+  }
+
+  if fate == :no_room { tab.set_storage_full(true) }
+  if fate is not (:unstaged | :written_elsewhere) { stage(tab, maya) }
+
+  // Saving a play clears the form, and Rewrite fills it again.
+  if fate is :saved | :deleted | :damaged {
+    act_on(tab, 1, "Rewrite")
+    tab.click("Close")
+  }
+
+  if fate == :deleted { tab.store(:local, key_of(maya), none, is_heard) }
+  if fate == :damaged { tab.store(:local, key_of(maya), "nonsense", is_heard) }
+
+  tab.click("Playbill")
+  tab.click(css(`[aria-label="A Trifle"] button`, text: "Rewrite"))
+  has_asked = tab.is_visible("Replace your draft?")
+  expect has_asked == not own_plays(open_tab("/")).has("For Maya ☆☆☆")
+  if has_asked {
+    tab.click("Keep my draft")
+    tab.click("Write a play")
+  }
+
+  expect tab.value("Script") == if has_asked { maya.script } else { molly.script }
+}
+
 test "damaged letters and stars lose no script, and one unreadable script loses no other" {
   set_time_limit(120s)
   tab = open_tab("/")
