@@ -85,7 +85,8 @@ proved:
 - **Sending.** A link gives back the title, scene and script that went into it. That your friend
   gets the same opening and par, and that old saves and links open as they did, are only tested.
 - **Deleting.** Delete removes a script only after you answer yes. That it's the script you were
-  asked about, and that nothing else can lose one, are only tested.
+  asked about, that Rewrite asks when it should, and that nothing else can lose a script, are only
+  tested.
 
 That letters move only in a rehearsal is checked on every move, as the page runs.
 
@@ -152,7 +153,7 @@ notes and words go to the loudspeaker, but nobody has listened to it.
   such spellings, and names both.
 - **The draft** is shared by all tabs, and survives a refusal, closing the form and a reload. It's
   cleared once its play is staged and saved. "Rewrite" asks before it replaces a draft, unless
-  that's blank or is one of your plays already.
+  that's blank or its play is really saved, so that a reload would list it.
 - **Guests** are the words that the list lacks, even without their apostrophes, and a play may have
   six. They rank below the whole list, in order of first appearance, and are words only in their own
   play, ad libs included.

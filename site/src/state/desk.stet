@@ -46,11 +46,13 @@ pub fn stage() {
 pub action rewrite(original: Draft) {
   skip if running
 
+  // This tab may have slept while another one wrote.
+  @saved.read_again()
   is_blank = @reading.draft.title.is_empty() and @reading.draft.script.is_empty()
-  if not is_blank and shelf.find(@draft.fingerprint()) is none {
+  if not is_blank and not shelf.is_saved(@draft.fingerprint()) {
     may_replace = await dialog.confirm(
       "Replace your draft?",
-      detail: "The play that you were writing hasn’t been staged, and will be lost.",
+      detail: "The play that you were writing hasn’t been saved, and will be lost.",
       accept: "Replace it",
       decline: "Keep my draft",
       is_destructive: true,

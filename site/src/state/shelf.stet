@@ -24,7 +24,8 @@ pub fn find(fingerprint: Str) -> OwnPlay? {
   if @saved.get(fingerprint) is some(some(play)) { play } else { @unsaved.get(fingerprint) }
 }
 
-pub fn is_saved(fingerprint: Str) -> Bool { @saved.get(fingerprint) is some(some(_)) }
+// This asks the storage itself, since the tab may have yet to hear that the play has gone.
+pub fn is_saved(fingerprint: Str) -> Bool { read_one(fingerprint) is not none }
 
 // A script that's only damaged hasn't been deleted.
 pub fn is_deleted(fingerprint: Str) -> Bool {

@@ -44,7 +44,7 @@ test "Rewrite makes another play, and the original stays" {
   expect mix_ups(tab) == ["MOLLY", "LET"]
 }
 
-test "Rewrite asks before it replaces a draft, unless that has been staged" {
+test "Rewrite asks before it replaces a draft, unless its play is saved" {
   set_time_limit(120s)
   tab = open_tab("/")
   stage(tab, maya)
