@@ -90,6 +90,39 @@ test "every play opens on the whole game, on any phone and either way up" {
   }
 }
 
+test "a small phone held sideways opens each play on the whole game" {
+  set_time_limit(180s)
+  (width, height) = each((568, 320), (608, 360))
+  tab = open_blank_tab()
+  if each(false, true) { tab.add_touch_screen() }
+  tab.store(:local, "progress", `{"current":8}`)
+  tab.visit("/")
+  phone = Phone(tab, width, height)
+  phone.expect_the_whole_game()
+  for number in 1..=7 {
+    choose_play(tab, number)
+    phone.expect_the_whole_game()
+  }
+}
+
+test "on the smallest phone, the first play can be mended by touch and performed" {
+  set_time_limit(180s)
+  tab = open_blank_tab()
+  tab.add_touch_screen()
+  tab.visit("/")
+  phone = Phone(tab, 568, 320)
+  for target in ["Letter F", "Fox, key 2", "Letter H", "Owl, key 4"] {
+    tab.tap(target)
+    phone.expect_the_whole_game()
+  }
+
+  tab.tap("Curtain up")
+  for digit in mended_taps.replace(" ", "").chars { tab.tap(css(".tray:nth-child({digit}) .key")) }
+  wait(5s)
+  expect review(tab)[0] == "A triumph! ★★★"
+  expect phone.shows(".book", ".review") and phone.shows(".trays", ".key")
+}
+
 test "a play opens on the whole game, however far the last one was scrolled" {
   set_time_limit(180s)
   (width, height) = each((844, 390), (375, 600))
