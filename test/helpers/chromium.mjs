@@ -80,14 +80,22 @@ class Tab {
   // Opens the page as on a first visit.
   async open(width = 1280, height = 800) {
     await this.send("Storage.clearDataForOrigin", { origin: this.site, storageTypes: "local_storage" });
-    await this.send("Emulation.setDeviceMetricsOverride", {
-      width, height, deviceScaleFactor: 1, mobile: false,
-    });
+    await this.resize(width, height);
+    await this.reload();
+  }
+
+  async reload() {
     await Promise.all([
       once(this.messages, "Page.loadEventFired"),
       this.send("Page.navigate", { url: this.site }),
     ]);
     await this.settle();
+  }
+
+  resize(width, height) {
+    return this.send("Emulation.setDeviceMetricsOverride", {
+      width, height, deviceScaleFactor: 1, mobile: false,
+    });
   }
 
   texts(selector) {
