@@ -97,9 +97,9 @@ the written plays' divisions, telling of a damaged save, which drafts are the sa
 your plays, and refusing a link that's cut short.
 
 site/src/model.tests plays the page beside a plain model that shares no code with it. The scripts in
-test/ send other keyboards' keys to the built site, press its puppets while they nod, check its
-focus marks pixel by pixel, and time "Stage it". Phones are only emulated. The tests check which
-notes and words go to the loudspeaker, but nobody has listened to it.
+test/ send other keyboards' keys to the built site, press its puppets while they nod, measure it on
+over a hundred screens, check its focus marks pixel by pixel, and time "Stage it". Phones are only
+emulated. The tests check which notes and words go to the loudspeaker, but nobody has listened to it.
 
 ## Where the brief was silent
 
@@ -110,8 +110,9 @@ notes and words go to the loudspeaker, but nobody has listened to it.
 - Without Shift, the top row's first five number keys tap by position, whatever they type. Any other
   press that types 1 to 5 taps by its digit. One press is one tap, or none with Ctrl, Alt or Meta.
 - On a phone, either way up, a play opens with the puppets and their bubble, the script's first
-  line, the board, the keys and all the letters in sight. The stage gives way, and a letter is never
-  under 24 pixels. Opening a play scrolls back to the top.
+  line, the board, the keys and all the letters in sight. The smallest screen for which that holds
+  is 568×320, or 320×568 upright. The stage gives way, and a letter is never under 24 pixels.
+  Opening a play scrolls back to the top.
 - The focus is never marked in red. A page of the book, or its list of rivals, gets a line in the
   margin and not a box.
 - A press on a puppet counts wherever the puppet stands or nods, however soon it follows a tap.
@@ -170,8 +171,8 @@ notes and words go to the loudspeaker, but nobody has listened to it.
 - **An opening isn't saved or sent.** It's worked out from the script's words each time, so a change
   to the searches or the word list would change it, and a test pins one to warn of that. A saved
   script that's now refused stays listed, and choosing it says to rewrite it.
-- **On a phone,** the stage also gives way to a long title or first line, but only so far. A first
-  line of more than about 70 characters may need scrolling.
+- **On a phone,** the stage also gives way to a long title or first line, and a small phone sets
+  such a script smaller. A first line of more than about 70 characters may need scrolling.
 - **Keeping.** The same title, scene and script are the same play, ignoring the script's case and
   which apostrophe is inside its words. Staging it again opens it as it was left, and keeps its
   place in "Your plays", which has the newest first. Deleting it removes its letters and stars, and

@@ -50,6 +50,9 @@ h2, h3 { font-family: var(--font-heading); overflow-wrap: anywhere }
 
 .tally { display: flex; justify-content: space-between; gap: 1rem; margin: 0 0 0.4rem; color: var(--faded-ink) }
 .tally b { color: var(--ink) }
+@media (width < 23rem), (width < 48rem) and (height < 36rem) {
+  .tally { gap: 0.4rem; margin-bottom: 0.2rem; font-size: 0.75rem }
+}
 
 .buttons { display: flex; flex-wrap: wrap; justify-content: center; gap: 0.4rem; margin-top: 0.9rem }
 .buttons > button:not(.ghost, .primary) { background: var(--paper-edge) }

@@ -4,10 +4,10 @@
 import assert from "node:assert/strict";
 import { withTab } from "./helpers/chromium.mjs";
 
-// Lengths from one to another, with those on both sides of each step in the styles.
+// Lengths from one to another, with the shortest that each step in the styles may apply to.
 function lengths(from, to, steps) {
   const even = Array.from({ length: 4 }, (_, at) => Math.round(from + (to - from) * at / 3));
-  const near = steps.flatMap((step) => [step - 1, step, step + 1]);
+  const near = steps.flatMap((step) => [step, step + 1]);
   return [...new Set([...even, ...near])].filter((length) => from <= length && length <= to);
 }
 

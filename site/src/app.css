@@ -43,7 +43,7 @@ main {
   box-shadow: inset 7px 0 var(--paper-edge), 0 10px 30px #0006;
 }
 
-@media (max-width: 38rem), (max-width: 58rem) and (min-height: 36rem) {
+@media (width < 35rem), (max-width: 58rem) and (min-height: 36rem) {
   .playhouse { max-width: 42rem; padding: 0 0.4rem }
   header { min-height: 3.4rem }
   h1 { padding-left: 0.3rem; font-size: 1.15rem }
@@ -55,13 +55,13 @@ main {
 
 /* On a phone the keys stay under the thumb, while the script scrolls above them. They mustn't
    lie over it, or the browser would take what they cover to be in view. */
-@media (max-width: 38rem) and (min-height: 30rem), (max-width: 58rem) and (min-height: 36rem) {
+@media (width < 35rem) and (min-height: 30rem), (max-width: 58rem) and (min-height: 36rem) {
   .playhouse { display: flex; flex-direction: column; height: 100dvh }
   main { flex: 1; min-height: 0 }
   .show { display: flex; flex: 1; flex-direction: column; container-type: size; min-height: 12rem; overflow-y: auto }
   /* The stage leaves room for the book's heading and the start of its script. It leaves room for
      a short play's buttons too, if that costs it little. */
-  .show > :global(.stage) { flex: none; max-height: clamp(7rem, 100cqh - 11.5rem - var(--extra-rows) * 2.8rem, max(48cqw, 100cqh - 21rem)) }
+  .show > :global(.stage) { flex: none; max-height: clamp(6rem, 100cqh - 11.5rem - var(--extra-rows) * 2.8rem, max(48cqw, 100cqh - 21rem)) }
   .book { flex: 1 }
   .keys { position: relative; box-shadow: 0 -10px 16px -4px #0006 }
 }
@@ -75,9 +75,24 @@ main {
 }
 
 /* Held sideways, the stage takes the height that the keys leave, and the book scrolls beside them. */
-@media (width > 38rem) and (height < 36rem) {
+@media (width >= 35rem) and (height < 36rem) {
   .playhouse { display: flex; flex-direction: column; height: 100dvh; padding: 0 0.4rem 0.3rem }
-  main { flex: 1; grid-template-columns: 55% minmax(0, 1fr); grid-template-rows: minmax(6rem, 1fr) auto; column-gap: 0.4rem; min-height: 0 }
+  main { flex: 1; grid-template-columns: 55% minmax(0, 1fr); grid-template-rows: minmax(3rem, 1fr) auto; column-gap: 0.4rem; min-height: 0 }
   .show > :global(.stage) { height: 100% }
   .book { overflow-y: auto; box-shadow: none }
+}
+
+/* On the smallest phones the header shrinks further. */
+@media (width < 23rem), (width >= 35rem) and (height < 23rem) {
+  h1 { font-size: 0.75rem; white-space: nowrap }
+  h1 span { display: block }
+  header button { gap: 0.2rem; min-width: 2rem; min-height: 2rem; padding: 0 0.3rem; font-size: 0.8rem }
+  header .icon { width: 2rem; height: 2rem }
+}
+
+/* Held sideways, they have it above the book alone, which leaves the stage that much more. */
+@media (width >= 35rem) and (height < 23rem) {
+  header { position: relative; order: 1; height: 2.5rem; margin: 0 0 -2.5rem calc(55% + 0.4rem) }
+  main { order: 2; padding-top: 0.2rem }
+  .book { margin-top: 2.3rem }
 }

@@ -111,8 +111,9 @@ test "on the smallest phone, the first play can be mended by touch and performed
   tab.add_touch_screen()
   tab.visit("/")
   phone = Phone(tab, 568, 320)
-  for target in ["Letter F", "Fox, key 2", "Letter H", "Owl, key 4"] {
-    tab.tap(target)
+  for (letter, key) in [("Letter F", "Fox, key 2"), ("Letter H", "Owl, key 4")] {
+    tab.tap(letter)
+    tab.tap(key)
     phone.expect_the_whole_game()
   }
 
@@ -139,7 +140,7 @@ test "a play opens on the whole game, however far the last one was scrolled" {
 
 test "the whole game stays in sight while the board has long news" {
   set_time_limit(120s)
-  (width, height) = each((844, 390), (375, 600), (390, 800))
+  (width, height) = each((844, 390), (568, 320), (320, 568), (375, 600), (390, 800))
   phone = Phone(open_tab("/"), width, height)
   give(phone.tab, "Q", 1)
   mend_first_play(phone.tab)
@@ -164,7 +165,7 @@ test "held sideways, the keys and the word to tap stay in sight through a perfor
 
 test "a tap doesn't move the stage or the keys from under the next finger" {
   set_time_limit(180s)
-  (width, height) = each((844, 390), (375, 600), (768, 1024), (1280, 800))
+  (width, height) = each((844, 390), (568, 320), (320, 568), (375, 600), (768, 1024), (1280, 800))
   tab = open_blank_tab()
   tab.add_touch_screen()
   tab.visit(address_of(titled("I love Grandmother's hat")))
@@ -192,7 +193,7 @@ test "a letter is 24 pixels each way, even in the narrowest tray" {
 
 test "the news of a damaged save hides none of the game" {
   set_time_limit(120s)
-  (width, height) = each((844, 390), (375, 600), (390, 800))
+  (width, height) = each((844, 390), (568, 320), (375, 600), (390, 800))
   tab = open_blank_tab()
   tab.add_touch_screen()
   tab.store(:local, "progress", "nonsense")

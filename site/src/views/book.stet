@@ -29,12 +29,26 @@ pub view Book() {
   </tabs.Panel>
 }
 
-const characters_per_row = 27
+const title_per_row = 27
+const characters_per_row = 22
 
-// A phone has room for one row of title, and two of the first line. This guesses how many more a
-// player's own play needs.
+// The narrowest phone has room for one row of title, and two of the first line. This guesses how
+// many more a player's own play needs.
 pub fn extra_rows(play: Play) -> Int {
-  first_line =
-    play.script.cues.filter(cue => cue.line == 0).sum(cue => cue.printed().char_count() + 1)
-  play.title.char_count() / characters_per_row + max(first_line / characters_per_row - 1, 0)
+  first_line = play.script.cues.filter(cue => cue.line == 0).map(cue => cue.printed())
+  play.title.char_count() / title_per_row + max(rows_for(first_line) - 2, 0)
+}
+
+fn rows_for(words: [Text]) -> Int {
+  var rows = 1, filled = 0
+  for word in words {
+    if filled > 0 and filled + word.char_count() > characters_per_row {
+      rows += 1
+      filled = 0
+    }
+
+    filled += word.char_count() + 1
+  }
+
+  rows
 }

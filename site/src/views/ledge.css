@@ -11,8 +11,9 @@
   text-wrap: balance;
 }
 
-/* It mustn't make the board taller, which would move the puppets, or shrink from under a press. */
-.say { margin: -0.4rem 0 -0.4rem 0.5rem; scale: none; background: var(--gold); color: var(--ink) }
+/* Neither may make the board taller, which would move the puppets, or shrink from under a press. */
+.ledge > :global(.taps) { margin-block: -0.2rem }
+.say { margin: 0 0 -0.4rem 0.5rem; scale: none; background: var(--gold); color: var(--ink) }
 strong { font-size: 1.6rem }
 
 .cue-letter { min-width: 2.7rem; margin-top: 0.4rem; padding: 0 0.2rem; border-radius: 7px; background: var(--felt); color: var(--ink); font-size: 1.7rem; font-weight: 700; line-height: 2.2rem }

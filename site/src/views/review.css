@@ -3,3 +3,8 @@ small { display: block; border-bottom: 3px double; font-family: var(--font-headi
 h3 { margin: 0.4rem 0 0.2rem; font-size: 1.6rem }
 p { margin: 0; font: 1.05rem/1.3 var(--font-heading) }
 .stars { color: #c98a12; white-space: nowrap }
+
+@media (height < 23rem) {
+  h3 { font-size: 1.2rem }
+  p { font-size: 0.9rem }
+}

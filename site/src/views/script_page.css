@@ -23,3 +23,10 @@ p { display: flex; flex-wrap: wrap; justify-content: center; margin: 0 }
   .cue { padding-block: 1rem 0.25rem }
   .script { font-size: 1rem }
 }
+
+/* The stage can give way only so far, so on a small phone a long first line is set smaller. */
+@media (width < 48rem) and (height < 46rem) {
+  .script { font-size: max(0.75rem, 1rem - var(--extra-rows) * 0.125rem) }
+  .cue { padding: 1em 0.3em 0.25em }
+  .instead { font-size: 0.95em }
+}

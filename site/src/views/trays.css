@@ -60,12 +60,12 @@
   .tiles { --tile-size: clamp(1.5rem, 47cqw, 2rem); gap: 4px 2px }
 }
 
-@media (max-width: 58rem) {
+@media (height < 36rem), (max-width: 58rem) {
   .trays { gap: 0.2rem }
+  .tray { min-width: calc(var(--columns) * (1.5rem + 2px)) }
 }
 
 @media (height < 36rem), (max-width: 58rem) and (max-height: 46rem) {
-  .trays { gap: 0.2rem }
   .key { height: 2.4rem }
-  .tiles { --tile-size: clamp(1.5rem, 47cqw, 1.6rem); gap: 2px; min-height: 0; padding: 0.45rem 0 0.25rem }
+  .tiles { --tile-size: clamp(1.5rem, min(47cqw, 100cqw / var(--columns) - 2px), 1.6rem); gap: 2px; min-height: 0; padding: 0.45rem 0 0.25rem }
 }

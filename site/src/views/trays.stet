@@ -27,6 +27,9 @@ pub view Trays() {
 // A tray with more letters than this grows wider, so that it doesn't grow down a phone's screen.
 const roomy_tray = 8
 
+// On a phone, a tray is always wide enough for its letters, at their smallest, in this many rows.
+const most_rows = 4
+
 view Tray(puppet: Puppet) {
   letters = playhouse.division.letters_of(puppet)
 
@@ -35,6 +38,7 @@ view Tray(puppet: Puppet) {
     data-puppet={puppet.name}
     class.target={carrying.target == some(puppet)}
     style.flex-grow={max(letters.size, roomy_tray)}
+    style.--columns={max(letters.size.ceil_div(most_rows), 1)}
     role="group"
     aria-label="{puppet.title}’s letters"
   >
