@@ -1,6 +1,6 @@
 import random
 import test_tabs { BrowserTab, css, open_blank_tab }
-import ../driver { Silence }
+import ../driver { Silence, first_opening, tally, trays }
 import ../loudspeaker { Loudspeaker }
 
 with test_tabs, Loudspeaker = Silence {}
@@ -70,4 +70,31 @@ test "each finger on a puppet taps it once, in the order that they landed, howev
     expect tab.texts(css(".ledge .tap")) == landed
     tab.press("space")
   }
+}
+
+test "a finger may land on Say it before the last key's finger has lifted" {
+  set_time_limit(120s)
+  tab = touch_screen("Ad lib")
+  tab.resize(390, 750)
+  tab.tap("Mouse, key 1")
+  tab.tap("King, key 3")
+  tab.finger_down("Mouse, key 1", 20.0, 20.0)
+  tab.finger_down("Say it", 20.0, 20.0, finger: 2)
+  tab.finger_up()
+  tab.finger_up(finger: 2)
+  tab.tap("Fox, key 2")
+  expect tab.texts(css(".transcript, .ledge .tap")) == ["THE", "2"]
+  expect Loudspeaker.speak.calls.map(call => call.args.text) == ["the"]
+}
+
+test "in a rehearsal, a finger may land on a key before the letter's finger has lifted" {
+  set_time_limit(120s)
+  tab = touch_screen("Rehearse")
+  tab.resize(390, 750)
+  tab.finger_down("Letter F", 10.0, 10.0)
+  tab.finger_down("Fox, key 2", 20.0, 20.0, finger: 2)
+  for finger in each([1, 2], [2, 1]) { tab.finger_up(finger) }
+  expect trays(tab) == "EKMT FGIRVZ HJPSY ANOUWX BCDLQ" and tally(tab)[1] == "1 letter moved, par 2"
+  tab.tap("Undo")
+  expect trays(tab) == first_opening and tab.is_disabled("Undo")
 }
