@@ -1,12 +1,13 @@
-import random
+import random { Rng }
 import test_tabs { BrowserTab, css, open_blank_tab }
-import ../driver { Silence, first_opening, tally, trays }
+import ../driver { Silence, first_opening, ledge, tally, trays }
 import ../loudspeaker { Loudspeaker }
+import ../rules/division { Puppet }
 
 with test_tabs, Loudspeaker = Silence {}
 
-fn touch_screen(mode: Str) -> BrowserTab {
-  tab = open_blank_tab()
+fn touch_screen(mode: Str, browser: Str = "tab") -> BrowserTab {
+  tab = open_blank_tab(browser)
   tab.add_touch_screen()
   tab.visit("/")
   tab.click(mode)
@@ -97,4 +98,99 @@ test "in a rehearsal, a finger may land on a key before the letter's finger has 
   expect trays(tab) == "EKMT FGIRVZ HJPSY ANOUWX BCDLQ" and tally(tab)[1] == "1 letter moved, par 2"
   tab.tap("Undo")
   expect trays(tab) == first_opening and tab.is_disabled("Undo")
+}
+
+// Where a finger may land, in a performance, an ad lib or a rehearsal.
+fn any_target(tab: BrowserTab, edit rng: Rng) -> Text {
+  puppet = Puppet.all[rng.below(5)]
+  match rng.below(6) {
+    0 | 1 if tab.is_visible("Say it") => "Say it"
+    0 if tab.is_visible("Move F") => "Move F"
+    0 | 1 | 2 => "Letter {Char(u8('A' + rng.below(26)))}"
+    3 => css(".puppet.of-{puppet.name}")
+    else => "{puppet.title}, key {puppet.number}"
+  }
+}
+
+fn land_on(tab: BrowserTab, target: Str, finger: Int) {
+  box = tab.bounding_box(target)
+  tab.finger_down(target, box.width / 2.0, box.height / 2.0, finger)
+}
+
+fn all_that_shows(tab: BrowserTab) -> List<Text> {
+  tab.texts(css(".leaf, .ledge, .tiles, .tapped, .slipped, .held, .carried, .nodding"))
+}
+
+test "overlapping touches do what they'd do one after another, in any mode and on any control" {
+  set_time_limit(240s)
+  mode = each("Rehearse", "Perform", "Ad lib")
+  var rng = random.new(each(0..2))
+  (tab, patient) = (touch_screen(mode), touch_screen(mode, browser: "one finger"))
+  for _ in 0..4 {
+    var down = List<Int>()
+    for finger in 1..=5 {
+      target = any_target(tab, edit rng)
+      land_on(tab, target, finger)
+      down.push(finger)
+
+      // An earlier touch may have taken this control away. A small letter does what its large one
+      // does.
+      in_turn = target.replace("Move", "Letter")
+      if patient.is_visible(in_turn) { patient.tap(in_turn) }
+      while not down.is_empty() and (finger == 5 or rng.chance(0.4)) {
+        tab.finger_up(down.remove(rng.below(down.size)))
+      }
+    }
+
+    expect all_that_shows(tab) == all_that_shows(patient)
+  }
+}
+
+test "a touch that overlaps a drag takes its turn, and leaves the drag alone" {
+  set_time_limit(120s)
+  tab = touch_screen("Rehearse")
+  tab.tap("Letter F")
+  land_on(tab, "Fox, key 2", 1)
+  land_on(tab, "Letter H", 2)
+  tab.finger_move(css(".tray.of-owl"), 20.0, 20.0, finger: 2)
+  land_on(tab, "Letter Q", 3)
+  for finger in each([1, 2, 3], [3, 2, 1], [1, 3, 2]) { tab.finger_up(finger) }
+  expect trays(tab) == "EKMT FGIRVZ JPSY AHNOUWX BCDLQ"
+  expect tab.texts(css(`.tile[aria-pressed="true"], .carried`)) == ["Q"]
+}
+
+test "a finger on a letter may wobble and still tap, but one that slides away doesn't" {
+  set_time_limit(120s)
+  (slide, letters) = each((8.0, "EKMT FGIRVZ HJPSY ANOUWX BCDLQ"), (40.0, first_opening))
+  tab = touch_screen("Rehearse")
+  tab.finger_down("Letter F", 10.0, 10.0)
+  land_on(tab, "Fox, key 2", 2)
+  tab.finger_move("Letter F", 10.0, 10.0 + slide)
+  tab.finger_move("Letter F", 10.0, 10.0)
+  tab.finger_up()
+  tab.finger_up(finger: 2)
+  expect trays(tab) == letters
+}
+
+test "a pinch in a rehearsal gives the held letter to nobody" {
+  set_time_limit(120s)
+  tab = touch_screen("Rehearse")
+  tab.tap("Letter F")
+  land_on(tab, "Fox, key 2", 1)
+  land_on(tab, "King, key 3", 2)
+  tab.finger_move("Frog, key 5", 20.0, 20.0, finger: 2)
+  tab.finger_up(finger: 2)
+  tab.finger_up()
+  expect trays(tab) == first_opening and ledge(tab).starts_with("Who gets the F?")
+}
+
+test "a key is tapped even if another finger lands beside the playhouse" {
+  set_time_limit(120s)
+  tab = touch_screen("Ad lib")
+  tab.resize(1800, 800)
+  land_on(tab, "Fox, key 2", 1)
+  tab.finger_down(css("html"), 5.0, 5.0, finger: 2)
+  tab.finger_up()
+  tab.finger_up(finger: 2)
+  expect tab.texts(css(".ledge .tap")) == ["2"]
 }
