@@ -116,7 +116,10 @@ emulated. The tests check which notes and words go to the loudspeaker, but nobod
 - The focus is never marked in red. A page of the book, or its list of rivals, gets a line in the
   margin and not a box.
 - A press on a puppet counts wherever the puppet stands or nods, however soon it follows a tap.
-- On a touch screen, fingers may overlap. Each taps once, in the order that they landed.
+- On a touch screen, fingers may overlap on the puppets, the keys, the letters and "Say it". Each
+  taps once, in the order that they landed, as it would alone. In a rehearsal, a finger on a letter
+  may be about to drag it, so later fingers take their turns when it lifts. A scroll or a pinch taps
+  nothing, and the other buttons need a finger by itself.
 - Nine words in ten earn one star, and all of them two. Three also needs par: no more letters away
   from where they began than the known division has. Any division that works is accepted.
 - Hints go on to par: Hint is disabled exactly when every word is right and the letters moved are

@@ -23,13 +23,7 @@ with Loudspeaker = BrowserLoudspeaker {}
 claim before shelf.remove(_) { dialog.confirm returned true }
 
 view Page() {
-  <div
-    class="playhouse light"
-    on.keydown={keyboard.press(event)}
-    on.pointerdown={fingers.land(event)}
-    on.pointerup={fingers.lift(event)}
-    on.pointercancel={fingers.cancel()}
-  >
+  <div class="playhouse light" on.keydown={keyboard.press(event)} on.mount={fingers.listen()}>
     <Marquee/>
     <Notices/>
     <main>

@@ -4,6 +4,7 @@ import extra/sortable/dragging
 import ../rules/alphabet { Letter }
 import ../rules/division { Puppet }
 import ./director
+import ./fingers
 import ./rehearsal
 
 pub live drag = dragging.drag<Letter>(
@@ -29,6 +30,7 @@ task end_with_the_rehearsal {
 }
 
 fn lift(letter: Letter) {
+  fingers.make_way_for_a_drag()
   rehearsal.pick_up(letter)
   aim()
 }

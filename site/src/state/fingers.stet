@@ -1,41 +1,97 @@
 // Tapping with a whole hand. A browser sends a click for a lone finger, but none for fingers that
 // were down together, so their taps are made here.
 import browser
+import ../rules/alphabet { Letter, parse_letter }
 import ../rules/division { Puppet }
+import ./carrying
 import ./director
 
-data Finger { id: Int, puppet: Puppet }
+// A browser lets a lone finger stray about this many pixels, and still sends its click.
+const wobble = 15.0
 
-// The fingers that are on a puppet and have yet to tap it, in the order that they landed.
+type Control = puppet(Puppet) | letter(Letter) | say_it
+
+data Finger {
+  id: Int,
+  control: Control,
+  x: F64,
+  y: F64,
+  has_strayed: Bool = false,
+  has_lifted: Bool = false,
+}
+
+// The fingers that landed on a control and have yet to tap it, in the order that they landed.
 var waiting = List<Finger>()
 var have_overlapped = false
 
-pub fn land(event: PointerEvent) {
-  if not event.touch { return }
+// A finger anywhere on the page costs the others their clicks.
+pub fn listen() {
+  document.on_pointerdown(touch => if touch.pointer_type == "touch" { land(touch) }, capture: true)
+  document.on_pointermove(touch => slide(touch), capture: true)
+  document.on_pointerup(touch => lift(touch), capture: true)
+  document.on_pointercancel(_ => @waiting.clear(), capture: true)
+}
 
-  touch = browser.event_of(event.handle)?.as<browser.PointerEvent>() else panic("the event is over")
+fn land(touch: browser.PointerEvent) {
   @have_overlapped = not touch.is_primary
   if touch.is_primary { @waiting.clear() }
-  if director.mode != :rehearse and puppet_under(touch) is some(puppet) {
-    @waiting.push(Finger { id: event.id, puppet })
+  control = control_under(touch) else return
+  @waiting.push(Finger { id: touch.pointer_id, control, x: touch.client_x, y: touch.client_y })
+}
+
+fn slide(touch: browser.PointerEvent) {
+  at = @waiting.find_where(finger => finger.id == touch.pointer_id) else return
+  if (touch.client_x - @waiting[at].x).hypot(touch.client_y - @waiting[at].y) > wobble {
+    @waiting[at].has_strayed = true
   }
 }
 
-// Until a finger lifts, it may still be the start of a scroll or a pinch.
-pub fn lift(event: PointerEvent) {
-  at = @waiting.find_where(finger => finger.id == event.id) else return
-  for _ in 0..=at {
-    finger = @waiting.remove(0)
-    if @have_overlapped { director.tap(finger.puppet) }
+fn lift(touch: browser.PointerEvent) {
+  at = @waiting.find_where(finger => finger.id == touch.pointer_id) else return
+  @waiting[at].has_lifted = true
+  if not carrying.drag.is_lifted { take_turns() }
+}
+
+task resume_after_a_drag {
+  run while not carrying.drag.is_lifted
+
+  take_turns()
+}
+
+// Until some finger lifts, those that are down may still be the start of a scroll or a pinch.
+fn take_turns() {
+  while @waiting.any(finger => finger.has_lifted) and not may_drag(@waiting[0]) { tap_next() }
+}
+
+// The fingers that landed before the one that has begun to drag have their turns first.
+pub fn make_way_for_a_drag() {
+  while @waiting.first() is some(finger) and not may_drag(finger) { tap_next() }
+}
+
+fn may_drag(finger: Finger) -> Bool {
+  director.mode == :rehearse and finger.control is :letter(_) and not finger.has_lifted
+}
+
+fn tap_next() {
+  finger = @waiting.remove(0)
+  if not @have_overlapped or finger.has_strayed { return }
+
+  match finger.control {
+    :puppet(puppet) => director.tap(puppet)
+    :letter(letter) => director.press_tile(letter)
+    :say_it => director.end_word()
   }
 }
 
-pub fn cancel() { @waiting.clear() }
-
-// Only what a click would tap counts, and not the bare part of a tray.
-fn puppet_under(touch: browser.PointerEvent) -> Puppet? {
+// Only what a click would press counts, and not the bare part of a tray.
+fn control_under(touch: browser.PointerEvent) -> Control? {
   touched = try touch.target?.as<Element>()
   control = try touched.closest("button, g")
+  if control.has_attribute("data-say-it") { return :say_it }
+  if control.get_attribute("data-letter") is some(letter) {
+    return :letter(try parse_letter(letter))
+  }
+
   holder = try control.closest("[data-puppet]")
-  Puppet.from_name(try holder.get_attribute("data-puppet"))
+  :puppet(try Puppet.from_name(try holder.get_attribute("data-puppet")))
 }

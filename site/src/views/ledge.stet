@@ -53,7 +53,7 @@ view OpenRun() {
     "Tap any puppets, and see what comes out."
   } else {
     <Taps taps={ad_lib.run}/>
-    <button class="say" on.click={director.end_word()}>"Say it"</button>
+    <button class="say" data-say-it="" on.click={director.end_word()}>"Say it"</button>
   }
 }
 

@@ -64,6 +64,7 @@ view Study(word: Word) {
 view SmallTile(letter: Letter) {
   <button
     class="plain tile of-{playhouse.division.owner(letter).name}"
+    data-letter="{Char(letter)}"
     aria-label="Move {Char(letter)}"
     aria-pressed={rehearsal.held == some(letter)}
     on.click={rehearsal.toggle(letter)}

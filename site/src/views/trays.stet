@@ -47,6 +47,7 @@ view Tray(puppet: Puppet) {
       for letter in letters {
         <button
           class="plain tile"
+          data-letter="{Char(letter)}"
           aria-label="Letter {Char(letter)}"
           aria-pressed={rehearsal.held == some(letter)}
           on.pointerdown={carrying.begin(letter, event)}
