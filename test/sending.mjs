@@ -28,6 +28,8 @@ const scripts = [
   ...[3, 4, 5, 6].map((length) => [`no so do go ho ${lowest(length, 55)}`, unsayable]),
   [`it's we're don't you're ${lowest(4, 56)}`, unsayable],
   [`Grandmother's rock'n'roll won't can't I'm you’re ${lowest(7, 54)}`, title],
+  [lowest(6, 60).replace(/\b\w/g, "$&'"), title],
+  [`it's its ${lowest(4, 58).replace(/\b\w/g, "$&'")}`, unsayable],
   [lowest(6, 60), title],
   [lowest(5, 1), title],
   ["abcdefghijkl bcdefghijklm", title],
