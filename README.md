@@ -75,9 +75,9 @@ proved:
 - **Apostrophes.** A word that's accepted has nothing between its letters but single apostrophes. It
   keeps each where it was written, as ’, and the marks before and after it are unchanged. It takes
   one tap for each letter. A listed word keeps its rank, and changes its spelling exactly when the
-  script has it with apostrophes. The troupe spells a script's word only as the script does.
-  When the form says that a word has the same letters as a higher one, no division can say it. That
-  the form names every such word is only tested.
+  script has it with apostrophes. The troupe spells a script's word only as the script does. When
+  the form says that a word has the same letters as a higher one, no division can say it. That the
+  form names every such word is only tested.
 - **Staging.** A draft with a fault is never staged. A staged play has the draft's title, scene,
   words and guests, and par from one to four. A draft gets "nothing to mix up" exactly when it has
   no fault and no division gets it wrong. The search's answer is checked every time. That it finds
@@ -99,7 +99,8 @@ your plays, and refusing a link that's cut short.
 site/src/model.tests plays the page beside a plain model that shares no code with it. The scripts in
 test/ send other keyboards' keys to the built site, press its puppets while they nod, measure it on
 over a hundred screens, check its focus marks pixel by pixel, and time "Stage it". Phones are only
-emulated. The tests check which notes and words go to the loudspeaker, but nobody has listened to it.
+emulated. The tests check which notes and words go to the loudspeaker, but nobody has listened to
+it.
 
 ## Where the brief was silent
 
@@ -150,8 +151,7 @@ emulated. The tests check which notes and words go to the loudspeaker, but nobod
   either mark is punctuation, and stays as written.
 - **A listed word with apostrophes put in,** such as IT’S or KING’S, takes the place of that word,
   at the same rank and in that play alone. It isn't a guest. Throughout the play, ad libs included,
-  it's shown and spoken with its apostrophes, and the plain spelling never is. It gets no prop, so
-  WE’LL doesn't lower a well.
+  it's shown and spoken with its apostrophes, and the plain spelling never is. It lowers no prop.
 - **Words with the same letters,** such as ITS and IT’S, or DAD’S and DADS, have the same taps in
   every division, so the troupe can say only one of them. "Stage it" refuses a script that has two
   such spellings, and names both.

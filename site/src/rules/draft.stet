@@ -56,6 +56,7 @@ pub type Reading {
 }
   claim every cue in @cues { is_allowed(cue) }
   claim @troupe.guests == strangers(@cues.map(cue => cue.word))
+  claim @troupe == Troupe.cast_for(@cues.map(cue => cue.word))
 
 pub fn Draft.read(self) -> Reading {
   claim result.draft == @tidied()
