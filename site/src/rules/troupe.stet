@@ -19,6 +19,7 @@ fn are_plain(words: [Word]) -> Bool { words.all(word => word.bytes.all(is_capita
 // Whether the list has this word, but for any apostrophes.
 pub fn is_listed(word: Word) -> Bool { is_in(vocabulary, word) }
 
+// The lemmas are about any list, since the real one is too large for the prover to look into.
 fn is_in(listed: [Word], word: Word) -> Bool {
   claim result == listed.has(letters_in(word))
 
@@ -81,6 +82,8 @@ pub fn Troupe.cast_for(words: [Word]) -> Troupe {
 
   stand_ins = words.filter(word => is_listed(word) and letters_in(word) != word)
   troupe = Troupe { stand_ins, guests }
+
+  // These are what the lemma requires.
   prove every word: Word {
     troupe.guests.has(word) == (words.has(word) and not is_listed(word))
   }
@@ -134,7 +137,6 @@ pub fn Troupe.spelling_of(self, listed: Word) -> Word {
 // Every word that this troupe knows, in order of rank.
 pub spec fn Troupe.words(self) -> [Word] { @ranking(vocabulary) }
 
-// The lemmas are about any list, since the real one is too large for the prover to look into.
 pub spec fn Troupe.ranking(self, listed: [Word]) -> [Word] {
   listed.map(word => @spelling_of(word)) + @guests
 }
@@ -265,7 +267,7 @@ pub fn Troupe.twin_of(self, word: Word) -> Word? {
 
   if highest == word { return none }
 
-  prove is_list_plain
+  // These are what the lemma requires.
   prove letters_in(highest) == letters_in(word)
   prove are_plain(vocabulary)
   prove if is_in(vocabulary, word) { highest == @spelling_of(letters_in(word)) }

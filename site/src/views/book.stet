@@ -29,14 +29,14 @@ pub view Book() {
   </tabs.Panel>
 }
 
-const title_per_row = 27
+const title_characters_per_row = 27
 const characters_per_row = 22
 
 // The narrowest phone has room for one row of title, and two of the first line. This guesses how
 // many more a player's own play needs.
 pub fn extra_rows(play: Play) -> Int {
   first_line = play.script.cues.filter(cue => cue.line == 0).map(cue => cue.printed())
-  play.title.char_count() / title_per_row + max(rows_for(first_line) - 2, 0)
+  play.title.char_count() / title_characters_per_row + max(rows_for(first_line) - 2, 0)
 }
 
 fn rows_for(words: [Text]) -> Int {
