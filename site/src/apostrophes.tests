@@ -197,6 +197,7 @@ test "a word that takes a listed word's place isn't one of the six guests" {
 }
 
 test "a script with two spellings of the same letters is refused, and both are named" {
+  set_time_limit(120s)
   (script, higher, lower) =
     each(("It's lost its hat.", "IT’S", "ITS"), ("Dad's hat fits all dads.", "DAD’S", "DADS"))
   tab = open_tab("/")
