@@ -137,6 +137,8 @@ test "IT’S, LET’S and I’LL take the places of listed words, and aren't gue
   write(tab, birthday)
   expect counts(tab) == ["11 words", "Guests: BIRTHDAY, MAYA"]
   tab.click("Stage it")
+  expect trays(tab) == "BDFKW IMRSV CHUXZ ELNQY AGJOPT" and mix_ups(tab) == ["SONG", "YEAR", "SEE"]
+  expect tally(tab) == ["8 of 11 words right", "0 letters moved, par 4"]
   sent = (lines(tab), trays(tab), tally(tab))
   win_by_hints(tab)
   expect review(tab)[0] == "A triumph! ★★★"
@@ -204,4 +206,37 @@ test "a script with two spellings of the same letters is refused, and both are n
   stage(tab, titled(script))
   expect refusal(tab)[2..]
     == ["{lower} has the same letters as {higher}, so the troupe would always say {higher}."]
+}
+
+test "a script that has two spellings, and would also need six puppets, is refused for both" {
+  set_time_limit(120s)
+  tab = open_tab("/")
+  stage(tab, titled("It's lost its hat. No? So do go, ho!"))
+  expect refusal(tab) == [
+    "The troupe couldn’t find a way to say all of this",
+    "Its best try got ITS, DO wrong.",
+    "ITS has the same letters as IT’S, so the troupe would always say IT’S.",
+  ]
+}
+
+test "WE’RE outranks a word as WERE would, and the advice goes by its letters" {
+  set_time_limit(120s)
+  tab = open_tab("/")
+  stage(tab, titled("We're in the yard."))
+  deal_as(tab, alphabetical)
+  expect tally(tab)[0] == "3 of 4 words right" and mix_ups(tab) == ["WE’RE"]
+  tab.click("YARD, said as WE’RE")
+  expect rivals(tab) == ["WE’RE #39", "YARD #638", "VASE #1571", "VERB #1973", "WARD #1976"]
+  expect tab.texts(css(".advice > span"))
+    == ["To tell YARD from WE’RE, split up one pair:", "Y W", "A E", "D E"]
+}
+
+test "KINGS lowers the crown, and KING’S doesn't" {
+  set_time_limit(120s)
+  tab = open_tab("/")
+  stage(tab, titled("All the king's men"))
+  expect ad_lib_in_order(tab, ["32324"]) == ["KING’S"] and tab.count(css(".prop")) == 0
+  expect rivals(tab) == ["KING’S #1476", "LIMIT #2129"]
+  choose_play(tab, 1)
+  expect ad_lib_in_order(tab, ["32324"]) == ["KINGS"] and tab.texts(css(".prop")) == ["👑"]
 }

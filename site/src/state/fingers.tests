@@ -194,3 +194,15 @@ test "a key is tapped even if another finger lands beside the playhouse" {
   tab.finger_up(finger: 2)
   expect tab.texts(css(".ledge .tap")) == ["2"]
 }
+
+test "Undo needs a finger by itself" {
+  set_time_limit(120s)
+  tab = touch_screen("Ad lib")
+  tab.tap("Mouse, key 1")
+  land_on(tab, "King, key 3", 1)
+  land_on(tab, "Undo", 2)
+  for finger in each([1, 2], [2, 1]) { tab.finger_up(finger) }
+  expect tab.texts(css(".ledge .tap")) == ["1", "3"]
+  tab.tap("Undo")
+  expect tab.texts(css(".ledge .tap")) == ["1"]
+}

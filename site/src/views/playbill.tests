@@ -54,6 +54,14 @@ test "a change of play forgets the chosen word and the held letter, and stops th
   expect tally(tab)[0] == "0 of 18 words spoken"
 }
 
+test "the first made-up play always has the same opening and par" {
+  tab = open_tab("/")
+  tab.click("Playbill")
+  tab.click("Make up a new play")
+  expect title(tab) == "The Calm Witch’s Crown" and trays(tab) == "GLNQRX AIPTVW CKZ BEFJMO DHSUY"
+  expect tally(tab) == ["19 of 28 words right", "0 letters moved, par 3"]
+}
+
 test "a made-up play is the same after a reload, and hints lead to three stars" {
   tab = open_tab("/")
   for _ in 0..2 {
