@@ -1,4 +1,5 @@
 @import "stet/look";
+@import "./screens.css";
 
 @palette { color: #a3243b; gray: warm }
 
@@ -50,13 +51,13 @@ h2, h3 { font-family: var(--font-heading); overflow-wrap: anywhere }
 
 .tally { display: flex; justify-content: space-between; gap: 1rem; margin: 0 0 0.4rem; color: var(--faded-ink) }
 .tally b { color: var(--ink) }
-@media (width < 23rem), (width < 48rem) and (height < 36rem) {
+@variant small-tally {
   .tally { gap: 0.4rem; margin-bottom: 0.2rem; font-size: 0.75rem }
 }
 
 .buttons { display: flex; flex-wrap: wrap; justify-content: center; gap: 0.4rem; margin-top: 0.9rem }
 .buttons > button:not(.ghost, .primary) { background: var(--paper-edge) }
-@media (max-width: 38rem), (height < 36rem) {
+@variant small-controls {
   .buttons { gap: 0.25rem }
   .buttons > button { padding-inline: 0.45rem; font-size: 0.875rem }
 }

@@ -1,4 +1,7 @@
-/* The stage is as wide as it can be without pushing the letters off a short screen. */
+/* site/screens.css says what the layouts are, and which windows each variant applies to. */
+
+/* The stage is as wide as it can be without pushing the letters off a short screen. It's 1.8 times
+   as wide as it's high, and the header and the keys take 19rem. The book gets up to 42rem. */
 .playhouse {
   --stage-width: max(31rem, (100dvh - 19rem) * 1.8);
   max-width: min(92rem, var(--stage-width) + 42rem);
@@ -43,7 +46,7 @@ main {
   box-shadow: inset 7px 0 var(--paper-edge), 0 10px 30px #0006;
 }
 
-@media (width < 35rem), (max-width: 58rem) and (min-height: 36rem) {
+@variant stacked {
   .playhouse { max-width: 42rem; padding: 0 0.4rem }
   header { min-height: 3.4rem }
   h1 { padding-left: 0.3rem; font-size: 1.15rem }
@@ -53,9 +56,8 @@ main {
   .keys { padding: 0 0.2rem 0.3rem; border-radius: 0 }
 }
 
-/* On a phone the keys stay under the thumb, while the script scrolls above them. They mustn't
-   lie over it, or the browser would take what they cover to be in view. */
-@media (width < 35rem) and (min-height: 30rem), (max-width: 58rem) and (min-height: 36rem) {
+/* The keys mustn't lie over what scrolls, or the browser would take what they cover to be in view. */
+@variant stacked-pinned {
   .playhouse { display: flex; flex-direction: column; height: 100dvh }
   main { flex: 1; min-height: 0 }
   .show { display: flex; flex: 1; flex-direction: column; container-type: size; min-height: 12rem; overflow-y: auto }
@@ -66,32 +68,30 @@ main {
   .keys { position: relative; box-shadow: 0 -10px 16px -4px #0006 }
 }
 
-/* On a phone the headings shrink. The keys and the letters do so only on a shorter one. */
-@media (height < 36rem), (max-width: 58rem) and (max-height: 54rem) {
+@variant small-headings {
   header { min-height: 2.5rem }
   h1 { font-size: 1rem }
   .book { padding: 0.3rem 0.7rem 0.7rem }
   .keys { padding: 0 0.2rem 0.2rem }
 }
 
-/* Held sideways, the stage takes the height that the keys leave, and the book scrolls beside them. */
-@media (width >= 35rem) and (height < 36rem) {
+/* The stage takes the height that the keys leave. */
+@variant sideways {
   .playhouse { display: flex; flex-direction: column; height: 100dvh; padding: 0 0.4rem 0.3rem }
   main { flex: 1; grid-template-columns: 55% minmax(0, 1fr); grid-template-rows: minmax(3rem, 1fr) auto; column-gap: 0.4rem; min-height: 0 }
   .show > :global(.stage) { height: 100% }
   .book { overflow-y: auto; box-shadow: none }
 }
 
-/* On the smallest phones the header shrinks further. */
-@media (width < 23rem), (width >= 35rem) and (height < 23rem) {
+@variant tiny-header {
   h1 { font-size: 0.75rem; white-space: nowrap }
   h1 span { display: block }
   header button { gap: 0.2rem; min-width: 2rem; min-height: 2rem; padding: 0 0.3rem; font-size: 0.8rem }
   header .icon { width: 2rem; height: 2rem }
 }
 
-/* Held sideways, they have it above the book alone, which leaves the stage that much more. */
-@media (width >= 35rem) and (height < 23rem) {
+/* The header moves over the book's column, which leaves the stage that much more height. */
+@variant sideways-low {
   header { position: relative; order: 1; height: 2.5rem; margin: 0 0 -2.5rem calc(55% + 0.4rem) }
   main { order: 2; padding-top: 0.2rem }
   .book { margin-top: 2.3rem }

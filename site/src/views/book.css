@@ -4,11 +4,11 @@ h2 { margin: 0; font-size: 1.7rem; text-align: center }
 .modes :global([role="tab"]) { margin-inline: -0.5rem; border-inline: 0.5rem solid transparent }
 .leaf { margin: 0; padding: 0.7rem 0 0 }
 
-@media (max-width: 58rem), (max-height: 46rem) {
+@variant medium-title {
   h2 { font-size: 1.3rem }
 }
 
-@media (height < 36rem), (max-width: 58rem) and (max-height: 54rem) {
+@variant small-headings {
   h2 { font-size: 1.1rem }
   .modes :global([role="tab"]) { min-height: 2rem }
   .leaf { padding-top: 0.3rem }

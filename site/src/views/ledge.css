@@ -26,11 +26,11 @@ strong { font-size: 1.6rem }
 .tapped { opacity: 0.4 }
 .slipped { background: var(--velvet); color: white; opacity: 1; text-decoration: line-through }
 
-@media (max-width: 58rem) {
+@variant stacked-or-sideways {
   .ledge { min-height: 3.6rem; font-size: 1rem }
 }
 
-@media (height < 36rem), (max-width: 58rem) and (max-height: 46rem) {
+@variant small-keys {
   .ledge { min-height: 3.3rem; padding: 0.1rem 0.2rem 0.8rem; font-size: 0.95rem }
   .cue-letter { line-height: 1.7rem }
 }

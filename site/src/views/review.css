@@ -4,7 +4,7 @@ h3 { margin: 0.4rem 0 0.2rem; font-size: 1.6rem }
 p { margin: 0; font: 1.05rem/1.3 var(--font-heading) }
 .stars { color: #c98a12; white-space: nowrap }
 
-@media (height < 23rem) {
+@variant small-review {
   h3 { font-size: 1.2rem }
   p { font-size: 0.9rem }
 }

@@ -19,13 +19,13 @@ p { display: flex; flex-wrap: wrap; justify-content: center; margin: 0 }
   letter-spacing: 0.04em;
 }
 
-@media (max-width: 75rem), (max-height: 46rem) {
+@variant small-script {
   .cue { padding-block: 1rem 0.25rem }
   .script { font-size: 1rem }
 }
 
-/* The stage can give way only so far, so on a small phone a long first line is set smaller. */
-@media (width < 48rem) and (height < 46rem) {
+/* The stage can give way only so far, so a long first line is set smaller. */
+@variant fitted-script {
   .script { font-size: max(0.75rem, 1rem - var(--extra-rows) * 0.125rem) }
   .cue { padding: 1em 0.3em 0.25em }
   .instead { font-size: 0.95em }

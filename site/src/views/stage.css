@@ -33,7 +33,7 @@ text { text-anchor: middle; font-family: var(--font-heading) }
 .runners-up rect { fill: var(--ink); opacity: 0.85 }
 .runners-up text { fill: var(--paper); font-size: 25px }
 
-@media (min-width: 58.01rem) and (min-height: 40rem) {
+@variant rivals-in-sight {
   .runners-up { display: none }
 }
 

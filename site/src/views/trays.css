@@ -55,17 +55,18 @@
 .target, .hinted { outline: 3px solid white }
 .carried { --tile-size: 3rem; position: fixed; z-index: 1; translate: -50% -70%; rotate: 6deg; box-shadow: 0 6px 14px #0008; pointer-events: none }
 
-@container (max-width: 7.2rem) {
+/* This goes by the tray's own width, whatever the window's. */
+@container (width <= 7.2rem) {
   .name { display: none }
   .tiles { --tile-size: clamp(1.5rem, 47cqw, 2rem); gap: 4px 2px }
 }
 
-@media (height < 36rem), (max-width: 58rem) {
+@variant stacked-or-sideways {
   .trays { gap: 0.2rem }
   .tray { min-width: calc(var(--columns) * (1.5rem + 2px)) }
 }
 
-@media (height < 36rem), (max-width: 58rem) and (max-height: 46rem) {
+@variant small-keys {
   .key { height: 2.4rem }
   .tiles { --tile-size: clamp(1.5rem, min(47cqw, 100cqw / var(--columns) - 2px), 1.6rem); gap: 2px; min-height: 0; padding: 0.45rem 0 0.25rem }
 }

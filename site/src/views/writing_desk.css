@@ -21,13 +21,13 @@ small { color: var(--faded-ink) }
 .refusal { margin-top: 0.5rem; scroll-margin-bottom: 4rem; padding: 0.4rem 0.7rem; border-left: 4px solid var(--velvet); background: white }
 .refusal p { margin: 0 }
 
-@media (max-width: 38rem), (height < 36rem) {
+@variant small-controls {
   .desk { padding: 0.6rem 0.8rem }
   h2 { margin-bottom: 0.2rem; font-size: 1.3rem }
   textarea { min-height: 4lh }
 }
 
 /* One row of scenes leaves the script's faults in sight as it's typed. */
-@media (max-width: 38rem) {
+@variant narrow-form {
   fieldset { grid-template-columns: repeat(7, minmax(0, 1fr)); gap: 0.15rem }
 }
