@@ -28,8 +28,6 @@ main {
   column-gap: 1.5rem;
 }
 
-.show { display: contents }
-
 .keys {
   grid-area: keys;
   padding: 0 0.6rem 0.6rem;
@@ -60,10 +58,6 @@ main {
 @variant stacked-pinned {
   .playhouse { display: flex; flex-direction: column; height: 100dvh }
   main { flex: 1; min-height: 0 }
-  .show { display: flex; flex: 1; flex-direction: column; container-type: size; min-height: 12rem; overflow-y: auto }
-  /* The stage leaves room for the book's heading and the start of its script. It leaves room for
-     a short play's buttons too, if that costs it little. */
-  .show > :global(.stage) { flex: none; max-height: clamp(6rem, 100cqh - 11.5rem - var(--extra-rows) * 2.8rem, max(48cqw, 100cqh - 21rem)) }
   .book { flex: 1 }
   .keys { position: relative; box-shadow: 0 -10px 16px -4px #0006 }
 }
@@ -75,11 +69,9 @@ main {
   .keys { padding: 0 0.2rem 0.2rem }
 }
 
-/* The stage takes the height that the keys leave. */
 @variant sideways {
   .playhouse { display: flex; flex-direction: column; height: 100dvh; padding: 0 0.4rem 0.3rem }
   main { flex: 1; grid-template-columns: 55% minmax(0, 1fr); grid-template-rows: minmax(3rem, 1fr) auto; column-gap: 0.4rem; min-height: 0 }
-  .show > :global(.stage) { height: 100% }
   .book { overflow-y: auto; box-shadow: none }
 }
 

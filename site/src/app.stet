@@ -5,15 +5,15 @@ import ./loudspeaker { BrowserLoudspeaker, Loudspeaker }
 import ./state/fingers
 import ./state/foyer
 import ./state/keyboard
-import ./state/playhouse
 import ./state/shelf
 import ./state/sound
-import ./views/book { Book, extra_rows }
+import ./views/book { Book }
 import ./views/help { Help }
 import ./views/ledge { Ledge }
 import ./views/notices { Notices }
 import ./views/playbill { Playbill }
 import ./views/stage { Stage }
+import ./views/stage_and_book { StageAndBook }
 import ./views/trays { Trays }
 import ./views/writing_desk { WritingDesk }
 
@@ -27,12 +27,12 @@ view Page() {
     <Marquee/>
     <Notices/>
     <main>
-      <div class="show" style.--extra-rows={extra_rows(playhouse.play)}>
+      <StageAndBook>
         <Stage/>
         <section id="book" class="book" aria-labelledby="play-title">
           <Book/>
         </section>
-      </div>
+      </StageAndBook>
       <section class="keys" aria-label="The puppets and their letters">
         <Ledge/>
         <Trays/>

@@ -26,7 +26,7 @@ p { display: flex; flex-wrap: wrap; justify-content: center; margin: 0 }
 
 /* The stage can give way only so far, so a long first line is set smaller. */
 @variant fitted-script {
-  .script { font-size: max(0.75rem, 1rem - var(--extra-rows) * 0.125rem) }
+  .script { font-size: var(--fitted-script-size) }
   .cue { padding: 1em 0.3em 0.25em }
   .instead { font-size: 0.95em }
 }
