@@ -1,5 +1,9 @@
 // Works back from an answer to an opening that's worth mending. Moves at random would hardly ever
 // spoil a long word, so this picks clashes, and makes them happen.
+//
+// Saves and links hold only a script, and its opening is worked out again each time. So a change to
+// any number or step here, or in search.stet or clash.stet, may give plays that people already have
+// another opening and par.
 import random { Rng }
 import ./alphabet { Letter }
 import ./clash { Clash, is_clear }
@@ -10,7 +14,8 @@ pub const max_par = 4
 const attempts = 100
 const max_clashes_per_attempt = 6
 
-// A phone's layout has room for ten letters in one tray, and looks best with no more than eight.
+// An opening avoids more than ten letters in one tray, and prefers no more than eight. The page fits
+// any number, but these decide the openings of saved plays, so don't tune them to the layout.
 const full_tray = 10
 const neat_tray = 8
 

@@ -17,7 +17,7 @@ fn fullest_tray(play: Play) -> Int {
   Puppet.all.map(puppet => play.opening.letters_of(puppet).size).max() else 0
 }
 
-test "no single move mends an opening, which fits a phone, and the hints win it" {
+test "no single move mends an opening, which has no overfull tray, and the hints win it" {
   play =
     staged(each(maya, bears, molly, teapot, late, titled("No? So do go!"), titled("I love you")))
   expect not is_mended_by_one_move(play) and 2 <= play.par() <= 4
@@ -74,7 +74,7 @@ test "the script's case doesn't change the play" {
   expect staged(Draft { ..maya, script: maya.script.upper_ascii() }) == staged(maya)
 }
 
-test "a few words of the list are staged, and fit a phone" (ranks: [u16; 3]) {
+test "a few words of the list are staged, with no overfull tray" (ranks: [u16; 3]) {
   words = ranks.map(rank => vocabulary[Int(rank) % vocabulary.size])
   play = staged(titled("I {words.join(" ")}"))
   expect fullest_tray(play) <= 10 and win(play, play.opening) == 3
@@ -85,6 +85,10 @@ test "a few words of the list are staged, and fit a phone" (ranks: [u16; 3]) {
 test "a script has the opening that it had when its link was sent" {
   play = staged(maya)
   expect (play.opening, play.par()) == (deal("EHKLP BFGQX JMNZ ACORSTUY DIVW"), 4)
+
+  // This one has a tray that's just full.
+  crowded = staged(titled("Thank you"))
+  expect (crowded.opening, crowded.par()) == (deal("BJQW LNRV ADEFHIKOST MUXY CGPZ"), 3)
 }
 
 test "two spellings of a word of the list are always refused" (rank: u16, place: u8) {
