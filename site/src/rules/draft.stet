@@ -3,8 +3,8 @@ import codec
 import json { Json }
 import sha256
 import unicode
+import ./cue { Cue, parse_cue }
 import ./play { Scene }
-import ./script { Cue, parse_cue }
 import ./troupe { Troupe, strangers }
 
 pub const max_title_characters = 40

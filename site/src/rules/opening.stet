@@ -14,8 +14,8 @@ pub const max_par = 4
 const attempts = 100
 const max_clashes_per_attempt = 6
 
-// An opening avoids more than ten letters in one tray, and prefers no more than eight. The page fits
-// any number, but these decide the openings of saved plays, so don't tune them to the layout.
+// An opening avoids more than ten letters in one tray, and prefers no more than eight. The page
+// fits any number, but these decide the openings of saved plays, so don't tune them to the layout.
 const full_tray = 10
 const neat_tray = 8
 

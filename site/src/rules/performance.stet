@@ -1,7 +1,8 @@
 // A script being typed, one tap at a time.
 import ./alphabet { Word, letters_in }
+import ./cue { Cue }
 import ./division { Division, Puppet }
-import ./script { Cue, Script }
+import ./script { Script }
 
 // A finished run of taps, and what the troupe made of it. A mumble has no word.
 pub data Utterance { taps: List<Puppet>, word: Word? }

@@ -1,8 +1,9 @@
 // Advice for a rehearsal: what a move would do, and which move to try.
 import ./alphabet { Letter, PlainWord, Word }
+import ./cue { Cue }
 import ./division { Division, Move, distance }
 import ./play { Play }
-import ./script { Cue, Script }
+import ./script { Script }
 import ./troupe { Troupe }
 
 // A word is listed each time that the script uses it.

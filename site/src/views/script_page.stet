@@ -1,6 +1,7 @@
 // A script as it's printed, with whatever the troupe gets wrong written in above it.
 import ../rules/alphabet { Word, apostrophe, spell_out }
-import ../rules/script { Cue, Script }
+import ../rules/cue { Cue }
+import ../rules/script { Script }
 import ../state/playhouse
 import ../state/rehearsal
 
