@@ -3,7 +3,8 @@
 import ./alphabet { Letter, Word, letters_in }
 import ./division { Division }
 import ./prompter { pairs_to_part }
-import ./troupe { Troupe, vocabulary }
+import ./troupe { Troupe }
+import ./word_list { vocabulary }
 
 // A word is lost to a higher one if each of these pairs of letters shares a puppet.
 pub data Clash { pairs: List<(Letter, Letter)> }

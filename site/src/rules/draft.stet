@@ -5,7 +5,7 @@ import sha256
 import unicode
 import ./cue { Cue, parse_cue }
 import ./play { Scene }
-import ./troupe { Troupe, strangers }
+import ./troupe { Troupe }
 
 pub const max_title_characters = 40
 pub const max_words = 60
@@ -55,7 +55,6 @@ pub type Reading {
   pub readonly troupe: Troupe,
 }
   claim every cue in @cues { is_allowed(cue) }
-  claim @troupe.guests == strangers(@cues.map(cue => cue.word))
   claim @troupe == Troupe.cast_for(@cues.map(cue => cue.word))
 
 pub fn Draft.read(self) -> Reading {

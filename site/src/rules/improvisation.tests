@@ -1,5 +1,5 @@
 import ./helpers { bewitched, in_order }
-import ./troupe { vocabulary }
+import ./word_list { vocabulary }
 
 test "the troupe guesses at an open run, and keeps the word once it's ended" {
   var ad_lib = Improvisation(Troupe(), bewitched())

@@ -1,4 +1,4 @@
-import ./troupe { vocabulary }
+import ./word_list { vocabulary }
 
 test "the troupe knows every word that a part can be given" {
   for word in words_of("{characters} {moods} {things} {places}") {

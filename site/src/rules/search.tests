@@ -1,7 +1,8 @@
 import ./alphabet { Word }
 import ./clash { clashes_of }
 import ./helpers { bears, written_plays }
-import ./troupe { Troupe, vocabulary }
+import ./troupe { Troupe }
+import ./word_list { vocabulary }
 
 fn words_missed(words: [Word]) -> List<Word> {
   troupe = Troupe.cast_for(words)

@@ -1,7 +1,7 @@
 import ./draft { Draft }
 import ./helpers { bears, deal, late, maya, molly, teapot, titled }
-import ./troupe { vocabulary }
 import ./walkthrough { win }
+import ./word_list { vocabulary }
 
 fn staged(draft: Draft) -> Play {
   :staged(play) = stage(draft.read()) else panic("the draft was refused")

@@ -1,12 +1,6 @@
 import ./division { Move }
 import ./helpers { bewitched, deal, in_order }
-
-test "no word is listed twice" { expect Set.of(vocabulary).size == vocabulary.size }
-
-test "ranks count from one" {
-  expect rank_of("THE") == some(1) and rank_of("FROG") == some(258)
-  expect rank_of("XYZZY") is none
-}
+import ./word_list { rank_of }
 
 test "the king is a frog until any one of his letters is parted from the frog's" {
   expect Troupe().rivals(bewitched(), bewitched().fingering("KING")) == ["FROG", "KING"]

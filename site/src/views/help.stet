@@ -1,6 +1,6 @@
 import widgets/dialog
 import widgets/shortcuts
-import ../rules/troupe { vocabulary }
+import ../rules/word_list { vocabulary }
 import ../state/keyboard
 
 pub view Help(on.close) {

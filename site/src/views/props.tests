@@ -1,4 +1,4 @@
-import ../rules/troupe { vocabulary }
+import ../rules/word_list { vocabulary }
 
 test "each prop answers to words that the troupe knows, and no word has two" {
   for prop in props { expect vocabulary.any(word => word == prop.word) }

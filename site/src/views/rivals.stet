@@ -1,7 +1,7 @@
 // The words that compete for one run of taps.
 import ../rules/alphabet { Word }
 import ../rules/division { Puppet }
-import ../rules/troupe { rank_of }
+import ../rules/word_list { rank_of }
 import ../state/playhouse
 
 pub view Rivals(taps: [Puppet], wanted: Word?) {
