@@ -17,12 +17,12 @@ pub fn Clash.has(self, letter: Letter) -> Bool {
   @pairs.any(pair => pair.0 == letter or pair.1 == letter)
 }
 
-// A division says all of the words exactly when none of these happens in it, unless one has a twin.
+// A division says the letters of all the words exactly when none of these happens in it. Clashes go
+// by letters alone, so ITS and IT’S are one word here.
 pub fn clashes_of(words: [Word], troupe: Troupe) -> List<Clash> {
   ranked = (vocabulary + troupe.guests).map(word => letters_in(word))
   var clashes = List<Clash>(), always_apart = Set<(Letter, Letter)>()
-  for word in Set.of(words) {
-    letters = letters_in(word)
+  for letters in Set.of(words.map(word => letters_in(word))) {
     for rival in ranked {
       if rival == letters { break }
       if rival.size != letters.size { continue }

@@ -12,6 +12,11 @@ test "a guest clashes with an earlier guest" {
   expect not is_clear(clashes_of(["LOLLY"], troupe), in_order())
 }
 
+test "two spellings have the clashes of one" {
+  troupe = Troupe.cast_for(["ITS", "IT’S"])
+  expect clashes_of(["ITS", "IT’S"], troupe) == clashes_of(["IT’S"], troupe)
+}
+
 test "a division is clear exactly when it says every word" (division: Division, ranks: [u8; 4]) {
   words = ranks.map(rank => vocabulary[rank]) + ["MAYA"]
   troupe = Troupe.cast_for(words)

@@ -1,7 +1,7 @@
 // Turns a draft into a play. The searches only propose, and the troupe's own rule decides.
 import random
 import sha256
-import ./alphabet { Word, letter_count }
+import ./alphabet { Word, letter_count, letters_in }
 import ./clash { clashes_of }
 import ./division { Division, Puppet, distance }
 import ./draft { Reading }
@@ -11,8 +11,13 @@ import ./script { Script }
 import ./search { best_try }
 import ./troupe { Troupe }
 
-// `unsayable` has the words that the best try got wrong.
-pub type Refusal = faulty | unsayable(List<Word>) | nothing_to_mix_up
+// Another division might mend a mix-up. None can part a word from a twin, which has its letters.
+pub type Cause = mix_up | twin(Word)
+
+// A word that the search's best try got wrong.
+pub data Miss { word: Word, cause: Cause }
+
+pub type Refusal = faulty | unsayable(List<Miss>) | nothing_to_mix_up
 pub type Staging = staged(Play) | refused(Refusal)
 
 pub spec fn performs(division: Division, reading: Reading) -> Bool {
@@ -27,13 +32,23 @@ pub spec fn is_staging_of(play: Play, reading: Reading) -> Bool {
     and 1 <= play.par() <= 4
 }
 
+// A twin is blamed only if it has the word's letters, and no division could say the word.
+pub spec fn is_fair(miss: Miss, troupe: Troupe) -> Bool {
+  if miss.cause is :twin(twin) {
+    letters_in(twin) == letters_in(miss.word)
+      and every division: Division { not troupe.can_say(division, miss.word) }
+  } else {
+    true
+  }
+}
+
 // The opening and par depend on nothing but the script's words.
 pub fn stage(reading: Reading) -> Staging {
   claim (result is :refused(:faulty)) == not reading.is_within_limits()
   claim if result is :staged(play) { is_staging_of(play, reading) }
-  claim if result is :refused(:unsayable(missed)) {
-    not missed.is_empty() and every word in missed {
-      any cue in reading.cues { cue.word == word }
+  claim if result is :refused(:unsayable(misses)) {
+    not misses.is_empty() and every miss in misses {
+      is_fair(miss, reading.troupe) and any cue in reading.cues { cue.word == miss.word }
     }
   }
 
@@ -45,13 +60,11 @@ pub fn stage(reading: Reading) -> Staging {
   if not reading.faults().is_empty() { return :refused(:faulty) }
 
   words = reading.cues.map(cue => cue.word)
-
-  // No move can part a word from its twin, so the search leaves it out, and the check refuses it.
-  clashes = clashes_of(words.filter(word => reading.troupe.twin_of(word) is none), reading.troupe)
+  clashes = clashes_of(words, reading.troupe)
   var rng = random.new(sha256.sha256(words.join(" ")).load_le64(0))
   tried = best_try(clashes, edit rng)
   script = Script.assemble(reading.cues, tried, reading.troupe)
-    else return :refused(:unsayable(words.filter(word => not reading.troupe.can_say(tried, word))))
+    else return :refused(:unsayable(misses_of(words, reading.troupe, tried)))
 
   if script.score(huddle) == script.cues.size {
     prove every division: Division { performs(division, reading) } by {
@@ -66,6 +79,22 @@ pub fn stage(reading: Reading) -> Staging {
   }
 
   :staged(mount(reading, first_slip(script)) else panic("the first slip spoils nothing"))
+}
+
+// Each wrong word is listed once, in order of first appearance.
+fn misses_of(words: [Word], troupe: Troupe, tried: Division) -> List<Miss> {
+  claim result.is_empty() == every word in words { troupe.can_say(tried, word) }
+  claim every miss in result { words.has(miss.word) and is_fair(miss, troupe) }
+
+  var misses = List<Miss>()
+  for word in words {
+    if troupe.can_say(tried, word) or misses.any(miss => miss.word == word) { continue }
+
+    cause: Cause = if troupe.twin_of(word) is some(twin) { :twin(twin) } else { :mix_up }
+    misses.push(Miss { word, cause })
+  }
+
+  misses
 }
 
 // Returns none unless the answer gets every word right, and the opening is within par and doesn't.

@@ -46,19 +46,21 @@ test "the last resort is a play with par one" {
 
 test "a script that needs six puppets is refused, with the word that the best try missed" {
   script = each("No? So do go, ho!", "A b c d e f")
-  expect stage(titled(script).read()) is :refused(:unsayable([missed]))
-    and script.upper_ascii().contains(missed)
+  expect stage(titled(script).read()) is :refused(:unsayable([miss]))
+    and miss.cause == :mix_up
+    and script.upper_ascii().contains(miss.word)
 }
 
 test "a word with a higher twin is refused, and no other word is blamed" {
-  (script, word) = each(
-    ("It's lost its hat.", "ITS"),
-    ("We were so glad, and we're glad to see you, my dear old friend.", "WERE"),
-    ("The cat's c'ats", "C’ATS"),
-    ("Dad's dads", "DADS"),
-    ("Dads dad's", "DAD’S"),
+  (script, word, twin) = each(
+    ("It's lost its hat.", "ITS", "IT’S"),
+    ("We were so glad, and we're glad to see you, my dear old friend.", "WERE", "WE’RE"),
+    ("The cat's c'ats", "C’ATS", "CAT’S"),
+    ("Dad's dads", "DADS", "DAD’S"),
+    ("Dads dad's", "DAD’S", "DADS"),
+    ("Its hat! It's lost its hat.", "ITS", "IT’S"),
   )
-  expect stage(titled(script).read()) == :refused(:unsayable([word]))
+  expect stage(titled(script).read()) == :refused(:unsayable([Miss { word, cause: :twin(twin) }]))
 }
 
 test "a script that no division gets wrong has nothing to mix up" {
@@ -96,9 +98,9 @@ test "two spellings of a word of the list are always refused" (rank: u16, place:
   if listed.size == 1 { return }
 
   at = 1 + Int(place) % (listed.size - 1)
-  word = "{listed[..at]}’{listed[at..]}"
+  word: Word = "{listed[..at]}’{listed[at..]}"
   reading = titled(each("{word} {listed}", "{listed} {word}")).read()
-  expect stage(reading) == :refused(:unsayable([listed]))
+  expect stage(reading) == :refused(:unsayable([Miss { word: listed, cause: :twin(word) }]))
   expect reading.troupe.twin_of(listed) is some(twin) and twin == word
 }
 

@@ -77,12 +77,12 @@ view Refused(refusal: Refusal) {
   <div id="refusal" class="refusal" role="alert">
     match refusal {
       :faulty => <p>"That has to be put right before the play can be staged."</p>
-      :unsayable(words) => {
+      :unsayable(misses) => {
         <p><b>"The troupe couldn’t find a way to say all of this"</b></p>
-        <p>"Its best try got {Set.of(words).keys().join(", ")} wrong."</p>
-        for word in Set.of(words).keys() {
-          if desk.reading.troupe.twin_of(word) is some(twin) {
-            <p>"{word} has the same letters as {twin}, so the troupe would always say {twin}."</p>
+        <p>"Its best try got {misses.map(miss => miss.word).join(", ")} wrong."</p>
+        for miss in misses key miss.word {
+          if miss.cause is :twin(twin) {
+            <p>"{miss.word} has the same letters as {twin}, so the troupe would always say {twin}."</p>
           }
         }
       }
