@@ -1,5 +1,6 @@
 // How the alphabet is divided among the five puppets.
 import json { Json }
+import random { Rng }
 import ./alphabet { Letter, Word, letter_count, letters_in }
 
 // The puppets sit on a left hand, from the little finger to the thumb, as the keys 1 to 5 do.
@@ -115,4 +116,13 @@ pub fn Division.parse(text: Str) -> Division? {
   }
 
   if dealt.size == letter_count { division } else { none }
+}
+
+// Deals the letters at random, and as evenly as they go. Made-up plays and staging both start here,
+// so a change would give saved plays other openings.
+pub fn shuffle_alphabet(edit rng: Rng) -> Division {
+  var owners = [Puppet.mouse; letter_count]
+  for at in 0..letter_count { owners[at] = Puppet.all[at % Puppet.all.size] }
+  rng.shuffle(edit owners)
+  Division { owners }
 }

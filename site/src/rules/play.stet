@@ -17,9 +17,17 @@ pub type Play {
   // There's always something to mend.
   claim any cue in @script.cues { not @script.troupe.can_say(@opening, cue.word) }
 
-pub fn Play.new(title: Str, scene: Scene, take script: Script, opening: Division) -> Play {
-  proved require any cue in script.cues { not script.troupe.can_say(opening, cue.word) }
+// This is the only way to make a play, and it refuses an opening that gets every word right.
+pub fn Play.assemble(title: Str, scene: Scene, take script: Script, opening: Division) -> Play? {
+  claim (result is none) == every cue in script.cues { script.troupe.can_say(opening, cue.word) }
+  claim if result is some(play) {
+    play.title == title
+      and play.scene == scene
+      and play.script == script
+      and play.opening == opening
+  }
 
+  if script.score(opening) == script.cues.size { return none }
   Play { title, scene, script, opening }
 }
 

@@ -2,15 +2,15 @@
 // say, so every play has an answer.
 import random { Rng }
 import ./alphabet { letter_count }
-import ./division { Division, Move, Puppet, distance }
+import ./division { Division, Move, Puppet, distance, shuffle_alphabet }
 import ./play { Play, Scene }
 import ./script { Script }
 
 const letters_to_misplace = 4
 const tries_per_letter = 12
 
-// About one draft in four works, so all of these fail for one seed in 10^25.
-pub const max_drafts = 200
+// About one attempt in four works, so all of these fail for one seed in 10^25.
+pub const max_attempts = 200
 
 // None of these begins with a vowel, so each can follow "a".
 const characters = """
@@ -38,22 +38,22 @@ const plot: List<List<Text>> = [
   ],
 ]
 
-// The same seed always gives the same play. Returns none if no draft works.
-pub fn invent(seed: Int, drafts: Int = max_drafts) -> Play? {
+// The same seed always gives the same play. Returns none if no attempt works.
+pub fn invent(seed: Int, attempts: Int = max_attempts) -> Play? {
   claim terminates
   claim never panics
   claim if result is some(play) { 1 <= play.par() <= 4 }
 
   var rng = random.new(seed)
-  for _ in 0..drafts {
-    if draft(edit rng) is some(play) { return play }
+  for _ in 0..attempts {
+    if attempt(edit rng) is some(play) { return play }
   }
 
   none
 }
 
 // Returns none if the deal can't fill a part or say a line, or if it leaves nothing to mend.
-fn draft(edit rng: Rng) -> Play? {
+fn attempt(edit rng: Rng) -> Play? {
   claim if result is some(play) {
     distance(play.opening, play.script.known) <= letters_to_misplace
   }
@@ -80,17 +80,11 @@ fn draft(edit rng: Rng) -> Play? {
 
   script = try Script.parse(lines.join("\n"), known)
   opening = misdeal(edit rng, script)
-  if script.score(opening) == script.cues.size { return none }
-
   title = "The {capitalize(mood)} {capitalize(hero)}’s {capitalize(thing)}"
-  Play(title, try rng.choice(Scene.all), script, opening)
-}
 
-pub fn shuffle_alphabet(edit rng: Rng) -> Division {
-  var owners = [Puppet.mouse; letter_count]
-  for at in 0..letter_count { owners[at] = Puppet.all[at % Puppet.all.size] }
-  rng.shuffle(edit owners)
-  Division { owners }
+  // An attempt that fails here mustn't use up a number, or some saved plays would become others.
+  var spare = copy rng
+  Play.assemble(title, try spare.choice(Scene.all), script, opening)
 }
 
 // Picks one of the words or lines that this division can say.

@@ -19,11 +19,11 @@ test "a made-up play has five lines, something to mend and a par of at most four
 
 test "a seed always gives the same play" { expect invent(8) == invent(8) }
 
-// The bound on drafts counts on this, and an edit to the word list or the plot could spoil it.
-test "more than one draft in five works" {
+// The bound on attempts counts on this, and an edit to the word list or the plot could spoil it.
+test "more than one attempt in five works" {
   var rng = random.new(1), plays = 0
   for _ in 0..300 {
-    if draft(edit rng) is not none { plays += 1 }
+    if attempt(edit rng) is not none { plays += 1 }
   }
 
   expect plays > 60

@@ -10,29 +10,27 @@ pub type PlayNumber = Int where it >= 1
 
 // After the written plays come made-up ones, without end. If the playwright gives up, a written
 // play is revived.
-pub fn play_numbered(number: PlayNumber, drafts: Int = playwright.max_drafts) -> Play {
+pub fn play_numbered(number: PlayNumber, attempts: Int = playwright.max_attempts) -> Play {
   claim terminates
 
-  if number > manuscripts.size and playwright.invent(number, drafts) is some(play) { return play }
+  if number > manuscripts.size and playwright.invent(number, attempts) is some(play) { return play }
 
-  stage(manuscripts[(number - 1) % manuscripts.size]) else panic("a written play is spoiled")
+  manuscripts[(number - 1) % manuscripts.size].to_play() else panic("a written play is spoiled")
 }
 
 data Manuscript { title: Text, scene: Scene, opening: Text, known: Text, text: Text }
 
 // Returns none unless the answer gets every word right, and the opening doesn't.
-fn stage(manuscript: Manuscript) -> Play? {
-  opening = try Division.parse(manuscript.opening)
-  script = try Script.parse(manuscript.text, try Division.parse(manuscript.known))
-  if script.score(opening) == script.cues.size { return none }
-
-  Play(manuscript.title, manuscript.scene, script, opening)
+fn Manuscript.to_play(self) -> Play? {
+  opening = try Division.parse(@opening)
+  script = try Script.parse(@text, try Division.parse(@known))
+  Play.assemble(@title, @scene, script, opening)
 }
 
 // The build works this out, from the word list as it is today.
-const can_stage_all: Bool = manuscripts.all(manuscript => stage(manuscript) is not none)
+const are_all_playable: Bool = manuscripts.all(manuscript => manuscript.to_play() is not none)
 
-pub proof fn every_written_play_can_be_staged() { claim can_stage_all }
+pub proof fn every_written_play_is_playable() { claim are_all_playable }
 
 const manuscripts: List<Manuscript> = [
   Manuscript {

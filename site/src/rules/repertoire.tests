@@ -20,5 +20,5 @@ test "the made-up plays begin after the last written one" {
 }
 
 test "a written play is revived if the playwright gives up" {
-  expect play_numbered(9, drafts: 0) == play_numbered(2)
+  expect play_numbered(9, attempts: 0) == play_numbered(2)
 }

@@ -3,8 +3,7 @@
 import random { Rng }
 import ./alphabet { Letter, letter_count }
 import ./clash { Clash }
-import ./division { Division, Move, Puppet }
-import ./playwright { shuffle_alphabet }
+import ./division { Division, Move, Puppet, shuffle_alphabet }
 
 // The limit is on work and not on time, so that every browser comes to the same answer.
 const max_steps = 10_000

@@ -102,9 +102,7 @@ fn mount(reading: Reading, puzzle: Puzzle) -> Play? {
   claim if result is some(play) { is_staging_of(play, reading) }
 
   script = try Script.assemble(reading.cues, puzzle.known, reading.troupe)
-  if script.score(puzzle.opening) == script.cues.size { return none }
-
-  play = Play(reading.draft.title, reading.draft.scene, script, puzzle.opening)
+  play = try Play.assemble(reading.draft.title, reading.draft.scene, script, puzzle.opening)
   if play.par() <= max_par { play } else { none }
 }
 

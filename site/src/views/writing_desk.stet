@@ -82,7 +82,9 @@ view Refused(refusal: Refusal) {
         <p>"Its best try got {misses.map(miss => miss.word).join(", ")} wrong."</p>
         for miss in misses key miss.word {
           if miss.cause is :twin(twin) {
-            <p>"{miss.word} has the same letters as {twin}, so the troupe would always say {twin}."</p>
+            <p>
+              "{miss.word} has the same letters as {twin}, so the troupe would always say {twin}."
+            </p>
           }
         }
       }
