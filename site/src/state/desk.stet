@@ -4,8 +4,8 @@ import widgets/dialog
 import ../rules/draft { Draft }
 import ../rules/play { Scene }
 import ../rules/staging { Refusal }
-import ./director
 import ./foyer
+import ./manager
 import ./shelf
 
 const blank = Draft { title: "", scene: :pond, script: "" }
@@ -35,7 +35,7 @@ fn revise(revised: Draft) {
 }
 
 pub fn stage() {
-  if director.premiere(@draft) is some(why) {
+  if manager.premiere(@draft) is some(why) {
     @last_refused = (@draft, why)
     Window.scroll_into_view("refusal")
   } else if shelf.is_saved(@draft.fingerprint()) {

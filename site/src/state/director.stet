@@ -1,16 +1,10 @@
 // What is happening on the stage, and so what a tap on a puppet means.
-import widgets/dialog
 import ../rules/alphabet { Letter, Word }
 import ../rules/division { Puppet }
-import ../rules/draft { Draft }
 import ../rules/production { Mode }
-import ../rules/progress { PlayId }
-import ../rules/staging { Refusal }
 import ./ad_lib
-import ./foyer
-import ./playhouse { Booking }
+import ./playhouse
 import ./rehearsal
-import ./shelf
 import ./show
 import ./sound
 
@@ -52,66 +46,6 @@ fn latest_speech() -> Speech? {
   }
 }
 
-pub fn put_on(id: PlayId) {
-  if id == playhouse.id { return }
-  if playhouse.book(id) is some(booking) { open(booking) } else { foyer.tell(:unstageable) }
-}
-
-fn open(booking: Booking) {
-  begin(:rehearse)
-  rehearsal.forget()
-  foyer.dismiss()
-  playhouse.open(booking)
-  if booking.id is :own(fingerprint) and shelf.unsaved.get(fingerprint) is some(play) {
-    foyer.tell(:unsaved(play.draft))
-  }
-}
-
-pub fn put_on_next() {
-  match playhouse.id {
-    :numbered(number) => put_on(:numbered(number.checked_add(1) else 1))
-    :own(_) => foyer.open(:playbill)
-  }
-}
-
-// Keeps a draft's play and puts it on. If it's refused, nothing changes.
-pub fn premiere(draft: Draft) -> Refusal? {
-  match staging.stage(draft.read()) {
-    :refused(refusal) => refusal
-    :staged(play) => {
-      fingerprint = draft.fingerprint()
-      shelf.keep(draft)
-      foyer.close()
-      open(Booking { id: :own(fingerprint), play })
-      none
-    }
-  }
-}
-
-pub action delete(draft: Draft) {
-  skip if running
-
-  is_sure = await dialog.confirm(
-    "Delete “{draft.title}”?",
-    detail: "Its script, letters and stars will be gone.",
-    accept: "Delete it",
-    decline: "Keep it",
-    is_destructive: true,
-  )
-  if not is_sure { return }
-
-  playhouse.forget(draft.fingerprint())
-  shelf.remove(draft.fingerprint())
-}
-
-task leave_a_deleted_play {
-  run while playhouse.is_deleted
-
-  // This tab may have saved its letters just as another deleted it.
-  if playhouse.id is :own(fingerprint) { playhouse.forget(fingerprint) }
-  put_on(:numbered(1))
-}
-
 pub fn switch_to(next: Mode) {
   if next == @mode { return }
   rehearsal.put_back()
@@ -120,7 +54,8 @@ pub fn switch_to(next: Mode) {
 
 pub fn from_the_top() { begin(:perform) }
 
-fn begin(mode: Mode) {
+// Starts a mode afresh, even if it's the one that's on.
+pub fn begin(mode: Mode) {
   @is_troupe_playing = false
   playhouse.begin(mode)
   look_at_stage()

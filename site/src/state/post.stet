@@ -3,8 +3,8 @@ import browser
 import router
 import ../rules/draft { Draft }
 import ../rules/link
-import ./director
 import ./foyer
+import ./manager
 
 pub fn link_to(draft: Draft) -> Text { "{window.origin}/#{link.pack(draft)}" }
 
@@ -14,7 +14,7 @@ task open_link {
   fragment = router.fragment()
   if fragment.is_empty() { return }
 
-  is_staged = link.unpack(fragment) is some(draft) and director.premiere(draft) is none
+  is_staged = link.unpack(fragment) is some(draft) and manager.premiere(draft) is none
   if not is_staged { foyer.tell(:bad_link) }
 
   // Otherwise a reload would open the link again.

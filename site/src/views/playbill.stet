@@ -4,8 +4,8 @@ import widgets/dialog
 import ../rules/progress { PlayId }
 import ../rules/stars { Stars }
 import ../state/desk
-import ../state/director
 import ../state/foyer
+import ../state/manager
 import ../state/playhouse
 import ../state/shelf
 import ./copy_link { CopyLink }
@@ -49,7 +49,7 @@ view OwnPlays() {
           <button class="ghost small" on.click={desk.rewrite(play.draft)}>
             <Icon name={icons.feather}/>"Rewrite"
           </button>
-          <button class="ghost small" on.click={director.delete(play.draft)}>
+          <button class="ghost small" on.click={manager.delete(play.draft)}>
             <Icon name={icons.trash_2}/>"Delete"
           </button>
           <CopyLink draft={play.draft}/>
@@ -74,6 +74,6 @@ view Choice(id: PlayId, title: Str, best: Stars) {
 }
 
 fn choose(id: PlayId) {
-  director.put_on(id)
+  manager.put_on(id)
   foyer.close()
 }

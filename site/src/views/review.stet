@@ -2,6 +2,7 @@
 import ../rules/performance { Performance }
 import ../rules/stars { Stars, Tally, max_stars }
 import ../state/director
+import ../state/manager
 import ../state/show
 import ./script_page { wording }
 
@@ -28,7 +29,7 @@ pub view Review() {
     <div class="buttons">
       <button on.click={director.switch_to(:rehearse)}>"Back to rehearsal"</button>
       <button on.click={director.from_the_top()}>"Encore"</button>
-      <button class.primary={earned > 0} on.click={director.put_on_next()}>"Next play"</button>
+      <button class.primary={earned > 0} on.click={manager.put_on_next()}>"Next play"</button>
     </div>
   </article>
 }
