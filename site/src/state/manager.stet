@@ -17,7 +17,7 @@ pub fn put_on(id: PlayId) {
 fn open(booking: Booking) {
   director.begin(:rehearse)
   rehearsal.forget()
-  foyer.dismiss()
+  foyer.clear_passing_notices()
   playhouse.open(booking)
   if booking.id is :own(fingerprint) and shelf.unsaved.get(fingerprint) is some(play) {
     foyer.tell(:unsaved(play.draft))

@@ -14,9 +14,7 @@ pub data Booking { id: PlayId, play: Play }
 
 live saved = storage.slot("progress", Progress {})
 pub live career = @saved.value
-
-// Whether the page opened on a save that it couldn't read, and the player has yet to dismiss that.
-pub var tells_of_lost_save = @saved.is_unreadable
+pub live is_save_unreadable = @saved.is_unreadable
 
 // These are the tab's own, so that another tab can't change the play in the middle of a show.
 var booking: Booking = book(@career.last_on()) else book_numbered(1)
@@ -63,8 +61,6 @@ pub fn open(chosen: Booking) {
 }
 
 pub fn forget(fingerprint: Str) { @saved.change(it => it.forget(fingerprint)) }
-
-pub fn dismiss_lost_save() { @tells_of_lost_save = false }
 
 pub fn catch_up() { @production = production_as_left() }
 
