@@ -11,6 +11,9 @@ pub data Entry { title: Text, division: Division, best: Stars = 0 }
 // A play that the player wrote goes by its draft's fingerprint.
 pub type PlayId = numbered(PlayNumber) | own(fingerprint: Text)
 
+// This is saved as JSON, so its fields' names and shapes are those of every player's save. The
+// first saves had only `current` and `plays`, and own plays were added beside them so that those
+// still open. Other code goes by PlayId, through the methods below.
 pub data Progress {
   current: PlayNumber = 1,
   plays: Map<PlayNumber, Entry> = Map(),
