@@ -3,6 +3,7 @@ import browser
 import extra/sortable/dragging
 import ../rules/alphabet { Letter }
 import ../rules/division { Puppet }
+import ./controls { puppet_of }
 import ./director
 import ./fingers
 import ./rehearsal
@@ -35,12 +36,9 @@ fn lift(letter: Letter) {
   aim()
 }
 
-fn aim() { @target = puppet_at(@drag.pointer) }
-
-fn puppet_at(point: dragging.Point) -> Puppet? {
-  under = try document.element_from_point(point.x, point.y)
-  holder = try under.closest("[data-puppet]")
-  Puppet.from_name(try holder.get_attribute("data-puppet"))
+fn aim() {
+  under = document.element_from_point(@drag.pointer.x, @drag.pointer.y)
+  @target = if under is some(element) { puppet_of(element) } else { none }
 }
 
 fn let_go() {

@@ -1,15 +1,12 @@
 // Tapping with a whole hand. A browser sends a click for a lone finger, but none for fingers that
 // were down together, so their taps are made here.
 import browser
-import ../rules/alphabet { Letter, parse_letter }
-import ../rules/division { Puppet }
 import ./carrying
+import ./controls { Control, control_of }
 import ./director
 
 // A browser lets a lone finger stray about this many pixels, and still sends its click.
 const wobble = 15.0
-
-type Control = puppet(Puppet) | letter(Letter) | say_it
 
 data Finger {
   id: Int,
@@ -22,6 +19,8 @@ data Finger {
 
 // The fingers that landed on a control and have yet to tap it, in the order that they landed.
 var waiting = List<Finger>()
+
+// Whether a second finger has landed since the screen was last bare. If not, a click makes the tap.
 var have_overlapped = false
 
 // A finger anywhere on the page costs the others their clicks.
@@ -33,9 +32,12 @@ pub fn listen() {
 }
 
 fn land(touch: browser.PointerEvent) {
+  // A finger is primary only if it lands on a bare screen. So the browser does the counting, even
+  // of fingers that are on no control, and so aren't waiting.
   @have_overlapped = not touch.is_primary
   if touch.is_primary { @waiting.clear() }
-  control = control_under(touch) else return
+  touched = touch.target?.as<Element>() else return
+  control = control_of(touched) else return
   @waiting.push(Finger { id: touch.pointer_id, control, x: touch.client_x, y: touch.client_y })
 }
 
@@ -81,17 +83,4 @@ fn tap_next() {
     :letter(letter) => director.press_tile(letter)
     :say_it => director.end_word()
   }
-}
-
-// Only what a click would press counts, and not the bare part of a tray.
-fn control_under(touch: browser.PointerEvent) -> Control? {
-  touched = try touch.target?.as<Element>()
-  control = try touched.closest("button, g")
-  if control.has_attribute("data-say-it") { return :say_it }
-  if control.get_attribute("data-letter") is some(letter) {
-    return :letter(try parse_letter(letter))
-  }
-
-  holder = try control.closest("[data-puppet]")
-  :puppet(try Puppet.from_name(try holder.get_attribute("data-puppet")))
 }

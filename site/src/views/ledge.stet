@@ -48,6 +48,7 @@ view CueCard(word: Word) {
   }
 }
 
+// state/controls.stet reads `data-say-it`, for a finger that overlaps another and so gets no click.
 view OpenRun() {
   if ad_lib.run.is_empty() {
     "Tap any puppets, and see what comes out."

@@ -39,6 +39,7 @@ pub view Hand() {
 
 // A nod moves a figure and replaces it, which would lose a press. So presses go to unseen copies
 // that keep still: one where the puppet stands, and further back, one that covers its nod.
+// state/controls.stet reads `data-puppet`, for drops and overlapping fingers.
 view Target(puppet: Puppet, children: view(), ...g) {
   // The keyboard and screen readers use the five buttons below the stage instead.
   <g role="presentation" data-puppet={puppet.name} on.click={director.tap(puppet)} ...>

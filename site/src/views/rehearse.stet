@@ -61,6 +61,7 @@ view Study(word: Word) {
   }
 }
 
+// state/controls.stet reads `data-letter`, for a finger that overlaps another and so gets no click.
 view SmallTile(letter: Letter) {
   <button
     class="plain tile of-{playhouse.division.owner(letter).name}"

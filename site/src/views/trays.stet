@@ -30,6 +30,7 @@ const roomy_tray = 8
 // On a phone, a tray is always wide enough for its letters, at their smallest, in this many rows.
 const most_rows = 4
 
+// state/controls.stet reads `data-puppet` and `data-letter`, for drops and overlapping fingers.
 view Tray(puppet: Puppet) {
   letters = playhouse.division.letters_of(puppet)
 
