@@ -1,9 +1,9 @@
 // Words with apostrophes, from the form to the review.
 import test_tabs { BrowserTab, css, open_tab }
 import ./driver {
-  Silence, address_of, title, watch_performance, alphabetical, bubble, counts, deal_as, faults,
-  ledge, mix_ups, review, rivals, stage, tally, tap_out, refusal, own_plays, trays, first_opening,
-  win_by_hints, write, choose_play,
+  Silence, ad_lib, address_of, alphabetical, bubble, choose_play, counts, deal_as, faults,
+  first_opening, ledge, mix_ups, own_plays, puzzle, refusal, review, rivals, stage, tally, tap_out,
+  title, transcript, trays, watch_performance, win_by_hints, write,
 }
 import ./loudspeaker { Loudspeaker }
 import ./rules/draft { Draft }
@@ -84,7 +84,7 @@ test "swapping the apostrophes opens the play as it was left, and its link gives
   set_time_limit(120s)
   tab = open_tab("/")
   stage(tab, late)
-  sent = (lines(tab), trays(tab), tally(tab))
+  sent = puzzle(tab)
   deal_as(tab, late_answer)
   straight = Draft { ..late, script: late.script.replace("’", "'") }
   stage(tab, straight)
@@ -93,7 +93,7 @@ test "swapping the apostrophes opens the play as it was left, and its link gives
   expect trays(tab) == late_answer
 
   friend = open_tab(address_of(each(late, straight)), browser: "friend")
-  expect (lines(friend), trays(friend), tally(friend)) == sent
+  expect puzzle(friend) == sent
 }
 
 test "red ink, advice, an ad lib and the review all spell a word with its apostrophe" {
@@ -109,7 +109,7 @@ test "red ink, advice, an ad lib and the review all spell a word with its apostr
   tab.click("Ad lib")
   tap_out(tab, "333354")
   tab.press("space")
-  expect bubble(tab) == ["MOLLY’S"] and tab.texts(css(".transcript")) == ["MOLLY’S"]
+  expect bubble(tab) == ["MOLLY’S"] and transcript(tab) == "MOLLY’S"
 
   stage(tab, titled("Molly's Lolly's"))
   deal_as(tab, alphabetical)
@@ -139,7 +139,7 @@ test "IT’S, LET’S and I’LL take the places of listed words, and aren't gue
   tab.click("Stage it")
   expect trays(tab) == "BDFKW IMRSV CHUXZ ELNQY AGJOPT" and mix_ups(tab) == ["SONG", "YEAR", "SEE"]
   expect tally(tab) == ["8 of 11 words right", "0 letters moved, par 4"]
-  sent = (lines(tab), trays(tab), tally(tab))
+  sent = puzzle(tab)
   win_by_hints(tab)
   expect review(tab)[0] == "A triumph! ★★★"
   expect Loudspeaker.speak.calls.map(call => call.args.text).join(" ")
@@ -154,27 +154,20 @@ test "IT’S, LET’S and I’LL take the places of listed words, and aren't gue
   expect rivals(tab).size == 9 and rivals(tab)[4] == "LET’S #829"
 
   friend = open_tab(address_of(birthday), browser: "friend")
-  expect (lines(friend), trays(friend), tally(friend)) == sent
-}
-
-fn ad_lib_in_order(tab: BrowserTab, runs: [Text]) -> List<Text> {
-  deal_as(tab, alphabetical)
-  tab.click("Ad lib")
-  for run in runs {
-    tap_out(tab, run)
-    tab.click("Say it")
-  }
-
-  tab.texts(css(".transcript"))
+  expect puzzle(friend) == sent
 }
 
 test "an ad lib says IT’S in its own play, and ITS in any other" {
   set_time_limit(120s)
   tab = open_tab("/")
   stage(tab, birthday)
-  expect ad_lib_in_order(tab, ["244", "233"]) == ["IT’S I’LL"]
+  deal_as(tab, alphabetical)
+  ad_lib(tab, "244 233")
+  expect transcript(tab) == "IT’S I’LL"
   choose_play(tab, 1)
-  expect ad_lib_in_order(tab, ["244", "233"]) == ["ITS ILL"]
+  deal_as(tab, alphabetical)
+  ad_lib(tab, "244 233")
+  expect transcript(tab) == "ITS ILL"
 }
 
 test "a word that takes a listed word's place isn't one of the six guests" {
@@ -235,8 +228,12 @@ test "KINGS lowers the crown, and KING’S doesn't" {
   set_time_limit(120s)
   tab = open_tab("/")
   stage(tab, titled("All the king's men"))
-  expect ad_lib_in_order(tab, ["32324"]) == ["KING’S"] and tab.count(css(".prop")) == 0
+  deal_as(tab, alphabetical)
+  ad_lib(tab, "32324")
+  expect transcript(tab) == "KING’S" and tab.count(css(".prop")) == 0
   expect rivals(tab) == ["KING’S #1476", "LIMIT #2129"]
   choose_play(tab, 1)
-  expect ad_lib_in_order(tab, ["32324"]) == ["KINGS"] and tab.texts(css(".prop")) == ["👑"]
+  deal_as(tab, alphabetical)
+  ad_lib(tab, "32324")
+  expect transcript(tab) == "KINGS" and tab.texts(css(".prop")) == ["👑"]
 }

@@ -1,5 +1,5 @@
 // Steps and readings that the page's tests share.
-import test_tabs { BrowserTab, css, wait }
+import test_tabs { BrowserTab, css, open_blank_tab, wait }
 import ./loudspeaker { Loudspeaker }
 import ./rules/draft { Draft }
 import ./rules/link
@@ -9,6 +9,22 @@ pub data Silence {}
 pub Silence is Loudspeaker {
   fn play_note(self, _frequency: F64) {}
   fn speak(self, _text: Str, _pitch: F64) {}
+}
+
+pub type Device = mouse | touch_screen
+
+// A touch screen and a save both have to be there before the page loads.
+pub fn open_on(
+  device: Device,
+  address: Str = "/",
+  save: Str? = none,
+  browser: Str = "tab",
+) -> BrowserTab {
+  tab = open_blank_tab(browser)
+  if device == :touch_screen { tab.add_touch_screen() }
+  if save is some(progress) { tab.store(:local, "progress", progress) }
+  tab.visit(address)
+  tab
 }
 
 pub fn give(tab: BrowserTab, letter: Str, key: Int) {
@@ -39,6 +55,17 @@ pub fn bubble(tab: BrowserTab) -> List<Text> { tab.texts(css(".bubble text")) }
 pub fn tap_out(tab: BrowserTab, digits: Str) {
   for digit in digits.replace(" ", "").chars { tab.click(css(".tray:nth-child({digit}) .key")) }
 }
+
+// Ad-libs a word for each group of digits, as in "131 1242".
+pub fn ad_lib(tab: BrowserTab, runs: Str) {
+  tab.click("Ad lib")
+  for run in runs.split(' ') {
+    tap_out(tab, run)
+    tab.click("Say it")
+  }
+}
+
+pub fn transcript(tab: BrowserTab) -> Text { tab.texts(css(".transcript")).join("") }
 
 pub fn mend_first_play(tab: BrowserTab) {
   give(tab, "F", 2)
@@ -83,6 +110,12 @@ pub fn refusal(tab: BrowserTab) -> List<Text> { tab.texts(css(".refusal p")) }
 pub fn address_of(draft: Draft) -> Text { "/#{link.pack(draft)}" }
 
 pub fn title(tab: BrowserTab) -> Text { tab.texts(css("#play-title")).join("") }
+
+// All that makes a puzzle, as the page shows it.
+pub fn puzzle(tab: BrowserTab) -> List<Text> {
+  scene = tab.attribute(css("[data-scene]"), "data-scene") else panic("there's no scene")
+  tab.texts(css(".script p")) + tally(tab) + [title(tab), scene, trays(tab)]
+}
 
 pub fn notices(tab: BrowserTab) -> List<Text> { tab.texts(css(".banner > p")) }
 

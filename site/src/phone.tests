@@ -1,8 +1,9 @@
 // What a small screen shows without scrolling.
-import test_tabs { BoundingBox, BrowserTab, css, open_blank_tab, open_tab, wait }
+import test_tabs { BoundingBox, BrowserTab, css, open_tab, wait }
 import ./driver {
-  Silence, take_hints, alphabetical, deal_as, act_on, address_of, own_plays, write, win_by_hints,
-  bubble, choose_play, give, mend_first_play, mended_taps, review, tap_out, watch_performance,
+  Device, Silence, act_on, address_of, alphabetical, bubble, choose_play, deal_as, give,
+  mend_first_play, mended_taps, open_on, review, take_hints, tap_out, watch_performance,
+  win_by_hints, write,
 }
 import ./loudspeaker { Loudspeaker }
 import ./rules/draft { Draft }
@@ -50,9 +51,7 @@ test "held upright, a phone opens on the script's first line" {
 
 test "a tall phone opens on Curtain up" {
   set_time_limit(120s)
-  tab = open_blank_tab()
-  if each(false, true) { tab.add_touch_screen() }
-  tab.visit("/")
+  tab = open_on(each(Device.mouse, Device.touch_screen))
   expect Phone(tab, 390, 800).shows(".book", ".buttons > *")
 }
 
@@ -76,12 +75,9 @@ test "every play opens on the whole game, on any phone and either way up" {
   set_time_limit(180s)
   (width, height) =
     each((844, 390), (375, 600), (390, 800), (667, 375), (932, 430), (360, 640), (375, 553))
-  tab = open_blank_tab()
-  if each(false, true) { tab.add_touch_screen() }
 
   // This made-up play opens with ten letters in one tray, which is the most that any can.
-  tab.store(:local, "progress", `{"current":41}`)
-  tab.visit("/")
+  tab = open_on(each(Device.mouse, Device.touch_screen), save: `{"current":41}`)
   phone = Phone(tab, width, height)
   phone.expect_the_whole_game()
   for number in 1..=7 {
@@ -93,10 +89,7 @@ test "every play opens on the whole game, on any phone and either way up" {
 test "a small phone held sideways opens each play on the whole game" {
   set_time_limit(180s)
   (width, height) = each((568, 320), (608, 360))
-  tab = open_blank_tab()
-  if each(false, true) { tab.add_touch_screen() }
-  tab.store(:local, "progress", `{"current":8}`)
-  tab.visit("/")
+  tab = open_on(each(Device.mouse, Device.touch_screen), save: `{"current":8}`)
   phone = Phone(tab, width, height)
   phone.expect_the_whole_game()
   for number in 1..=7 {
@@ -107,9 +100,7 @@ test "a small phone held sideways opens each play on the whole game" {
 
 test "on the smallest phone, the first play can be mended by touch and performed" {
   set_time_limit(180s)
-  tab = open_blank_tab()
-  tab.add_touch_screen()
-  tab.visit("/")
+  tab = open_on(:touch_screen)
   phone = Phone(tab, 568, 320)
   for (letter, key) in [("Letter F", "Fox, key 2"), ("Letter H", "Owl, key 4")] {
     tab.tap(letter)
@@ -166,9 +157,7 @@ test "held sideways, the keys and the word to tap stay in sight through a perfor
 test "a tap doesn't move the stage or the keys from under the next finger" {
   set_time_limit(180s)
   (width, height) = each((844, 390), (568, 320), (320, 568), (375, 600), (768, 1024), (1280, 800))
-  tab = open_blank_tab()
-  tab.add_touch_screen()
-  tab.visit(address_of(titled("I love Grandmother's hat")))
+  tab = open_on(:touch_screen, address: address_of(titled("I love Grandmother's hat")))
   tab.resize(width, height)
   for mode in ["Perform", "Ad lib"] {
     tab.click(mode)
@@ -194,10 +183,7 @@ test "a letter is 24 pixels each way, even in the narrowest tray" {
 test "the news of a damaged save hides none of the game" {
   set_time_limit(120s)
   (width, height) = each((844, 390), (568, 320), (375, 600), (390, 800))
-  tab = open_blank_tab()
-  tab.add_touch_screen()
-  tab.store(:local, "progress", "nonsense")
-  tab.visit("/")
+  tab = open_on(:touch_screen, save: "nonsense")
   phone = Phone(tab, width, height)
   expect phone.shows(".banner", ".banner > *")
   if height == 800 { expect phone.shows(".book", ".buttons > *") }
@@ -208,9 +194,7 @@ test "a play can be written, staged and performed on a phone" {
   set_time_limit(300s)
   (width, height) = each((375, 600), (844, 390))
   written = each(bears, molly)
-  tab = open_blank_tab()
-  tab.add_touch_screen()
-  tab.visit("/")
+  tab = open_on(:touch_screen)
   phone = Phone(tab, width, height)
   write(tab, Draft { ..written, script: "" })
   tab.paste("Script", written.script)

@@ -1,5 +1,5 @@
-import test_tabs { css, open_blank_tab, open_tab }
-import ../driver { first_opening, trays }
+import test_tabs { css, open_tab }
+import ../driver { first_opening, open_on, trays }
 
 with test_tabs
 
@@ -27,9 +27,7 @@ test "a letter stays home if it's dropped on nobody, or dragged during a perform
 
 test "a finger's drag may be interrupted by the browser or by a key" {
   set_time_limit(120s)
-  tab = open_blank_tab()
-  tab.add_touch_screen()
-  tab.visit("/")
+  tab = open_on(:touch_screen)
   tab.finger_down("Letter K", 10.0, 10.0)
   tab.finger_move(css(".tray.of-owl"), 20.0, 20.0)
   expect tab.texts(css(".carried")) == ["K"] and tab.count(css(".target.of-owl")) == 1
@@ -45,9 +43,7 @@ test "a finger's drag may be interrupted by the browser or by a key" {
 
 test "a drag ends if the curtain goes up while the finger is down" {
   set_time_limit(120s)
-  tab = open_blank_tab()
-  tab.add_touch_screen()
-  tab.visit("/")
+  tab = open_on(:touch_screen)
   tab.finger_down("Letter K", 10.0, 10.0)
   is_lifted_first = each(false, true)
   if is_lifted_first { tab.finger_move(css(".tray.of-fox"), 20.0, 20.0) }

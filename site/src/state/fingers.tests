@@ -1,22 +1,20 @@
 import random { Rng }
-import test_tabs { BrowserTab, css, open_blank_tab }
-import ../driver { Silence, first_opening, ledge, tally, trays }
+import test_tabs { BrowserTab, css }
+import ../driver { Silence, first_opening, ledge, open_on, tally, trays }
 import ../loudspeaker { Loudspeaker }
 import ../rules/division { Puppet }
 
 with test_tabs, Loudspeaker = Silence {}
 
-fn touch_screen(mode: Str, browser: Str = "tab") -> BrowserTab {
-  tab = open_blank_tab(browser)
-  tab.add_touch_screen()
-  tab.visit("/")
+fn open_by_touch(mode: Str, browser: Str = "tab") -> BrowserTab {
+  tab = open_on(:touch_screen, browser: browser)
   tab.click(mode)
   tab
 }
 
 test "a finger may land on the next key before the last one has lifted" {
   set_time_limit(120s)
-  tab = touch_screen("Perform")
+  tab = open_by_touch("Perform")
   tab.finger_down("Mouse, key 1", 20.0, 20.0)
   tab.finger_down("King, key 3", 20.0, 20.0, finger: 2)
   tab.finger_up()
@@ -26,7 +24,7 @@ test "a finger may land on the next key before the last one has lifted" {
 
 test "a pinch that begins on two puppets taps neither" {
   set_time_limit(120s)
-  tab = touch_screen("Ad lib")
+  tab = open_by_touch("Ad lib")
   tab.finger_down("Fox, key 2", 20.0, 20.0)
   tab.finger_down("King, key 3", 20.0, 20.0, finger: 2)
   tab.finger_move("Frog, key 5", 20.0, 20.0, finger: 2)
@@ -50,7 +48,7 @@ fn touch(tab: BrowserTab, key: Int, place: Int, finger: Int) {
 test "each finger on a puppet taps it once, in the order that they landed, however they overlap" {
   set_time_limit(180s)
   var rng = random.new(each(0..4))
-  tab = touch_screen("Ad lib")
+  tab = open_by_touch("Ad lib")
   for _ in 0..3 {
     var down = List<Int>(), landed = List<Text>()
     for finger in 1..=6 {
@@ -75,7 +73,7 @@ test "each finger on a puppet taps it once, in the order that they landed, howev
 
 test "a finger may land on Say it before the last key's finger has lifted" {
   set_time_limit(120s)
-  tab = touch_screen("Ad lib")
+  tab = open_by_touch("Ad lib")
   tab.resize(390, 750)
   tab.tap("Mouse, key 1")
   tab.tap("King, key 3")
@@ -90,7 +88,7 @@ test "a finger may land on Say it before the last key's finger has lifted" {
 
 test "in a rehearsal, a finger may land on a key before the letter's finger has lifted" {
   set_time_limit(120s)
-  tab = touch_screen("Rehearse")
+  tab = open_by_touch("Rehearse")
   tab.resize(390, 750)
   tab.finger_down("Letter F", 10.0, 10.0)
   tab.finger_down("Fox, key 2", 20.0, 20.0, finger: 2)
@@ -125,7 +123,7 @@ test "overlapping touches do what they'd do one after another, in any mode and o
   set_time_limit(240s)
   mode = each("Rehearse", "Perform", "Ad lib")
   var rng = random.new(each(0..2))
-  (tab, patient) = (touch_screen(mode), touch_screen(mode, browser: "one finger"))
+  (tab, patient) = (open_by_touch(mode), open_by_touch(mode, browser: "one finger"))
   for _ in 0..4 {
     var down = List<Int>()
     for finger in 1..=5 {
@@ -148,7 +146,7 @@ test "overlapping touches do what they'd do one after another, in any mode and o
 
 test "a touch that overlaps a drag takes its turn, and leaves the drag alone" {
   set_time_limit(120s)
-  tab = touch_screen("Rehearse")
+  tab = open_by_touch("Rehearse")
   tab.tap("Letter F")
   land_on(tab, "Fox, key 2", 1)
   land_on(tab, "Letter H", 2)
@@ -162,7 +160,7 @@ test "a touch that overlaps a drag takes its turn, and leaves the drag alone" {
 test "a finger on a letter may wobble and still tap, but one that slides away doesn't" {
   set_time_limit(120s)
   (slide, letters) = each((8.0, "EKMT FGIRVZ HJPSY ANOUWX BCDLQ"), (40.0, first_opening))
-  tab = touch_screen("Rehearse")
+  tab = open_by_touch("Rehearse")
   tab.finger_down("Letter F", 10.0, 10.0)
   land_on(tab, "Fox, key 2", 2)
   tab.finger_move("Letter F", 10.0, 10.0 + slide)
@@ -174,7 +172,7 @@ test "a finger on a letter may wobble and still tap, but one that slides away do
 
 test "a pinch in a rehearsal gives the held letter to nobody" {
   set_time_limit(120s)
-  tab = touch_screen("Rehearse")
+  tab = open_by_touch("Rehearse")
   tab.tap("Letter F")
   land_on(tab, "Fox, key 2", 1)
   land_on(tab, "King, key 3", 2)
@@ -186,7 +184,7 @@ test "a pinch in a rehearsal gives the held letter to nobody" {
 
 test "a key is tapped even if another finger lands beside the playhouse" {
   set_time_limit(120s)
-  tab = touch_screen("Ad lib")
+  tab = open_by_touch("Ad lib")
   tab.resize(1800, 800)
   land_on(tab, "Fox, key 2", 1)
   tab.finger_down(css("html"), 5.0, 5.0, finger: 2)
@@ -197,7 +195,7 @@ test "a key is tapped even if another finger lands beside the playhouse" {
 
 test "Undo needs a finger by itself" {
   set_time_limit(120s)
-  tab = touch_screen("Ad lib")
+  tab = open_by_touch("Ad lib")
   tab.tap("Mouse, key 1")
   land_on(tab, "King, key 3", 1)
   land_on(tab, "Undo", 2)

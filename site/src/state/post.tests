@@ -1,7 +1,7 @@
-import test_tabs { BrowserTab, css, open_blank_tab, open_tab }
+import test_tabs { BrowserTab, open_blank_tab, open_tab }
 import ../driver {
   Silence, act_on, address_of, alphabetical, choose_own_play, choose_play, deal_as, notices,
-  own_plays, stage, tally, title, trays, win_by_hints, write,
+  own_plays, puzzle, stage, title, trays, win_by_hints, write,
 }
 import ../loudspeaker { Loudspeaker }
 import ../rules/helpers { maya, molly, titled }
@@ -12,12 +12,6 @@ with test_tabs, Loudspeaker = Silence {}
 fn copied_link(tab: BrowserTab) -> Text {
   whole = tab.copied() else panic("nothing was copied")
   "/" + whole.split('/').list()[3..].join("/")
-}
-
-// All that makes a puzzle, as the page shows it.
-fn puzzle(tab: BrowserTab) -> List<Text> {
-  scene = tab.attribute(css("[data-scene]"), "data-scene") else panic("there's no scene")
-  tab.texts(css(".script p")) + tally(tab) + [title(tab), scene, trays(tab)]
 }
 
 fn all_saved(tab: BrowserTab) -> List<(Text, Text?)> {

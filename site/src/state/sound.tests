@@ -1,5 +1,5 @@
 import test_tabs { open_tab }
-import ../driver { Silence, tap_out }
+import ../driver { Silence, ad_lib, tap_out }
 import ../loudspeaker { Loudspeaker }
 
 with test_tabs, Loudspeaker = Silence {}
@@ -15,12 +15,7 @@ test "each tap has its puppet's note, and the voice says the word that came out"
 
 test "the voice says each ad-libbed word once it's ended, and hums a mumble" {
   tab = open_tab("/")
-  tab.click("Ad lib")
-  for run in ["1242", "5555"] {
-    tap_out(tab, run)
-    tab.click("Say it")
-  }
-
+  ad_lib(tab, "1242 5555")
   expect Loudspeaker.speak.calls.map(call => call.args.text) == ["frog", "hmm"]
 }
 

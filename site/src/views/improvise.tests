@@ -1,10 +1,8 @@
-import test_tabs { BrowserTab, css, open_tab }
-import ../driver { Silence, bubble, give, rivals, tap_out }
+import test_tabs { open_tab }
+import ../driver { Silence, bubble, give, rivals, tap_out, transcript }
 import ../loudspeaker { Loudspeaker }
 
 with test_tabs, Loudspeaker = Silence {}
-
-fn transcript(tab: BrowserTab) -> Text { tab.texts(css(".transcript")).join("") }
 
 test "the troupe guesses at each tap, and speaks when the word is ended" {
   tab = open_tab("/")

@@ -1,7 +1,7 @@
 import test_tabs { BrowserTab, css, open_blank_tab, open_tab, wait }
 import ../driver {
-  Silence, choose_play, first_opening, give, mend_first_play, review, tally, title, trays,
-  watch_performance,
+  Silence, choose_play, first_opening, give, mend_first_play, open_on, review, take_hints, tally,
+  title, trays, watch_performance,
 }
 import ../loudspeaker { Loudspeaker }
 
@@ -71,11 +71,7 @@ test "a made-up play is the same after a reload, and hints lead to three stars" 
 
   tab.reload()
   expect title(tab) == "The Lazy Mouse’s Harp"
-  while tab.is_enabled("Hint") {
-    tab.click("Hint")
-    tab.click(css(".key.hinted"))
-  }
-
+  take_hints(tab)
   watch_performance(tab)
   expect review(tab)[0] == "A triumph! ★★★"
   expect listings(tab)[7..] == ["8. The Calm Witch’s Crown ☆☆☆", "9. The Lazy Mouse’s Harp ★★★"]
@@ -135,9 +131,7 @@ test "the player is told of a damaged save, until there's a new one" {
 
 test "the news of a damaged save can be dismissed, which leaves the save and the keys alone" {
   damaged = each("nonsense", "", "null", `{"current":0}`)
-  tab = open_blank_tab()
-  tab.store(:local, "progress", damaged)
-  tab.visit("/")
+  tab = open_on(:mouse, save: damaged)
   expect tab.is_visible(lost_save)
   tab.click("Dismiss")
   expect not tab.is_visible(lost_save) and tab.stored(:local, "progress") == some(damaged)
@@ -151,17 +145,13 @@ const first_version_save = `{"current":1,"plays":[[1,{"title":"The King and the 
   + `"fox","owl","owl","king","fox"]},"best":3}]]}`
 
 test "the first version's letters and stars open as they were" {
-  tab = open_blank_tab()
-  tab.store(:local, "progress", first_version_save)
-  tab.visit("/")
+  tab = open_on(:mouse, save: first_version_save)
   expect trays(tab) == "EKMQT FGIRVZ JPSY AHNOUWX BCDL" and not tab.is_visible(lost_save)
   expect listings(tab)[0] == "1. The King and the Frog ★★★"
 }
 
 test "Next play goes back to the first after the last that a save can name" {
-  tab = open_blank_tab()
-  tab.store(:local, "progress", `{"current":9223372036854775807}`)
-  tab.visit("/")
+  tab = open_on(:mouse, save: `{"current":9223372036854775807}`)
   watch_performance(tab)
   tab.click("Next play")
   expect title(tab) == "The King and the Frog"

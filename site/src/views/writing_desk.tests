@@ -1,7 +1,8 @@
-import test_tabs { BrowserTab, css, open_tab }
+import test_tabs { css, open_tab }
 import ../driver {
-  Silence, alphabetical, bubble, choose_play, counts, deal_as, faults, refusal, first_opening,
-  mix_ups, own_plays, review, rivals, stage, tally, tap_out, title, trays, win_by_hints, write,
+  Silence, ad_lib, alphabetical, bubble, choose_play, counts, deal_as, faults, first_opening,
+  mix_ups, own_plays, refusal, review, rivals, stage, tally, tap_out, title, transcript, trays,
+  win_by_hints, write,
 }
 import ../loudspeaker { Loudspeaker }
 import ../rules/draft { Draft }
@@ -91,29 +92,25 @@ test "guests are mixed up like any word, and their rivals call them guests" {
   expect tally(tab)[0] == "17 of 17 words right"
 }
 
-fn ad_lib(tab: BrowserTab, digits: Str) -> List<Text> {
-  tab.click("Ad lib")
-  tap_out(tab, digits)
-  tab.press("space")
-  bubble(tab)
-}
-
 test "guests can be ad-libbed in their own play, and in no other" {
   set_time_limit(120s)
   tab = open_tab("/")
   stage(tab, molly)
   deal_as(tab, alphabetical)
   expect tally(tab)[0] == "4 of 6 words right" and mix_ups(tab) == ["MOLLY", "LET"]
-  expect ad_lib(tab, "33335") == ["MOLLY"] and ad_lib(tab, "224434341354") == ["HIPPOPOTAMUS"]
-  expect tab.texts(css(".transcript")) == ["MOLLY HIPPOPOTAMUS"]
+  ad_lib(tab, "33335")
+  expect bubble(tab) == ["MOLLY"]
+  ad_lib(tab, "224434341354")
+  expect bubble(tab) == ["HIPPOPOTAMUS"] and transcript(tab) == "MOLLY HIPPOPOTAMUS"
 
   choose_play(tab, 1)
   deal_as(tab, alphabetical)
-  expect ad_lib(tab, "33335") == ["mmf?"]
+  ad_lib(tab, "33335")
+  expect bubble(tab) == ["mmf?"]
   tap_out(tab, "224434341")
   expect tab.count(css(".ledge .tap")) == 9
   tap_out(tab, "3")
-  expect tab.texts(css(".transcript")) == ["mmf? mmf?"]
+  expect transcript(tab) == "mmf? mmf?"
 }
 
 test "the form says why the troupe refuses a script, until it's changed" {
