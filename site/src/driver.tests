@@ -119,6 +119,13 @@ pub fn puzzle(tab: BrowserTab) -> List<Text> {
 
 pub fn notices(tab: BrowserTab) -> List<Text> { tab.texts(css(".banner > p")) }
 
+pub fn listings(tab: BrowserTab) -> List<Text> {
+  tab.click("Playbill")
+  texts = tab.texts(css(".listing"))
+  tab.click("Close")
+  texts
+}
+
 // What the playbill lists under "Your plays".
 pub fn own_plays(tab: BrowserTab) -> List<Text> {
   tab.click("Playbill")

@@ -1,12 +1,32 @@
-// What the page saved and sent before a word could have an apostrophe in it.
+// What earlier versions of the page saved and sent, oldest first. All of it has to open as it did.
 import json
 import test_tabs { open_blank_tab }
-import ./driver { Silence, choose_own_play, own_plays, tally, title, trays }
+import ./driver {
+  Silence, choose_own_play, listings, notices, open_on, own_plays, tally, title, trays,
+}
 import ./loudspeaker { Loudspeaker }
-import ./rules/helpers { deal }
+import ./rules/helpers { deal, titled }
+import ./rules/link
 
 with test_tabs, Loudspeaker = Silence {}
 
+const first_version_save = `{"current":1,"plays":[[1,{"title":"The King and the Frog",`
+  + `"division":{"owners":["owl","frog","frog","frog","mouse","fox","fox","owl","fox",`
+  + `"king","mouse","frog","mouse","owl","owl","king","mouse","fox","king","mouse","owl",`
+  + `"fox","owl","owl","king","fox"]},"best":3}]]}`
+
+test "the first version's letters and stars open as they were" {
+  tab = open_on(:mouse, save: first_version_save)
+  expect trays(tab) == "EKMQT FGIRVZ JPSY AHNOUWX BCDL" and notices(tab).is_empty()
+  expect listings(tab)[0] == "1. The King and the Frog ★★★"
+}
+
+test "a link that the first version sent still opens" {
+  expect link.unpack("eyJ0aXRsZSI6IkEgVHJpZmxlIiwic2NlbmUiOiJwb25kIiwic2NyaXB0IjoiVHJlYXN1cmUhIn0")
+    == some(titled("Treasure!"))
+}
+
+// These are from before a word could have an apostrophe in it.
 data OldPlay {
   title: Text,
   fingerprint: Text,

@@ -1,4 +1,4 @@
-import ./helpers { bears, maya, molly, titled }
+import ./helpers { bears, maya, molly }
 
 test "any draft comes out of its link as it went in" (draft: Draft) {
   expect unpack(pack(draft)) == some(draft)
@@ -7,9 +7,4 @@ test "any draft comes out of its link as it went in" (draft: Draft) {
 test "a link that's cut short holds no draft, wherever it's cut" {
   fragment = pack(each(maya, molly, bears))
   for size in 0..fragment.size { expect unpack(fragment[..size]) is none }
-}
-
-test "a link that the first version sent still opens" {
-  expect unpack("eyJ0aXRsZSI6IkEgVHJpZmxlIiwic2NlbmUiOiJwb25kIiwic2NyaXB0IjoiVHJlYXN1cmUhIn0")
-    == some(titled("Treasure!"))
 }

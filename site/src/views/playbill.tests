@@ -1,18 +1,11 @@
-import test_tabs { BrowserTab, css, open_blank_tab, open_tab, wait }
+import test_tabs { css, open_blank_tab, open_tab, wait }
 import ../driver {
-  Silence, choose_play, first_opening, give, mend_first_play, open_on, review, take_hints, tally,
-  title, trays, watch_performance,
+  Silence, choose_play, first_opening, give, listings, mend_first_play, open_on, review, take_hints,
+  tally, title, trays, watch_performance,
 }
 import ../loudspeaker { Loudspeaker }
 
 with test_tabs, Loudspeaker = Silence {}
-
-fn listings(tab: BrowserTab) -> List<Text> {
-  tab.click("Playbill")
-  texts = tab.texts(css(".listing"))
-  tab.click("Close")
-  texts
-}
 
 test "each play keeps its own letters, even after a reload" {
   tab = open_tab("/")
@@ -137,17 +130,6 @@ test "the news of a damaged save can be dismissed, which leaves the save and the
   expect not tab.is_visible(lost_save) and tab.stored(:local, "progress") == some(damaged)
   mend_first_play(tab)
   expect tally(tab)[0] == "13 of 13 words right" and not tab.is_visible(lost_save)
-}
-
-const first_version_save = `{"current":1,"plays":[[1,{"title":"The King and the Frog",`
-  + `"division":{"owners":["owl","frog","frog","frog","mouse","fox","fox","owl","fox",`
-  + `"king","mouse","frog","mouse","owl","owl","king","mouse","fox","king","mouse","owl",`
-  + `"fox","owl","owl","king","fox"]},"best":3}]]}`
-
-test "the first version's letters and stars open as they were" {
-  tab = open_on(:mouse, save: first_version_save)
-  expect trays(tab) == "EKMQT FGIRVZ JPSY AHNOUWX BCDL" and not tab.is_visible(lost_save)
-  expect listings(tab)[0] == "1. The King and the Frog ★★★"
 }
 
 test "Next play goes back to the first after the last that a save can name" {
