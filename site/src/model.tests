@@ -29,6 +29,17 @@ table Piece | number: Int? | par: Int | opening: Str                     | text:
   its       | none         | 3        | "AEKMOPRT HJUVX GINQ BFYZ CDLSW" | its_text
 }
 
+// These are in the order of "Your plays".
+const own_pieces: List<Piece> = Piece.all.filter(piece => piece.number is none)
+
+const written_play_count = 7
+
+fn Piece.own_row(self) -> Int {
+  (own_pieces.find(self) else panic("that play has a number")) + 1
+}
+
+fn Piece.playbill_row(self) -> Int { @number else (written_play_count + @own_row()) }
+
 table Leaf | label: Str {
   rehearse | "Rehearse"
   perform  | "Perform"
@@ -49,7 +60,7 @@ data Model {
   piece: Piece,
   leaf: Leaf = :rehearse,
   deals: List<Text> = Piece.all.map(piece => "{piece.opening}"),
-  best: List<Int> = [0, 0, 0, 0, 0],
+  best: List<Int> = List.filled(Piece.all.size, 0),
   history: List<Text> = [],
   runs: List<Text> = [],
   run: Text = "",
@@ -258,17 +269,16 @@ fn read_back(tab: BrowserTab, model: Model) {
   }
 }
 
-// Returns the stars that each play ends with.
-fn play_beside_the_model(visits: [Visit]) -> List<Int> {
-  tab = open_tab(address_of(titled(its_text)))
-  tab.visit(address_of(titled(lolly_text)))
-  tab.visit(address_of(titled(molly_text)))
-  var model = Model { piece: :molly }
+// Returns each play that ends with any stars, and how many.
+fn play_beside_the_model(visits: [Visit]) -> List<(Piece, Int)> {
+  tab = open_tab("/")
+  for piece in own_pieces.reversed() { tab.visit(address_of(titled(piece.text))) }
+  var model = Model { piece: own_pieces[0] }
   for visit in visits {
     if visit.piece.number is some(number) {
       choose_play(tab, number)
     } else {
-      choose_own_play(tab, Int(visit.piece) - 1)
+      choose_own_play(tab, visit.piece.own_row())
     }
 
     if visit.piece != model.piece { model.open(visit.piece) }
@@ -290,8 +300,9 @@ fn play_beside_the_model(visits: [Visit]) -> List<Int> {
 
   tab.click("Playbill")
   stars = tab.texts(css(".listing .stars"))
-  expect stars[..2] + stars[7..] == model.best.map(star_row)
-  model.best
+  expect stars.size == written_play_count + own_pieces.size
+  expect Piece.all.map(piece => stars[piece.playbill_row() - 1]) == model.best.map(star_row)
+  Piece.all.map(piece => (piece, model.best[Int(piece)])).filter(((_, best)) => best > 0)
 }
 
 fn any_step(edit rng: Rng) -> Step {
@@ -332,7 +343,7 @@ test "the page agrees with the model while stars are won" {
     // This is nine words in ten, but it's never finished.
     Visit { piece: :owl, leaf: :perform, steps: [:spell(17)], ends_in_reload: true },
   ])
-  expect stars == [3, 0, 0, 0, 0]
+  expect stars == [(:frog, 3)]
 }
 
 test "the page agrees with the model about guests, in their own play and out of it" {
@@ -345,7 +356,7 @@ test "the page agrees with the model about guests, in their own play and out of 
     // These are the taps for MOLLY.
     Visit { piece: :frog, leaf: :ad_lib, steps: [:tap(1), :tap(4), :tap(5), :tap(5), :tap(3)] },
   ])
-  expect stars == [0, 0, 3, 0, 0]
+  expect stars == [(:molly, 3)]
 }
 
 test "the page agrees with the model about apostrophes" {
@@ -362,7 +373,7 @@ test "the page agrees with the model about apostrophes" {
     },
     Visit { piece: :lolly, leaf: :perform, steps: [:spell(6)], ends_in_reload: true },
   ])
-  expect stars == [0, 0, 0, 3, 0]
+  expect stars == [(:lolly, 3)]
 }
 
 test "the page agrees with the model about words that take a listed word's place" {
@@ -374,5 +385,5 @@ test "the page agrees with the model about words that take a listed word's place
     // These are the taps for ITS.
     Visit { piece: :frog, leaf: :ad_lib, steps: [:tap(2), :tap(1), :tap(3)] },
   ])
-  expect stars == [0, 0, 0, 0, 3]
+  expect stars == [(:its, 3)]
 }
