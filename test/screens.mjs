@@ -19,18 +19,18 @@ function stepsIn(dimension) {
     .flatMap((test) => test.match(/[\d.]+(?=rem)/g) ?? []).map((rems) => Math.round(rems * 16));
 }
 
-// Says what's wrong with the screen as it is.
+// Says what's wrong with the screen as it is. `Phone.expect_the_whole_game` in site/src/layout.tests
+// checks the same things after clicks and touches, so change the two together.
 function inspect() {
   const boxes = (selector) => [...document.querySelectorAll(selector)].map((e) => e.getBoundingClientRect());
-  const overlap = (a, b) => Math.min(a.right, b.right) - Math.max(a.left, b.left) > 0.5
-    && Math.min(a.bottom, b.bottom) - Math.max(a.top, b.top) > 0.5;
-  const within = (a, b) => a.left > b.left - 0.5 && a.right < b.right + 0.5
-    && a.top > b.top - 0.5 && a.bottom < b.bottom + 0.5;
+  const overlap = (a, b) => Math.min(a.right, b.right) - Math.max(a.left, b.left) > 0
+    && Math.min(a.bottom, b.bottom) - Math.max(a.top, b.top) > 0;
+  const within = (a, b) => a.left >= b.left && a.right <= b.right && a.top >= b.top && a.bottom <= b.bottom;
 
   const regions = {
     "header": "header > h1, header > button",
     ".stage": ".puppet, .bubble",
-    ".book": "#play-title, .script p:first-child",
+    ".book": "#play-title, .script p:first-child, .script p:first-child .instead",
     ".ledge": ".ledge",
     ".trays": ".key, .tray .tile",
   };

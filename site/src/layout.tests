@@ -1,8 +1,8 @@
-// What a small screen shows without scrolling.
+// What each size of screen shows, and what it scrolls to.
 import test_tabs { BoundingBox, BrowserTab, css, open_tab, wait }
 import ./driver {
   Device, Silence, act_on, address_of, alphabetical, bubble, choose_play, deal_as, give,
-  mend_first_play, mended_taps, open_on, review, take_hints, tap_out, watch_performance,
+  mend_first_play, mended_taps, open_on, review, take_hints, tap_out, title, watch_performance,
   win_by_hints, write,
 }
 import ./loudspeaker { Loudspeaker }
@@ -39,28 +39,18 @@ fn Phone.shows(self, region: Str, parts: Str) -> Bool {
   )
 }
 
-test "held sideways, a phone opens on the keys and the letters" {
-  set_time_limit(120s)
-  expect Phone(open_tab("/"), 844, 390).shows(".trays", ".key, .tray .tile")
-}
-
-test "held upright, a phone opens on the script's first line" {
-  set_time_limit(120s)
-  expect Phone(open_tab("/"), 375, 600).shows(".book", ".script p:first-child")
-}
-
-test "a tall phone opens on Curtain up" {
-  set_time_limit(120s)
-  tab = open_on(each(Device.mouse, Device.touch_screen))
-  expect Phone(tab, 390, 800).shows(".book", ".buttons > *")
-}
-
+// This is what it means for the game to fit. `inspect` in test/screens.mjs checks the same things
+// inside the page, which is quick enough for a thousand layouts, so change the two together.
 fn Phone.expect_the_whole_game(self) {
+  expect @shows("header", "header > h1, header > button")
   expect @shows(".stage", ".puppet, .bubble")
-  expect @shows(".book", ".script p:first-child, .script p:first-child .instead")
+  expect @shows(".book", "#play-title, .script p:first-child, .script p:first-child .instead")
   expect @shows(".ledge", ".ledge")
   expect @shows(".trays", ".key, .tray .tile")
+  expect @tab.bounding_box(css(".stage")).height >= 72.0
   expect not @tab.overflows_horizontally(css("html, .book"))
+
+  // Held sideways, this has no box to measure.
   if @window.width < @window.height { expect not @tab.overflows_horizontally(css(".show")) }
 
   buttons = @tab.bounding_boxes(css(".key, .tray .tile"))
@@ -73,29 +63,39 @@ fn Phone.expect_the_whole_game(self) {
 
 test "every play opens on the whole game, on any phone and either way up" {
   set_time_limit(180s)
-  (width, height) =
-    each((844, 390), (375, 600), (390, 800), (667, 375), (932, 430), (360, 640), (375, 553))
-
-  // This made-up play opens with ten letters in one tray, which is the most that any can.
-  tab = open_on(each(Device.mouse, Device.touch_screen), save: `{"current":41}`)
+  (width, height) = each(
+    (568, 320),
+    (608, 360),
+    (667, 375),
+    (844, 390),
+    (932, 430),
+    (360, 640),
+    (375, 553),
+    (375, 600),
+    (390, 800),
+  )
+  tab = open_on(each(Device.mouse, Device.touch_screen))
   phone = Phone(tab, width, height)
   phone.expect_the_whole_game()
+
+  // Play 41 opens with ten letters in one tray, which is the most that a made-up play can.
+  for made_up in [8, 41] {
+    tab.store(:local, "progress", "\{\"current\":{made_up}}")
+    tab.reload()
+    expect title(tab) != "The King and the Frog"
+    phone.expect_the_whole_game()
+  }
+
   for number in 1..=7 {
     choose_play(tab, number)
     phone.expect_the_whole_game()
   }
 }
 
-test "a small phone held sideways opens each play on the whole game" {
-  set_time_limit(180s)
-  (width, height) = each((568, 320), (608, 360))
-  tab = open_on(each(Device.mouse, Device.touch_screen), save: `{"current":8}`)
-  phone = Phone(tab, width, height)
-  phone.expect_the_whole_game()
-  for number in 1..=7 {
-    choose_play(tab, number)
-    phone.expect_the_whole_game()
-  }
+test "a tall phone opens on Curtain up" {
+  set_time_limit(120s)
+  tab = open_on(each(Device.mouse, Device.touch_screen))
+  expect Phone(tab, 390, 800).shows(".book", ".buttons > *")
 }
 
 test "on the smallest phone, the first play can be mended by touch and performed" {
@@ -262,4 +262,57 @@ test "a wide title, a long first line, a crowded tray and long punctuation all f
 
   act_on(tab, 1, "Delete")
   expect not tab.overflows_horizontally(css("dialog"))
+}
+
+test "the longest play fits a small phone, with the keys in view" {
+  set_time_limit(120s)
+  tab = open_tab("/")
+  tab.resize(360, 640)
+  choose_play(tab, 7)
+  expect not tab.overflows_horizontally(css("html, .show"))
+  keys = tab.bounding_box(css(".trays"))
+  expect keys.y + keys.height <= 640.0
+}
+
+test "on a phone, the page scrolls to the stage for a show, and then to the review" {
+  set_time_limit(120s)
+  tab = open_tab("/")
+  tab.resize(390, 700)
+  tab.click("Curtain up")
+  tab.click("Tap it for me")
+  wait(1s)
+  expect tab.bounding_box(css(".stage")).y >= tab.bounding_box(css(".show")).y
+  wait(30s)
+  review = tab.bounding_box(css(".review"))
+  expect 0.0 <= review.y and review.y + review.height <= tab.bounding_box(css(".keys")).y
+}
+
+test "in a narrow window, Tab doesn't leave the focus behind the keys" {
+  set_time_limit(120s)
+  tab = open_tab("/")
+  tab.resize(900, 900)
+  tab.press_in("Rehearse", "tab")
+  while not tab.is_focused("Curtain up") { tab.press("tab") }
+  expect not tab.bounding_box("Curtain up").overlaps(tab.bounding_box(css(".keys")))
+}
+
+test "whatever Tab reaches is in sight, in any window and however tall the trays are" {
+  set_time_limit(180s)
+  (width, height) = each((360, 640), (900, 700), (740, 360))
+  tab = open_tab("/")
+  tab.resize(width, height)
+  for letter in each("", "GIRHJPANO").chars { give(tab, "{letter}", 1) }
+  tab.focus("Playbill")
+  while not tab.is_focused("Fox, key 2") {
+    tab.press("tab")
+    focused = tab.bounding_box(css(":focus"))
+
+    // A whole page of the book may be taller than the room for it, so its first lines will do.
+    middle = focused.y + min(focused.height, 120.0) / 2.0
+    expect 0.0 < middle < F64(height)
+
+    keys = tab.bounding_box(css(".keys"))
+    is_covered = BoundingBox { ..focused, y: middle, height: 1.0 }.overlaps(keys)
+    expect is_covered == (tab.count(css(".keys :focus")) == 1)
+  }
 }
