@@ -1,8 +1,22 @@
 import test_tabs { css, open_tab }
-import ./driver { Silence, bubble, first_opening, give, tap_out, trays }
+import ./driver {
+  Silence, bubble, first_opening, give, ledge, mended_taps, mix_ups, review, tally, tap_out, trays,
+}
 
 test "five numbered puppets stand on the stage" with test_tabs {
   expect open_tab("/").texts(css(".stage .puppet")) == ["1", "2", "3", "4", "5"]
+}
+
+test "the example in README.md works as it's shown" with test_tabs, Loudspeaker = Silence {} {
+  tab = open_tab("/")
+  expect trays(tab) == "EFKMT GIRVZ HJPSY ANOUWX BCDLQ" and tally(tab)[0] == "9 of 13 words right"
+  give(tab, "F", 2)
+  expect ledge(tab) == "Fox takes F. That mends KING, KISS." and mix_ups(tab) == ["SOME"]
+  give(tab, "H", 4)
+  expect tally(tab) == ["13 of 13 words right", "2 letters moved, par 2"]
+  tab.click("Curtain up")
+  for digit in mended_taps.replace(" ", "").chars { tab.press("{digit}") }
+  expect review(tab)[0] == "A triumph! ★★★"
 }
 
 test "keys do nothing behind the help" with test_tabs {
