@@ -1,10 +1,10 @@
 # Five Puppets Share the Alphabet
 
 This is a word puzzle in a toy theater. You have one free hand, so five finger puppets share all 26
-letters, and you spell a word by tapping the puppets that hold its letters. The puppets, who are
-called the troupe, say the most common word that fits those taps, which may turn the KING into a
-FROG. Your job is to move letters between them until a short play comes out right. You can also turn
-a message or a rhyme into a puzzle, and send it to a friend.
+letters, and you spell a word by tapping the puppets that hold its letters. This troupe of puppets
+says the most common word that fits the taps, which may turn the KING into a FROG. Your job is to
+move letters between them until a short play comes out right. You can also turn a message or a rhyme
+into a puzzle, and send it to a friend.
 
 ## Run it
 
@@ -101,26 +101,24 @@ broken limit and refused word as you type, and quotes the word as it was written
   wrong, which leaves "nothing to mix up". Two spellings with the same letters, such as ITS and IT’S
   or DAD’S and DADS, have the same taps in every division. So a script with both is refused, and
   both are named.
-- The search stops after 10,000 steps, of one letter at most, or sooner if it has weighed ten
-  million clashes, which are pairs of words that could be mixed up. There are then 100 tries at an
-  opening. These limits count work and not time, so every browser gets the same answer.
-- Most scripts of 60 rare words get over 1,000 steps, and the search may miss an answer that hardly
-  any division gives. In one trial on 210 such scripts it missed one. On a desktop, a story of 60
-  words takes about 0.1 seconds, and a script with no answer up to 0.8.
+- The search stops after 10,000 steps, of one letter at most, or once it has weighed ten million
+  pairs of words that could be mixed up, which usually allows over 1,000 steps. There are then 100
+  tries at an opening. These limits count work and not time, so every browser gets the same answer.
+- The search may miss an answer that hardly any division gives, as it did for one in 210 scripts of
+  60 rare words. On a desktop, it takes about 0.1 seconds for a story, and up to 0.8 to give up.
 
 ### Saves and links
 
-Your letters, stars and scripts are kept in the browser, and all its tabs share them.
+Your letters, stars, scripts and draft are kept in the browser, and all its tabs share them.
 
 - A rehearsal follows another tab's moves, and then has nothing to undo. A performance or an ad lib
   keeps the letters that it began with.
-- The draft is shared too, and survives a refusal, closing the form and a reload. It's cleared once
-  its play is staged and saved. "Rewrite" asks before it replaces a draft, unless that's blank or
-  its play is really saved, so that a reload would list it.
-- The same title, scene and script are the same play, ignoring the script's case and which
-  apostrophe is inside its words. Swapping an apostrophe in the title, or before or after a word,
-  makes another play. Staging a play again opens it as it was left, and keeps its place in "Your
-  plays", which has the newest first.
+- The draft survives a refusal, closing the form and a reload. It's cleared once its play is staged
+  and saved. "Rewrite" asks before it replaces a draft, unless that's blank or its play is really
+  saved, so that a reload would list it.
+- The same title, scene and script are the same play, ignoring only the script's case and which
+  apostrophe is inside its words, and not one in the title or around a word. Staging a play again
+  opens it as it was left, and keeps its place in "Your plays", which has the newest first.
 - Delete asks first. It removes the play's script, letters and stars, and every tab that has the
   play on goes to play 1.
 - A link holds the title, the scene and the script after its `#`. Opening it stages that play,
@@ -132,11 +130,10 @@ Your letters, stars and scripts are kept in the browser, and all its tabs share 
 - Each script is saved by itself, apart from all letters and stars. One that can't be read isn't
   listed, and its link or staging it again restores it. A play that can't be saved lasts until its
   tab is reloaded, and the page says to keep its link.
-- An opening is never saved or sent. Your own play's is worked out from its words each time, so a
-  change to the searches or the word list would change it. A saved script that's now refused stays
-  listed, and choosing it says to rewrite it.
-- A made-up play's script isn't saved either, but comes from its number and the word list. After a
-  change to the list, its stars and letters may belong to a different play.
+- Your own play's opening is worked out from its words each time, and a made-up play from its
+  number. So a change to the searches or the word list may attach old links, letters and stars to a
+  different opening or play. A saved script that's now refused stays listed, and choosing it says to
+  rewrite it.
 
 ### Keys, touch and small screens
 
@@ -167,18 +164,17 @@ panics.
   and none can skip those checks. Written and made-up plays keep all their words, in order and on
   their lines. Making one up always ends, within the limits on par. `stet prove` fails if a change
   to the word list spoils a written play.
-- **Tapping.** A tap or an Undo does just what it should to the taps, and never changes the script
-  or a letter. A finished performance can't be changed, an ad lib never cuts a word short, and
-  leaving either discards it.
+- **Tapping.** A tap adds to the word being tapped, Undo follows its rule, and neither changes the
+  script or a letter. A finished performance can't be changed, an ad lib never cuts a word short,
+  and leaving either discards it.
 - **Stars.** Stars, par and blame follow the rules. With no slips, a performance says just what the
   rehearsal worked out, for the same score. From any division, the hints come to an end, and tapping
   without a slip then earns three stars.
-- **Advice.** There's a hint just when there should be, and it leads toward the known division. A
-  move mends and spoils just the words that it's said to. A word and its rival get different taps
-  exactly when one of the advised pairs of letters is split.
+- **Advice.** Hints follow their rule. A move mends and spoils just the words that it's said to. A
+  word and its rival get different taps exactly when one of the advised pairs of letters is split.
 - **Saves.** Recording a move or a performance changes only the letters just moved, never lowers the
-  stars, and touches no other play. Nor does removing a play. The Playbill lists each written play
-  and each saved made-up play once, with its best stars.
+  stars, and touches no other play. Removing a play drops its letters and stars, and no other's. The
+  Playbill lists each written play and each saved made-up play once, with its best stars.
 - **Drafts.** Given the words that the form finds, a draft has no fault exactly when it's within
   every limit and no word was refused. Its guests and spellings follow the rules. An accepted word
   keeps its letters, its apostrophes and the marks around it, and has nothing else inside it.
@@ -192,7 +188,7 @@ That letters move only in a rehearsal is checked on every move, as the page runs
 
 ## What's only tested
 
-Everything else is only tested, including these jobs that the proofs rely on or leave out.
+Everything else is only tested, including these jobs.
 
 - Tidying what you type, splitting it into words and accepting each word that it should are only
   tested. **So it isn't proved that your play has every word that you wrote,** or that the form
@@ -204,13 +200,9 @@ Everything else is only tested, including these jobs that the proofs rely on or 
   script that you were asked about, that Rewrite asks, and that nothing else loses a script.
 - They check that a link gives a friend the same opening and par, that one that's cut short is
   refused, and that old saves and links open as they did. A few openings are pinned for that.
-- They check which rule each gesture calls, and all that the page draws.
-
-site/src/model.tests plays the page beside a plain model that shares no code with it. The scripts in
-test/ send other keyboards' keys to the built site, press its puppets while they nod, measure it on
-over a hundred screens, check its focus marks pixel by pixel, and time "Stage it". Phones are only
-emulated. The tests check which notes and words go to the loudspeaker, but nobody has listened to
-it.
+- They check what each gesture does and what the page draws. site/src/model.tests plays the page
+  beside a plain model, and the scripts in test/ try the built site's keys, presses, focus marks,
+  speed and layout. Phones are only emulated, and nobody has listened to the sound.
 
 ## The code
 
