@@ -116,9 +116,9 @@ Your letters, stars, scripts and draft are kept in the browser, and all its tabs
 - The draft survives a refusal, closing the form and a reload. It's cleared once its play is staged
   and saved. "Rewrite" asks before it replaces a draft, unless that's blank or its play is really
   saved, so that a reload would list it.
-- The same title, scene and script are the same play, ignoring only the script's case and which
-  apostrophe is inside its words, and not one in the title or around a word. Staging a play again
-  opens it as it was left, and keeps its place in "Your plays", which has the newest first.
+- The same title, scene and script are the same play, ignoring the script's case and which
+  apostrophe is inside its words. Swapping any other apostrophe makes another play. Staging a play
+  again opens it as it was left, and keeps its place in "Your plays", which has the newest first.
 - Delete asks first. It removes the play's script, letters and stars, and every tab that has the
   play on goes to play 1.
 - A link holds the title, the scene and the script after its `#`. Opening it stages that play,
