@@ -135,6 +135,9 @@ export async function withTab(steps) {
   const flags = [
     "--headless", "--remote-debugging-pipe", "--hide-scrollbars", "--mute-audio",
     "--disable-background-networking", `--user-data-dir=${profile}`,
+    // Where only a patch is repainted, a curve that its edge cuts is smoothed differently, so two
+    // photographs of the same page could differ.
+    "--disable-partial-raster",
   ];
   if (process.env.STET_NO_BROWSER_SANDBOX) flags.push("--no-sandbox");
 
