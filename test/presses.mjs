@@ -42,7 +42,17 @@ await withTab(async (tab) => {
     for (const key of keys.replaceAll(" ", "")) await tab.press(key);
   }
 
-  // Holds the latest nods this many milliseconds in, so that a slow machine sees what a quick one does.
+  // Each nod waits at its start. On a slow machine, it could otherwise be over before it's held.
+  async function openWithNodsPaused() {
+    await tab.open();
+    await tab.run(() => {
+      const style = document.createElement("style");
+      style.textContent = ".nodding { animation-play-state: paused !important }";
+      document.head.append(style);
+    });
+  }
+
+  // Holds the latest nods this many milliseconds in.
   const holdNodsAt = (time) => tab.run((time) => {
     for (const nod of document.querySelector(".stage").getAnimations({ subtree: true })) {
       if (!nod.animationName.includes("nod")) continue;
@@ -52,7 +62,7 @@ await withTab(async (tab) => {
   }, time);
 
   // The SS of KISS is two quick clicks on King's crown.
-  await tab.open();
+  await openWithNodsPaused();
   await type("f2 h4");
   await tab.click("button", "Curtain up");
   await type("141 1242 111 4 2242 12");
@@ -68,7 +78,7 @@ await withTab(async (tab) => {
   assert.deepEqual(await tab.texts(".review h3"), ["A triumph! ★★★"]);
 
   const faults = [];
-  await tab.open();
+  await openWithNodsPaused();
   await tab.click("button", "Ad lib");
   const atRest = await tab.run(mapStage, asDrawn);
 
